@@ -1,0 +1,3 @@
+// Typed, self-documenting settings.
+
+pub module
