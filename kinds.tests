@@ -1,0 +1,68 @@
+test "text is taken exactly as it's written" (written: Text) {
+  expect text().parse(written) == written
+}
+
+test "a boolean has the usual spellings" {
+  expect boolean().parse(each("true", "TRUE", "yes", "on", "1", " y ")) == true
+  expect boolean().parse(each("false", "No", "off", "0")) == false
+  expect boolean().parse(each("", "2", "ture")) is none
+}
+
+test "an integer is accepted just when it's within its limits" (n: Int, min: Int, max: Int) {
+  expect integer().parse("{n}") == n
+  expect integer(min, max).parse(" {n} ") == if min <= n <= max { some(n) } else { none }
+  expect integer(min: n).parse("{n}") == n and integer(max: n).parse("{n}") == n
+}
+
+test "what isn't a decimal Int is refused" {
+  expect integer().parse(each("", "1.0", "8o", "1 2", "0x10", "9223372036854775808")) is none
+}
+
+test "a number is finite and within its limits" {
+  expect number().parse(" -1e-3 ") == -0.001
+  expect number().parse(each("", "nan", "inf", "1e999", "1,5")) is none
+  expect number(0.0, 1.0).parse("0") == 0.0 and number(0.0, 1.0).parse("1") == 1.0
+  expect number(0.0, 1.0).parse(each("-0.001", "1.001")) is none
+}
+
+test "a duration needs its unit, and is negative only if that's allowed" {
+  expect duration().parse(" 1h30m ") == 90m
+  expect duration().parse(each("", "30", "-1s", "soon")) is none
+  expect duration(min: none).parse("-1s") == -1s
+  expect duration(1s, 1m).parse("60s") == 1m
+  expect duration(1s, 1m).parse(each("999ms", "61s")) is none
+}
+
+type Level = debug | info
+
+test "a choice is written as it prints" {
+  expect choice(Level.all).parse(" info ") == :info
+  expect choice(Level.all).parse(each("", "INFO", "inf")) is none
+  expect choice<Text>(["eu-west", "us-east"]).parse("us-east") == "us-east"
+}
+
+test "a list is refused if any item is bad or missing" {
+  expect list(integer()).parse("1, 2 ,3") == [1, 2, 3]
+  expect list(text()).parse(" a , b c") == ["a", "b c"]
+  expect list(text()).parse(each("", " ")) == []
+  expect list(integer(max: 2)).parse(each("1,x", "1,3")) is none
+  expect list(text()).parse(each("a,", ",a", "a, ,b", ",")) is none
+}
+
+fn parse_size(written: Str) -> (Int, Int)? {
+  (width, height) = written.cut('x')
+  (try width.to_int(), try (try height).to_int())
+}
+
+test "a custom kind sees the text untrimmed" {
+  size = custom("a size such as 4x3", parse_size)
+  expect size.parse("4x3") == (4, 3)
+  expect size.parse(each(" 4x3", "4")) is none
+}
+
+expect integer().expected == "an integer"
+expect integer(1, 9).expected == "an integer from 1 to 9"
+expect number(max: 0.5).expected == "a number of at most 0.5"
+expect duration().expected == "a duration of at least 0s"
+expect duration(1ms, 90m).expected == "a duration from 1ms to 1h30m0s"
+expect list(choice(Level.all)).expected == "a comma-separated list, each item one of debug, info"
