@@ -1,0 +1,63 @@
+// The declared settings, without their types. Loading and the reference text both work from this.
+
+import ./quoting { quote }
+
+pub data Declaration {
+  key: Text,
+  description: Text,
+  expected: Text,
+  accepts: fn(Str) -> Bool,
+  if_absent: Absence,
+}
+
+// What happens when no source mentions a setting.
+pub type Absence = required | optional | default(Text)
+
+// Why a declaration was refused.
+pub type Refusal =
+  | invalid_key(key: Text)
+  | collision(key: Text, setting: Text, earlier_setting: Text)
+  | invalid_default(setting: Text, expected: Text)
+
+pub Refusal is Shown {
+  fn text(self) -> Text {
+    match self {
+      :invalid_key(key) => "{quote(key)} can't be a key: it has a space, a control or an empty part"
+      :collision(key, setting, earlier) =>
+        "{setting} can't have the key {key}, which is {earlier}'s"
+      :invalid_default(setting, expected) => "the default of {setting} must be {expected}"
+    }
+  }
+}
+
+pub type Catalog {
+  pub readonly declarations: List<Declaration> = [],
+  // For each key that can be read, the position of its declaration.
+  positions: Map<Text, Size> = Map(),
+}
+
+pub fn Catalog.new() -> Catalog { Catalog {} }
+
+// Returns the declaration that reads this key, if there is one.
+pub fn Catalog.owner(self, key: Str) -> read Declaration? { @declarations[try @positions.get(key)] }
+
+// Returns the new declaration's position. A refusal changes nothing.
+pub fn Catalog.add(edit self, take declaration: Declaration) -> Size fails Refusal {
+  key = declaration.key
+  if not is_valid_key(key) { fail :invalid_key(key) }
+  if @owner(key) is some(owner) { fail :collision(key, declaration.key, owner.key) }
+  if declaration.if_absent is :default(text) and not declaration.accepts(text) {
+    fail :invalid_default(declaration.key, declaration.expected)
+  }
+
+  position = @declarations.size
+  @positions[key] = position
+  @declarations.push(declaration)
+  position
+}
+
+// Reports print declared keys without quotes, so a reader has to be able to see where one ends.
+fn is_valid_key(key: Str) -> Bool {
+  key.split('.').all(part => not part.is_empty())
+    and key.char_list().all(c => not c.is_space() and not c.is_unsafe_to_print())
+}

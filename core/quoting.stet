@@ -1,0 +1,22 @@
+// Puts outside text in a message.
+
+// Returns the text in double quotes, escaped so that it can't start a line or control a terminal.
+pub fn quote(text: Str) -> Text {
+  var quoted = "\""
+  for c in text.chars {
+    match c {
+      '"' | '\\' => quoted.add("\\{c}")
+      '\n' => quoted.add("\\n")
+      '\r' => quoted.add("\\r")
+      '\t' => quoted.add("\\t")
+      _ if c.is_unsafe_to_print() => quoted.add("\\u\{{Int(c).hex(4)}}")
+      else => quoted.push_char(c)
+    }
+  }
+
+  quoted + "\""
+}
+
+expect quote("café 1") == `"café 1"`
+expect quote("a\"b\\c\r\n\t") == `"a\"b\\c\r\n\t"`
+expect quote("\u{1b}[2J\u{202e}") == `"\u{001b}[2J\u{202e}"`
