@@ -1,0 +1,58 @@
+// Decides each setting's value from the sources.
+
+import ./catalog { Catalog, Declaration }
+import ./reports { LoadError, Problem }
+import ./sources { Entry, Origin, Source }
+
+// The text that a setting's value is parsed from.
+pub type Reading = given(origin: Origin, text: Text) | default(text: Text) | unset
+
+pub fn Reading.written(self) -> Str? {
+  match self {
+    :given(_, text) | :default(text) => text
+    :unset => none
+  }
+}
+
+// Returns a reading for each of the catalog's declarations, in the same order.
+pub fn load(catalog: Catalog, sources: [Source]) -> List<Reading> fails LoadError {
+  var readings = List<Reading>(), problems = List<Problem>()
+  for declaration in catalog.declarations {
+    match decide(declaration, sources) {
+      :read(reading) => readings.push(reading)
+      :refused(problem) => problems.push(problem)
+    }
+  }
+
+  if not problems.is_empty() { fail LoadError { problems } }
+  readings
+}
+
+type Decision = read(Reading) | refused(Problem)
+
+fn decide(declaration: Declaration, sources: [Source]) -> Decision {
+  for source in sources {
+    entries = source.entries_for([declaration.key])
+    if not entries.is_empty() { return judge(declaration, source.name, entries) }
+  }
+
+  match declaration.if_absent {
+    :required => :refused(:missing(declaration.key))
+    :optional => :read(:unset)
+    :default(text) => :read(:default(text))
+  }
+}
+
+// Judges what the deciding source says about a setting.
+fn judge(declaration: Declaration, source: Str, entries: [Entry]) -> Decision {
+  require not entries.is_empty()
+
+  first = entries[0]
+  origin = Origin { source, key: first.key }
+  if entries.first_where(entry => entry.value != first.value) is some(other) {
+    return :refused(:conflict(declaration.key, origin, Origin { source, key: other.key }))
+  }
+
+  if declaration.accepts(first.value) { return :read(:given(origin, first.value)) }
+  :refused(:malformed(declaration.key, origin, declaration.expected, first.value))
+}

@@ -1,0 +1,31 @@
+// Where values come from.
+
+// A named set of keys and values. It can't be printed, since any of its values may be a secret.
+pub type Source {
+  pub readonly name: Text,
+  // A key has several values if it was repeated.
+  values: Map<Text, List<Text>>,
+}
+
+// `name` is how reports refer to the source, as in "environment" or "shop.conf".
+pub fn Source.new(name: Str, pairs: [(Text, Text)]) -> Source {
+  var values = Map<Text, List<Text>>()
+  for (key, value) in pairs { values.get_or_insert(key, []).push(value) }
+  Source { name, values }
+}
+
+// A source's name, and a key as that source wrote it.
+pub data Origin { source: Text, key: Text }
+
+internal data Entry { key: Text, value: Text }
+
+// Returns all that the source says under any of these keys.
+internal fn Source.entries_for(self, keys: [Text]) -> List<Entry> {
+  var entries = List<Entry>()
+  for key in keys {
+    values = @values.get(key) else continue
+    for value in values { entries.push(Entry { key, value }) }
+  }
+
+  entries
+}
