@@ -5,7 +5,7 @@ pub module
 must only panic explicitly
 
 import ./core/catalog { Absence, Catalog, Declaration }
-import ./core/loading { Reading }
+import ./core/loading { Loaded, Reading }
 import ./core/reports
 import ./core/sources
 import ./kinds { Kind }
@@ -14,6 +14,7 @@ pub type Source = sources.Source
 pub type Origin = sources.Origin
 pub type Refusal = catalog.Refusal
 pub type Problem = reports.Problem
+pub type Warning = reports.Warning
 pub type LoadError = reports.LoadError
 
 // A program's declared settings.
@@ -29,7 +30,7 @@ pub type Setting<T: Owned> {
 }
 
 // What was loaded. Every setting in it has a valid value.
-pub type Values { catalog: Catalog, readings: List<Reading> }
+pub type Values { catalog: Catalog, readings: List<Reading>, pub readonly warnings: List<Warning> }
   where readings.size == catalog.declarations.size
 
 pub fn Schema.new() -> Schema { Schema { catalog: Catalog.new() } }
@@ -85,7 +86,8 @@ fn read_optional<T: Owned>(written: Str?, kind: Kind<T>) -> T?? {
 
 // Reads every setting from the sources, which are ranked highest first.
 pub fn Schema.load(self, ranked: [Source]) -> Values fails LoadError {
-  Values { catalog: @catalog, readings: loading.load(@catalog, ranked) }
+  Loaded { readings, warnings } = loading.load(@catalog, ranked)
+  Values { catalog: @catalog, readings, warnings }
 }
 
 // Returns whether the schema that was loaded had declared this setting by then.

@@ -1,7 +1,7 @@
 // Decides each setting's value from the sources.
 
 import ./catalog { Catalog, Declaration }
-import ./reports { LoadError, Problem }
+import ./reports { LoadError, Problem, Warning }
 import ./sources { Entry, Origin, Source }
 
 // The text that a setting's value is parsed from.
@@ -14,8 +14,10 @@ pub fn Reading.written(self) -> Str? {
   }
 }
 
-// Returns a reading for each of the catalog's declarations, in the same order.
-pub fn load(catalog: Catalog, sources: [Source]) -> List<Reading> fails LoadError {
+// Has a reading for each of the catalog's declarations, in the same order.
+pub data Loaded { readings: List<Reading>, warnings: List<Warning> }
+
+pub fn load(catalog: Catalog, sources: [Source]) -> Loaded fails LoadError {
   var readings = List<Reading>(), problems = List<Problem>()
   for declaration in catalog.declarations {
     match decide(declaration, sources) {
@@ -24,8 +26,9 @@ pub fn load(catalog: Catalog, sources: [Source]) -> List<Reading> fails LoadErro
     }
   }
 
-  if not problems.is_empty() { fail LoadError { problems } }
-  readings
+  warnings = sources.flat_map(source => warnings_about(source, catalog))
+  if not problems.is_empty() { fail LoadError { problems, warnings } }
+  Loaded { readings, warnings }
 }
 
 type Decision = read(Reading) | refused(Problem)
@@ -55,4 +58,13 @@ fn judge(declaration: Declaration, source: Str, entries: [Entry]) -> Decision {
 
   if declaration.accepts(first.value) { return :read(:given(origin, first.value)) }
   :refused(:malformed(declaration.key, origin, declaration.expected, first.value))
+}
+
+fn warnings_about(source: Source, catalog: Catalog) -> List<Warning> {
+  source.keys().filter_map(key => warning_about(key, source, catalog))
+}
+
+fn warning_about(key: Str, source: Source, catalog: Catalog) -> Warning? {
+  origin = Origin { source: source.name, key }
+  if catalog.owner(key) is none { :unknown_key(origin) } else { none }
 }

@@ -9,8 +9,12 @@ pub type Problem =
   | malformed(setting: Text, origin: Origin, expected: Text, value: Text)
   | conflict(setting: Text, first: Origin, second: Origin)
 
-// Has a problem for each setting that has one, in the order that they were declared.
-pub data LoadError { problems: List<Problem> }
+// A warning never holds a value, since a misspelt key may be a secret's.
+pub type Warning = unknown_key(origin: Origin)
+
+// Has a problem for each setting that has one, in the order that they were declared. It has the
+// warnings too, since a misspelt key is often why a setting is missing.
+pub data LoadError { problems: List<Problem>, warnings: List<Warning> }
 
 pub Problem is Shown {
   fn text(self) -> Text {
@@ -23,6 +27,17 @@ pub Problem is Shown {
   }
 }
 
+pub Warning is Shown {
+  fn text(self) -> Text {
+    match self {
+      :unknown_key(origin) => "unknown key {quote(origin.key)} in {quote(origin.source)}"
+    }
+  }
+}
+
 pub LoadError is Shown {
-  fn text(self) -> Text { @problems.map(problem => "error: {problem}").join("\n") }
+  fn text(self) -> Text {
+    errors = @problems.map(problem => "error: {problem}")
+    (errors + @warnings.map(warning => "warning: {warning}")).join("\n")
+  }
 }

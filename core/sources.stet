@@ -17,6 +17,9 @@ pub fn Source.new(name: Str, pairs: [(Text, Text)]) -> Source {
 // A source's name, and a key as that source wrote it.
 pub data Origin { source: Text, key: Text }
 
+// Returns each key once, in the order that they were given.
+internal fn Source.keys(self) -> List<Text> { @values.keys() }
+
 internal data Entry { key: Text, value: Text }
 
 // Returns all that the source says under any of these keys.
