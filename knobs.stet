@@ -36,16 +36,17 @@ pub type Values { catalog: Catalog, readings: List<Reading>, pub readonly warnin
 pub fn Schema.new() -> Schema { Schema { catalog: Catalog.new() } }
 
 // Declares a setting that always has a value. With no default, some source has to give it one. A
-// default is written as a source would write it.
+// default is written as a source would write it. `aliases` are old keys, which draw a warning.
 pub fn Schema.add<T: Owned>(
   edit self,
   key: Str,
   kind: Kind<T>,
   description: Str,
   default: Str? = none,
+  aliases: [Str] = [],
 ) -> Setting<T> fails Refusal {
   if_absent: Absence = if default is some(text) { :default(text) } else { :required }
-  position = @declare(key, kind, description, if_absent)
+  position = @declare(key, kind, description, if_absent, aliases)
   Setting { key, position, expected: kind.expected, reader: read_present(_, kind) }
 }
 
@@ -55,8 +56,9 @@ pub fn Schema.add_optional<T: Owned>(
   key: Str,
   kind: Kind<T>,
   description: Str,
+  aliases: [Str] = [],
 ) -> Setting<T?> fails Refusal {
-  position = @declare(key, kind, description, :optional)
+  position = @declare(key, kind, description, :optional, aliases)
   Setting { key, position, expected: kind.expected, reader: read_optional(_, kind) }
 }
 
@@ -66,9 +68,11 @@ fn Schema.declare<T: Owned>(
   kind: Kind<T>,
   description: Str,
   if_absent: Absence,
+  aliases: [Str],
 ) -> Size {
   @catalog.add(Declaration {
     key,
+    aliases: Set.of(aliases.map(alias => "{alias}")).keys(),
     description,
     expected: kind.expected,
     accepts: accepts(_, kind),

@@ -4,11 +4,16 @@ import ./quoting { quote }
 
 pub data Declaration {
   key: Text,
+  // Old keys, which still work but draw a warning.
+  aliases: List<Text>,
   description: Text,
   expected: Text,
   accepts: fn(Str) -> Bool,
   if_absent: Absence,
 }
+
+// Returns every key that the setting is read from.
+pub fn Declaration.all_keys(self) -> List<Text> { [@key] + @aliases }
 
 // What happens when no source mentions a setting.
 pub type Absence = required | optional | default(Text)
@@ -43,15 +48,22 @@ pub fn Catalog.owner(self, key: Str) -> read Declaration? { @declarations[try @p
 
 // Returns the new declaration's position. A refusal changes nothing.
 pub fn Catalog.add(edit self, take declaration: Declaration) -> Size fails Refusal {
-  key = declaration.key
-  if not is_valid_key(key) { fail :invalid_key(key) }
-  if @owner(key) is some(owner) { fail :collision(key, declaration.key, owner.key) }
+  keys = declaration.all_keys()
+  for key in keys {
+    if not is_valid_key(key) { fail :invalid_key(key) }
+    if @owner(key) is some(owner) { fail :collision(key, declaration.key, owner.key) }
+  }
+
+  if declaration.aliases.has(declaration.key) {
+    fail :collision(declaration.key, declaration.key, declaration.key)
+  }
+
   if declaration.if_absent is :default(text) and not declaration.accepts(text) {
     fail :invalid_default(declaration.key, declaration.expected)
   }
 
   position = @declarations.size
-  @positions[key] = position
+  for key in keys { @positions[key] = position }
   @declarations.push(declaration)
   position
 }

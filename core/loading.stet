@@ -35,7 +35,7 @@ type Decision = read(Reading) | refused(Problem)
 
 fn decide(declaration: Declaration, sources: [Source]) -> Decision {
   for source in sources {
-    entries = source.entries_for([declaration.key])
+    entries = source.entries_for(declaration.all_keys())
     if not entries.is_empty() { return judge(declaration, source.name, entries) }
   }
 
@@ -66,5 +66,6 @@ fn warnings_about(source: Source, catalog: Catalog) -> List<Warning> {
 
 fn warning_about(key: Str, source: Source, catalog: Catalog) -> Warning? {
   origin = Origin { source: source.name, key }
-  if catalog.owner(key) is none { :unknown_key(origin) } else { none }
+  owner = catalog.owner(key) else return :unknown_key(origin)
+  if owner.aliases.has(key) { :deprecated_key(origin, owner.key) } else { none }
 }

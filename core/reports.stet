@@ -10,7 +10,7 @@ pub type Problem =
   | conflict(setting: Text, first: Origin, second: Origin)
 
 // A warning never holds a value, since a misspelt key may be a secret's.
-pub type Warning = unknown_key(origin: Origin)
+pub type Warning = unknown_key(origin: Origin) | deprecated_key(origin: Origin, setting: Text)
 
 // Has a problem for each setting that has one, in the order that they were declared. It has the
 // warnings too, since a misspelt key is often why a setting is missing.
@@ -22,7 +22,10 @@ pub Problem is Shown {
       :missing(setting) => "{setting} is required, but isn't set"
       :malformed(_, origin, expected, value) =>
         "{origin.key} in {quote(origin.source)} must be {expected}, but is {quote(value)}"
-      :conflict(setting, first, _) => "{setting} has different values in {quote(first.source)}"
+      :conflict(_, first, second) if first.key == second.key =>
+        "{first.key} has different values in {quote(first.source)}"
+      :conflict(_, first, second) =>
+        "{first.key} and {second.key} are one setting, but differ in {quote(first.source)}"
     }
   }
 }
@@ -31,6 +34,8 @@ pub Warning is Shown {
   fn text(self) -> Text {
     match self {
       :unknown_key(origin) => "unknown key {quote(origin.key)} in {quote(origin.source)}"
+      :deprecated_key(origin, setting) =>
+        "{origin.key} in {quote(origin.source)} is deprecated; use {setting}"
     }
   }
 }
