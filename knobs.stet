@@ -6,6 +6,7 @@ must only panic explicitly
 
 import ./core/catalog { Absence, Catalog, Declaration }
 import ./core/loading { Loaded, Reading }
+import ./core/naming { Scope }
 import ./core/reports
 import ./core/sources
 import ./kinds { Kind }
@@ -18,10 +19,11 @@ pub type Warning = reports.Warning
 pub type LoadError = reports.LoadError
 
 // A program's declared settings.
-pub type Schema { catalog: Catalog }
+pub type Schema { catalog: Catalog, scope: Scope }
 
 // Stands for one declared setting, whose value is a T.
 pub type Setting<T: Owned> {
+  // The full key, with the prefixes of its groups.
   pub readonly key: Text,
   position: Size,
   expected: Text,
@@ -33,10 +35,13 @@ pub type Setting<T: Owned> {
 pub type Values { catalog: Catalog, readings: List<Reading>, pub readonly warnings: List<Warning> }
   where readings.size == catalog.declarations.size
 
-pub fn Schema.new() -> Schema { Schema { catalog: Catalog.new() } }
+pub fn Schema.new() -> Schema { Schema { catalog: Catalog.new(), scope: Scope.top() } }
 
 // Declares a setting that always has a value. With no default, some source has to give it one. A
-// default is written as a source would write it. `aliases` are old keys, which draw a warning.
+// default is written as a source would write it.
+//
+// Old keys still work, and draw a warning. `aliases` are the setting's old names within its group,
+// and `moved_from` are old keys in full, for a setting that was somewhere else.
 pub fn Schema.add<T: Owned>(
   edit self,
   key: Str,
@@ -44,10 +49,11 @@ pub fn Schema.add<T: Owned>(
   description: Str,
   default: Str? = none,
   aliases: [Str] = [],
+  moved_from: [Str] = [],
 ) -> Setting<T> fails Refusal {
   if_absent: Absence = if default is some(text) { :default(text) } else { :required }
-  position = @declare(key, kind, description, if_absent, aliases)
-  Setting { key, position, expected: kind.expected, reader: read_present(_, kind) }
+  position = @declare(key, kind, description, if_absent, aliases, moved_from)
+  Setting { key: @scope.key(key), position, expected: kind.expected, reader: read_present(_, kind) }
 }
 
 // Declares a setting whose value is none if no source mentions it.
@@ -57,9 +63,36 @@ pub fn Schema.add_optional<T: Owned>(
   kind: Kind<T>,
   description: Str,
   aliases: [Str] = [],
+  moved_from: [Str] = [],
 ) -> Setting<T?> fails Refusal {
-  position = @declare(key, kind, description, :optional, aliases)
-  Setting { key, position, expected: kind.expected, reader: read_optional(_, kind) }
+  position = @declare(key, kind, description, :optional, aliases, moved_from)
+  Setting {
+    key: @scope.key(key),
+    position,
+    expected: kind.expected,
+    reader: read_optional(_, kind),
+  }
+}
+
+// Calls `declare`, and puts `prefix` and a dot before the key of each setting that it adds. Groups
+// can nest. `aliases` are the group's old names.
+//
+// If `declare` fails, the settings that it had already added stay declared.
+pub fn Schema.group<R: Owned, E>(
+  edit self,
+  prefix: Str,
+  declare: fn(edit Schema) -> R fails E,
+  aliases: [Str] = [],
+) -> R fails E {
+  outer = @scope
+  @scope = outer.inner(prefix, aliases)
+  declared = declare(edit self) catch failure {
+    @scope = outer
+    fail failure
+  }
+
+  @scope = outer
+  declared
 }
 
 fn Schema.declare<T: Owned>(
@@ -69,10 +102,12 @@ fn Schema.declare<T: Owned>(
   description: Str,
   if_absent: Absence,
   aliases: [Str],
+  moved_from: [Str],
 ) -> Size {
+  old_keys = @scope.old_keys(key, aliases) + moved_from.map(old_key => "{old_key}")
   @catalog.add(Declaration {
-    key,
-    aliases: Set.of(aliases.map(alias => "{alias}")).keys(),
+    key: @scope.key(key),
+    aliases: Set.of(old_keys).keys(),
     description,
     expected: kind.expected,
     accepts: accepts(_, kind),
