@@ -6,6 +6,9 @@
   problem. The same text given twice is accepted.
 - **Does an empty value mention a setting?** We say yes. `PORT=` decides the port, and is malformed.
   It doesn't fall through to a lower source or to the default.
+- **Which of the environment's variables are unknown keys?** Those that begin with the schema's
+  variable prefix. With no prefix, a misspelt variable can't be told from PATH or HOME, so
+  `environment` flags none. A caller who wants them flagged can make a plain source.
 
 ## Rules that must always hold
 1. The highest-ranking source that mentions a setting decides it. If that value is malformed I get

@@ -6,7 +6,7 @@ must only panic explicitly
 
 import ./core/catalog { Absence, Catalog, Declaration }
 import ./core/loading { Loaded, Reading }
-import ./core/naming { Scope }
+import ./core/naming { Names, Scope }
 import ./core/reports
 import ./core/sources
 import ./kinds { Kind }
@@ -19,7 +19,7 @@ pub type Warning = reports.Warning
 pub type LoadError = reports.LoadError
 
 // A program's declared settings.
-pub type Schema { catalog: Catalog, scope: Scope }
+pub type Schema { catalog: Catalog, scope: Scope, variable_prefix: Text? }
 
 // Stands for one declared setting, whose value is a T.
 pub type Setting<T: Owned> {
@@ -35,7 +35,10 @@ pub type Setting<T: Owned> {
 pub type Values { catalog: Catalog, readings: List<Reading>, pub readonly warnings: List<Warning> }
   where readings.size == catalog.declarations.size
 
-pub fn Schema.new() -> Schema { Schema { catalog: Catalog.new(), scope: Scope.top() } }
+// With a `variable_prefix` such as "SHOP_", the key db.host can also be written SHOP_DB_HOST.
+pub fn Schema.new(variable_prefix: Str? = none) -> Schema {
+  Schema { catalog: Catalog.new(), scope: Scope.top(), variable_prefix }
+}
 
 // Declares a setting that always has a value. With no default, some source has to give it one. A
 // default is written as a source would write it.
@@ -106,8 +109,7 @@ fn Schema.declare<T: Owned>(
 ) -> Size {
   old_keys = @scope.old_keys(key, aliases) + moved_from.map(old_key => "{old_key}")
   @catalog.add(Declaration {
-    key: @scope.key(key),
-    aliases: Set.of(old_keys).keys(),
+    names: Names.new(@scope.key(key), old_keys, @variable_prefix),
     description,
     expected: kind.expected,
     accepts: accepts(_, kind),
@@ -123,6 +125,13 @@ fn read_optional<T: Owned>(written: Str?, kind: Kind<T>) -> T?? {
   if written is some(text) { some(some(try kind.parse(text))) } else { some(none) }
 }
 
+// Makes a source from the names and values of a process's environment. Most of those belong to
+// other programs, so it keeps only the ones that begin with the schema's variable prefix. With no
+// prefix it keeps them all, and can't warn of unknown keys.
+pub fn Schema.environment(self, variables: [(Text, Text)]) -> Source {
+  sources.environment(variables, @variable_prefix else "")
+}
+
 // Reads every setting from the sources, which are ranked highest first.
 pub fn Schema.load(self, ranked: [Source]) -> Values fails LoadError {
   Loaded { readings, warnings } = loading.load(@catalog, ranked)
@@ -132,7 +141,7 @@ pub fn Schema.load(self, ranked: [Source]) -> Values fails LoadError {
 // Returns whether the schema that was loaded had declared this setting by then.
 pub fn Values.has<T: Owned>(self, setting: Setting<T>) -> Bool {
   @catalog.declarations.get(setting.position) is some(declaration)
-    and declaration.key == setting.key
+    and declaration.names.key == setting.key
     and declaration.expected == setting.expected
 }
 

@@ -1,19 +1,15 @@
 // The declared settings, without their types. Loading and the reference text both work from this.
 
+import ./naming { Names }
 import ./quoting { quote }
 
 pub data Declaration {
-  key: Text,
-  // Old keys, which still work but draw a warning.
-  aliases: List<Text>,
+  names: Names,
   description: Text,
   expected: Text,
   accepts: fn(Str) -> Bool,
   if_absent: Absence,
 }
-
-// Returns every key that the setting is read from.
-pub fn Declaration.all_keys(self) -> List<Text> { [@key] + @aliases }
 
 // What happens when no source mentions a setting.
 pub type Absence = required | optional | default(Text)
@@ -48,18 +44,16 @@ pub fn Catalog.owner(self, key: Str) -> read Declaration? { @declarations[try @p
 
 // Returns the new declaration's position. A refusal changes nothing.
 pub fn Catalog.add(edit self, take declaration: Declaration) -> Size fails Refusal {
-  keys = declaration.all_keys()
+  setting = declaration.names.key
+  keys = declaration.names.all()
   for key in keys {
     if not is_valid_key(key) { fail :invalid_key(key) }
-    if @owner(key) is some(owner) { fail :collision(key, declaration.key, owner.key) }
+    if @owner(key) is some(owner) { fail :collision(key, setting, owner.names.key) }
   }
 
-  if declaration.aliases.has(declaration.key) {
-    fail :collision(declaration.key, declaration.key, declaration.key)
-  }
-
+  if declaration.names.aliases.has(setting) { fail :collision(setting, setting, setting) }
   if declaration.if_absent is :default(text) and not declaration.accepts(text) {
-    fail :invalid_default(declaration.key, declaration.expected)
+    fail :invalid_default(setting, declaration.expected)
   }
 
   position = @declarations.size

@@ -35,12 +35,12 @@ type Decision = read(Reading) | refused(Problem)
 
 fn decide(declaration: Declaration, sources: [Source]) -> Decision {
   for source in sources {
-    entries = source.entries_for(declaration.all_keys())
+    entries = source.entries_for(declaration.names.all())
     if not entries.is_empty() { return judge(declaration, source.name, entries) }
   }
 
   match declaration.if_absent {
-    :required => :refused(:missing(declaration.key))
+    :required => :refused(:missing(declaration.names.key, declaration.names.variable))
     :optional => :read(:unset)
     :default(text) => :read(:default(text))
   }
@@ -53,11 +53,11 @@ fn judge(declaration: Declaration, source: Str, entries: [Entry]) -> Decision {
   first = entries[0]
   origin = Origin { source, key: first.key }
   if entries.first_where(entry => entry.value != first.value) is some(other) {
-    return :refused(:conflict(declaration.key, origin, Origin { source, key: other.key }))
+    return :refused(:conflict(declaration.names.key, origin, Origin { source, key: other.key }))
   }
 
   if declaration.accepts(first.value) { return :read(:given(origin, first.value)) }
-  :refused(:malformed(declaration.key, origin, declaration.expected, first.value))
+  :refused(:malformed(declaration.names.key, origin, declaration.expected, first.value))
 }
 
 fn warnings_about(source: Source, catalog: Catalog) -> List<Warning> {
@@ -66,6 +66,9 @@ fn warnings_about(source: Source, catalog: Catalog) -> List<Warning> {
 
 fn warning_about(key: Str, source: Source, catalog: Catalog) -> Warning? {
   origin = Origin { source: source.name, key }
-  owner = catalog.owner(key) else return :unknown_key(origin)
-  if owner.aliases.has(key) { :deprecated_key(origin, owner.key) } else { none }
+  names = catalog.owner(key)?.names else {
+    return if source.has_foreign_keys { none } else { :unknown_key(origin) }
+  }
+
+  if names.aliases.has(key) { :deprecated_key(origin, names.key, names.variable) } else { none }
 }

@@ -23,3 +23,45 @@ pub fn Scope.old_keys(self, name: Str, aliases: [Str]) -> List<Text> {
 
   keys
 }
+
+// All that one setting can be called.
+pub data Names {
+  key: Text,
+  // The key as an environment variable, if that's read too and is spelled differently.
+  variable: Text?,
+  // Old keys and their variables, which still work but draw a warning.
+  aliases: List<Text>,
+}
+
+pub fn Names.new(key: Str, old_keys: [Text], variable_prefix: Str?) -> Names {
+  var aliases = Set.of(old_keys)
+  prefix = variable_prefix else return Names { key, variable: none, aliases: aliases.keys() }
+  variable = variable_name(prefix, key)
+  for old_key in old_keys {
+    old_variable = variable_name(prefix, old_key)
+    if old_variable != key { aliases.add(old_variable) }
+  }
+
+  if variable == key {
+    return Names { key, variable: none, aliases: aliases.keys() }
+  }
+
+  // Renaming db_host to db.host leaves its variable as it was, so that isn't deprecated.
+  aliases.retain(alias => alias != variable)
+  Names { key, variable, aliases: aliases.keys() }
+}
+
+// Returns every key that the setting is read from.
+pub fn Names.all(self) -> List<Text> {
+  if @variable is some(variable) { [@key, variable] + @aliases } else { [@key] + @aliases }
+}
+
+// Punctuation becomes an underscore, since a shell allows no other in a variable's name.
+fn variable_name(prefix: Str, key: Str) -> Text {
+  var name: Text = prefix
+  for c in key.upper_ascii().chars {
+    name.push_char(if c is 'A'..='Z' | '0'..='9' or Int(c) > 0x7f { c } else { '_' })
+  }
+
+  name
+}

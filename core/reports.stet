@@ -3,14 +3,16 @@
 import ./quoting { quote }
 import ./sources { Origin }
 
-// Why a setting has no value. `setting` is its key.
+// Why a setting has no value. `setting` is its key, and `variable` its environment variable.
 pub type Problem =
-  | missing(setting: Text)
+  | missing(setting: Text, variable: Text?)
   | malformed(setting: Text, origin: Origin, expected: Text, value: Text)
   | conflict(setting: Text, first: Origin, second: Origin)
 
 // A warning never holds a value, since a misspelt key may be a secret's.
-pub type Warning = unknown_key(origin: Origin) | deprecated_key(origin: Origin, setting: Text)
+pub type Warning =
+  | unknown_key(origin: Origin)
+  | deprecated_key(origin: Origin, setting: Text, variable: Text?)
 
 // Has a problem for each setting that has one, in the order that they were declared. It has the
 // warnings too, since a misspelt key is often why a setting is missing.
@@ -19,7 +21,7 @@ pub data LoadError { problems: List<Problem>, warnings: List<Warning> }
 pub Problem is Shown {
   fn text(self) -> Text {
     match self {
-      :missing(setting) => "{setting} is required, but isn't set"
+      :missing(setting, variable) => "{either(setting, variable)} is required, but isn't set"
       :malformed(_, origin, expected, value) =>
         "{origin.key} in {quote(origin.source)} must be {expected}, but is {quote(value)}"
       :conflict(_, first, second) if first.key == second.key =>
@@ -34,8 +36,8 @@ pub Warning is Shown {
   fn text(self) -> Text {
     match self {
       :unknown_key(origin) => "unknown key {quote(origin.key)} in {quote(origin.source)}"
-      :deprecated_key(origin, setting) =>
-        "{origin.key} in {quote(origin.source)} is deprecated; use {setting}"
+      :deprecated_key(origin, setting, variable) =>
+        "{origin.key} in {quote(origin.source)} is deprecated; use {either(setting, variable)}"
     }
   }
 }
@@ -45,4 +47,8 @@ pub LoadError is Shown {
     errors = @problems.map(problem => "error: {problem}")
     (errors + @warnings.map(warning => "warning: {warning}")).join("\n")
   }
+}
+
+fn either(key: Str, variable: Str?) -> Text {
+  if variable is some(name) { "{key} (or {name})" } else { key }
 }

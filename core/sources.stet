@@ -5,6 +5,8 @@ pub type Source {
   pub readonly name: Text,
   // A key has several values if it was repeated.
   values: Map<Text, List<Text>>,
+  // Whether other programs' keys are mixed in with no way to tell which, so that none is "unknown".
+  internal readonly has_foreign_keys: Bool = false,
 }
 
 // `name` is how reports refer to the source, as in "environment" or "shop.conf".
@@ -12,6 +14,12 @@ pub fn Source.new(name: Str, pairs: [(Text, Text)]) -> Source {
   var values = Map<Text, List<Text>>()
   for (key, value) in pairs { values.get_or_insert(key, []).push(value) }
   Source { name, values }
+}
+
+// Takes the variables that begin with `prefix`. If it's empty, that's all of them.
+pub fn environment(variables: [(Text, Text)], prefix: Str) -> Source {
+  ours = variables.filter(((name, _)) => name.starts_with(prefix))
+  Source { ..Source.new("environment", ours), has_foreign_keys: prefix.is_empty() }
 }
 
 // A source's name, and a key as that source wrote it.

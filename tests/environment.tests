@@ -1,0 +1,62 @@
+import knobs { Schema, Source }
+import knobs/kinds
+import ./helpers { error_text }
+
+test "the environment outranks a file, though they spell keys differently" {
+  var schema = Schema.new("SHOP_")
+  age = schema.group("cache", (edit cache) => cache.add("max-age", kinds.duration(), ""))
+  port = schema.add("port", kinds.integer(), "")
+  values = schema.load([
+    schema.environment([("SHOP_CACHE_MAX_AGE", "1m")]),
+    Source("file", [("cache.max-age", "2m"), ("SHOP_PORT", "1")]),
+  ])
+
+  expect values.get(age) == 1m and values.get(port) == 1
+  expect values.warnings == []
+}
+
+test "variables without the prefix are neither read nor flagged" {
+  var schema = Schema.new("SHOP_")
+  user = schema.add("USER", kinds.text(), "", default: "shop")
+  values = schema.load([schema.environment([("USER", "root"), ("HOME", "/"), ("SHOP_USR", "a")])])
+  expect values.get(user) == "shop"
+  expect values.warnings.map(warning => "{warning}") == [`unknown key "SHOP_USR" in "environment"`]
+}
+
+test "with no prefix, declared variables are read and the rest are left alone" {
+  var schema = Schema.new(each(some(""), none))
+  port = schema.add("PORT", kinds.integer(), "", aliases: ["LISTEN"])
+  values = schema.load([schema.environment([("HOME", "/"), ("LISTEN", "1")])])
+  expect values.get(port) == 1
+  expect values.warnings.map(warning => "{warning}")
+    == [`LISTEN in "environment" is deprecated; use PORT`]
+}
+
+test "reports give both spellings, and an alias has a variable too" {
+  var schema = Schema.new("SHOP_")
+  _ = schema.add("name", kinds.text(), "")
+  _ = schema.add("port", kinds.integer(), "", aliases: ["listen"])
+  expect error_text(schema, [schema.environment([("SHOP_LISTEN", "1")])]).lines() == [
+    "error: name (or SHOP_NAME) is required, but isn't set",
+    `warning: SHOP_LISTEN in "environment" is deprecated; use port (or SHOP_PORT)`,
+  ]
+}
+
+test "keys that share a variable collide" {
+  var schema = Schema.new("SHOP_")
+  _ = schema.add("db.host", kinds.text(), "")
+  key = each("db_host", "db-host", "DB.Host", "SHOP_DB_HOST")
+  expect schema.add(key, kinds.text(), "") fails :collision("SHOP_DB_HOST", key, "db.host")
+  expect schema.add("a", kinds.text(), "", aliases: [key]) fails :collision(
+    "SHOP_DB_HOST",
+    "a",
+    "db.host",
+  )
+}
+
+test "a rename that leaves the variable as it was doesn't deprecate it" {
+  var schema = Schema.new(each("", "SHOP_"))
+  host = schema.add(each("db.host", "DB_HOST"), kinds.text(), "", "", aliases: ["db_host"])
+  values = schema.load([schema.environment([("DB_HOST", "a"), ("SHOP_DB_HOST", "a")])])
+  expect values.get(host) == "a" and values.warnings == []
+}
