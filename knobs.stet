@@ -41,7 +41,7 @@ pub fn Schema.new(variable_prefix: Str? = none) -> Schema {
 }
 
 // Declares a setting that always has a value. With no default, some source has to give it one. A
-// default is written as a source would write it.
+// default is written as a source would write it. No report shows a `secret` setting's value.
 //
 // Old keys still work, and draw a warning. `aliases` are the setting's old names within its group,
 // and `moved_from` are old keys in full, for a setting that was somewhere else.
@@ -51,11 +51,12 @@ pub fn Schema.add<T: Owned>(
   kind: Kind<T>,
   description: Str,
   default: Str? = none,
+  secret: Bool = false,
   aliases: [Str] = [],
   moved_from: [Str] = [],
 ) -> Setting<T> fails Refusal {
   if_absent: Absence = if default is some(text) { :default(text) } else { :required }
-  position = @declare(key, kind, description, if_absent, aliases, moved_from)
+  position = @declare(key, kind, description, if_absent, secret, aliases, moved_from)
   Setting { key: @scope.key(key), position, expected: kind.expected, reader: read_present(_, kind) }
 }
 
@@ -65,10 +66,11 @@ pub fn Schema.add_optional<T: Owned>(
   key: Str,
   kind: Kind<T>,
   description: Str,
+  secret: Bool = false,
   aliases: [Str] = [],
   moved_from: [Str] = [],
 ) -> Setting<T?> fails Refusal {
-  position = @declare(key, kind, description, :optional, aliases, moved_from)
+  position = @declare(key, kind, description, :optional, secret, aliases, moved_from)
   Setting {
     key: @scope.key(key),
     position,
@@ -104,6 +106,7 @@ fn Schema.declare<T: Owned>(
   kind: Kind<T>,
   description: Str,
   if_absent: Absence,
+  is_secret: Bool,
   aliases: [Str],
   moved_from: [Str],
 ) -> Size {
@@ -114,6 +117,7 @@ fn Schema.declare<T: Owned>(
     expected: kind.expected,
     accepts: accepts(_, kind),
     if_absent,
+    is_secret,
   })
 }
 

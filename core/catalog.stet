@@ -9,12 +9,20 @@ pub data Declaration {
   expected: Text,
   accepts: fn(Str) -> Bool,
   if_absent: Absence,
+  is_secret: Bool,
+}
+
+// Returns what a report may show of one of this setting's values, which is none for a secret.
+pub fn Declaration.disclose(self, value: Str) -> Text? {
+  claim result == if @is_secret { none } else { some(value) }
+
+  if @is_secret { none } else { value }
 }
 
 // What happens when no source mentions a setting.
 pub type Absence = required | optional | default(Text)
 
-// Why a declaration was refused.
+// Why a declaration was refused. It never holds the default, which may be a secret.
 pub type Refusal =
   | invalid_key(key: Text)
   | collision(key: Text, setting: Text, earlier_setting: Text)

@@ -57,7 +57,8 @@ fn judge(declaration: Declaration, source: Str, entries: [Entry]) -> Decision {
   }
 
   if declaration.accepts(first.value) { return :read(:given(origin, first.value)) }
-  :refused(:malformed(declaration.names.key, origin, declaration.expected, first.value))
+  shown = declaration.disclose(first.value)
+  :refused(:malformed(declaration.names.key, origin, declaration.expected, shown))
 }
 
 fn warnings_about(source: Source, catalog: Catalog) -> List<Warning> {

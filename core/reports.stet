@@ -6,7 +6,8 @@ import ./sources { Origin }
 // Why a setting has no value. `setting` is its key, and `variable` its environment variable.
 pub type Problem =
   | missing(setting: Text, variable: Text?)
-  | malformed(setting: Text, origin: Origin, expected: Text, value: Text)
+  // The value is none if the setting is secret.
+  | malformed(setting: Text, origin: Origin, expected: Text, value: Text?)
   | conflict(setting: Text, first: Origin, second: Origin)
 
 // A warning never holds a value, since a misspelt key may be a secret's.
@@ -22,7 +23,9 @@ pub Problem is Shown {
   fn text(self) -> Text {
     match self {
       :missing(setting, variable) => "{either(setting, variable)} is required, but isn't set"
-      :malformed(_, origin, expected, value) =>
+      :malformed(_, origin, expected, none) =>
+        "{origin.key} in {quote(origin.source)} must be {expected} (its value is secret)"
+      :malformed(_, origin, expected, some(value)) =>
         "{origin.key} in {quote(origin.source)} must be {expected}, but is {quote(value)}"
       :conflict(_, first, second) if first.key == second.key =>
         "{first.key} has different values in {quote(first.source)}"

@@ -33,7 +33,7 @@ test "a malformed or empty value doesn't fall back to a lower source or the defa
   bad = each("8o", "")
   sources = [Source("flags", [("port", bad)]), Source("file", [("port", "2")])]
   expect load_error(schema, sources)?.problems
-    == [:malformed("port", Origin { source: "flags", key: "port" }, "an integer", bad)]
+    == [:malformed("port", Origin { source: "flags", key: "port" }, "an integer", "{bad}")]
 }
 
 test "what an outranked source says isn't judged" {
