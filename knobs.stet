@@ -9,6 +9,7 @@ import ./core/loading { Loaded, Reading }
 import ./core/naming { Names, Scope }
 import ./core/reports
 import ./core/sources
+import ./core/summary
 import ./kinds { Kind }
 
 pub type Source = sources.Source
@@ -155,4 +156,11 @@ pub fn Values.get<T: Owned>(self, setting: Setting<T>) -> T {
 
   setting.reader(@readings[setting.position].written())
     else panic("the setting belongs to another schema")
+}
+
+// Returns a line for each setting, with its value and where that came from. Secrets are left out.
+pub fn Values.summary(self) -> Text {
+  List
+    .filled_by(@readings.size, at => summary.line(@catalog.declarations[at], @readings[at]))
+    .join("\n")
 }

@@ -19,6 +19,11 @@ pub fn Declaration.disclose(self, value: Str) -> Text? {
   if @is_secret { none } else { value }
 }
 
+// Returns one of this setting's values as a report prints it.
+pub fn Declaration.show(self, value: Str) -> Text {
+  if @disclose(value) is some(text) { quote(text) } else { "<secret>" }
+}
+
 // What happens when no source mentions a setting.
 pub type Absence = required | optional | default(Text)
 
