@@ -7,6 +7,7 @@ must only panic explicitly
 import ./core/catalog { Absence, Catalog, Declaration }
 import ./core/loading { Loaded, Reading }
 import ./core/naming { Names, Scope }
+import ./core/reference
 import ./core/reports
 import ./core/sources
 import ./core/summary
@@ -129,6 +130,9 @@ fn read_present<T: Owned>(written: Str?, kind: Kind<T>) -> T? { kind.parse(try w
 fn read_optional<T: Owned>(written: Str?, kind: Kind<T>) -> T?? {
   if written is some(text) { some(some(try kind.parse(text))) } else { some(none) }
 }
+
+// Documents every setting, with each key that it can be read from. Secret defaults are left out.
+pub fn Schema.reference(self) -> Text { reference.text(@catalog) }
 
 // Makes a source from the names and values of a process's environment. Most of those belong to
 // other programs, so it keeps only the ones that begin with the schema's variable prefix. With no
