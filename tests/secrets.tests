@@ -38,3 +38,24 @@ test "a secret's refused default isn't shown" {
     secret: true,
   ) fails :invalid_default("pin", "an integer")
 }
+
+// Returns all that the package can be made to print, with `secret` as a default, as a value under
+// each of a setting's names, and as the value of a misspelt key.
+fn every_report(secret: Str) -> List<Text> {
+  var schema = Schema.new("X_")
+  _ = schema.add("password", kinds.text(), "", default: secret, secret: true, aliases: ["pass"])
+  var reports = [schema.reference(), schema.load([]).summary()].list()
+  for key in ["password", "pass", "X_PASSWORD", "X_PASS", "X_PASWORD"] {
+    values = schema.load([schema.environment([(key, secret)]), Source("file", [(key, secret)])])
+    reports.push(values.summary())
+    reports.append(values.warnings.map(warning => "{warning}"))
+  }
+
+  _ = schema.add("pin", kinds.list(kinds.integer()), "", secret: true)
+  pairs: List<(Text, Text)> = [("pin", "1,x{secret}"), ("pass", secret), ("password", "{secret}!")]
+  reports + [error_text(schema, [Source("file", pairs)])]
+}
+
+test "no report depends on a secret's text, or even its length" (secret: Text) {
+  expect every_report(secret) == every_report("hunter2")
+}
