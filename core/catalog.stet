@@ -12,6 +12,10 @@ pub data Declaration {
   is_secret: Bool,
 }
 
+pub fn Declaration.has_valid_default(self) -> Bool {
+  if @if_absent is :default(text) { @accepts(text) } else { true }
+}
+
 // Returns what a report may show of one of this setting's values, which is none for a secret.
 pub fn Declaration.disclose(self, value: Str) -> Text? {
   claim result == if @is_secret { none } else { some(value) }
@@ -49,14 +53,37 @@ pub type Catalog {
   // For each key that can be read, the position of its declaration.
   positions: Map<Text, Size> = Map(),
 }
+  claim every key, at in @positions { at < @declarations.size and @declarations[at].names.has(key) }
+
+  // A key has one position, so no key means two settings.
+  claim every at, declaration in @declarations {
+    every key: Text {
+      if declaration.names.has(key) { @positions.get(key) == at }
+    }
+  }
+
+  claim every declaration in @declarations { declaration.has_valid_default() }
 
 pub fn Catalog.new() -> Catalog { Catalog {} }
 
 // Returns the declaration that reads this key, if there is one.
-pub fn Catalog.owner(self, key: Str) -> read Declaration? { @declarations[try @positions.get(key)] }
+pub fn Catalog.owner(self, key: Str) -> read Declaration? {
+  claim (result is not none) == @declarations.any(declaration => declaration.names.has(key))
+  claim if result is some(owner) { owner.names.has(key) }
+
+  @declarations[try @positions.get(key)]
+}
 
 // Returns the new declaration's position. A refusal changes nothing.
 pub fn Catalog.add(edit self, take declaration: Declaration) -> Size fails Refusal {
+  claim succeeds == (old self).can_add(old declaration)
+  claim if succeeds {
+    result == old @declarations.size
+      and identical(@declarations, old @declarations + [old declaration])
+  } else {
+    identical(self, old self)
+  }
+
   setting = declaration.names.key
   keys = declaration.names.all()
   for key in keys {
@@ -65,18 +92,34 @@ pub fn Catalog.add(edit self, take declaration: Declaration) -> Size fails Refus
   }
 
   if declaration.names.aliases.has(setting) { fail :collision(setting, setting, setting) }
-  if declaration.if_absent is :default(text) and not declaration.accepts(text) {
-    fail :invalid_default(setting, declaration.expected)
-  }
+  if not declaration.has_valid_default() { fail :invalid_default(setting, declaration.expected) }
 
   position = @declarations.size
-  for key in keys { @positions[key] = position }
+  assign(edit @positions, keys, position)
   @declarations.push(declaration)
   position
+}
+
+fn assign(edit positions: Map<Text, Size>, keys: [Text], position: Size) {
+  claim every key: Text {
+    positions.get(key) == if keys.has(key) { some(position) } else { (old positions).get(key) }
+  }
+
+  for key in keys { positions[key] = position }
 }
 
 // Reports print declared keys without quotes, so a reader has to be able to see where one ends.
 fn is_valid_key(key: Str) -> Bool {
   key.split('.').all(part => not part.is_empty())
     and key.char_list().all(c => not c.is_space() and not c.is_unsafe_to_print())
+}
+
+spec fn Catalog.can_add(self, declaration: Declaration) -> Bool {
+  declaration.has_valid_default()
+    and not declaration.names.aliases.has(declaration.names.key)
+    and every key: Text {
+      if declaration.names.has(key) {
+        is_valid_key(key) and every other in @declarations { not other.names.has(key) }
+      }
+    }
 }

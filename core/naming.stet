@@ -51,8 +51,14 @@ pub fn Names.new(key: Str, old_keys: [Text], variable_prefix: Str?) -> Names {
   Names { key, variable, aliases: aliases.keys() }
 }
 
+pub spec fn Names.has(self, key: Text) -> Bool {
+  key == @key or @variable == key or @aliases.has(key)
+}
+
 // Returns every key that the setting is read from.
 pub fn Names.all(self) -> List<Text> {
+  claim every key: Text { result.has(key) == @has(key) }
+
   if @variable is some(variable) { [@key, variable] + @aliases } else { [@key] + @aliases }
 }
 

@@ -11,6 +11,11 @@ pub type Source {
 
 // `name` is how reports refer to the source, as in "environment" or "shop.conf".
 pub fn Source.new(name: Str, pairs: [(Text, Text)]) -> Source {
+  claim result.name == name and not result.has_foreign_keys
+  claim every key: Text {
+    every value: Text { result.says(key, value) == pairs.has((key, value)) }
+  }
+
   var values = Map<Text, List<Text>>()
   for (key, value) in pairs { values.get_or_insert(key, []).push(value) }
   Source { name, values }
@@ -18,6 +23,12 @@ pub fn Source.new(name: Str, pairs: [(Text, Text)]) -> Source {
 
 // Takes the variables that begin with `prefix`. If it's empty, that's all of them.
 pub fn environment(variables: [(Text, Text)], prefix: Str) -> Source {
+  claim every key: Text {
+    every value: Text {
+      result.says(key, value) == (key.starts_with(prefix) and variables.has((key, value)))
+    }
+  }
+
   ours = variables.filter(((name, _)) => name.starts_with(prefix))
   Source { ..Source.new("environment", ours), has_foreign_keys: prefix.is_empty() }
 }
@@ -32,6 +43,10 @@ internal data Entry { key: Text, value: Text }
 
 // Returns all that the source says under any of these keys.
 internal fn Source.entries_for(self, keys: [Text]) -> List<Entry> {
+  claim every entry: Entry {
+    result.has(entry) == (keys.has(entry.key) and @says(entry.key, entry.value))
+  }
+
   var entries = List<Entry>()
   for key in keys {
     values = @values.get(key) else continue
@@ -39,4 +54,8 @@ internal fn Source.entries_for(self, keys: [Text]) -> List<Entry> {
   }
 
   entries
+}
+
+pub spec fn Source.says(self, key: Text, value: Text) -> Bool {
+  @values.get(key) is some(values) and values.has(value)
 }
