@@ -2,6 +2,7 @@
 
 import ./catalog { Catalog, Declaration }
 import ./reports { LoadError, Problem, Warning }
+import ./rules
 import ./sources { Entry, Origin, Source }
 
 // The text that a setting's value is parsed from.
@@ -18,8 +19,27 @@ pub fn Reading.written(self) -> Str? {
 pub data Loaded { readings: List<Reading>, warnings: List<Warning> }
 
 pub fn load(catalog: Catalog, sources: [Source]) -> Loaded fails LoadError {
+  spec decisions = catalog.declarations.map(declaration => decide(declaration, sources))
+
+  claim fails == decisions.any(decision => decision is :refused(_))
+  claim if succeeds {
+    result.readings.size == decisions.size and every at, reading in result.readings {
+      rules.is_right(:read(reading), catalog.declarations[at], sources)
+    }
+  }
+
+  claim if fails LoadError(error) {
+    error.problems == decisions.filter_map(decision => decision.problem())
+  }
+
   var readings = List<Reading>(), problems = List<Problem>()
-  for declaration in catalog.declarations {
+  for at, declaration in catalog.declarations {
+    invariant if problems.is_empty() {
+      readings.size == at and every done, reading in readings {
+        rules.is_right(:read(reading), catalog.declarations[done], sources)
+      }
+    }
+
     match decide(declaration, sources) {
       :read(reading) => readings.push(reading)
       :refused(problem) => problems.push(problem)
@@ -31,9 +51,15 @@ pub fn load(catalog: Catalog, sources: [Source]) -> Loaded fails LoadError {
   Loaded { readings, warnings }
 }
 
-type Decision = read(Reading) | refused(Problem)
+pub type Decision = read(Reading) | refused(Problem)
+
+fn Decision.problem(self) -> Problem? {
+  if self is :refused(problem) { problem } else { none }
+}
 
 fn decide(declaration: Declaration, sources: [Source]) -> Decision {
+  claim rules.is_right(result, declaration, sources)
+
   for source in sources {
     entries = source.entries_for(declaration.names.all())
     if not entries.is_empty() { return judge(declaration, source.name, entries) }
