@@ -32,6 +32,9 @@ pub fn load(catalog: Catalog, sources: [Source]) -> Loaded fails LoadError {
     error.problems == decisions.filter_map(decision => decision.problem())
   }
 
+  claim if succeeds { result.warnings == all_warnings(catalog, sources) }
+  claim if fails LoadError(error) { error.warnings == all_warnings(catalog, sources) }
+
   var readings = List<Reading>(), problems = List<Problem>()
   for at, declaration in catalog.declarations {
     invariant if problems.is_empty() {
@@ -46,7 +49,7 @@ pub fn load(catalog: Catalog, sources: [Source]) -> Loaded fails LoadError {
     }
   }
 
-  warnings = sources.flat_map(source => warnings_about(source, catalog))
+  warnings = all_warnings(catalog, sources)
   if not problems.is_empty() { fail LoadError { problems, warnings } }
   Loaded { readings, warnings }
 }
@@ -59,6 +62,7 @@ fn Decision.problem(self) -> Problem? {
 
 fn decide(declaration: Declaration, sources: [Source]) -> Decision {
   claim rules.is_right(result, declaration, sources)
+  claim if result is :refused(:malformed(_, _, _, some(_))) { not declaration.is_secret }
 
   for source in sources {
     entries = source.entries_for(declaration.names.all())
@@ -87,11 +91,36 @@ fn judge(declaration: Declaration, source: Str, entries: [Entry]) -> Decision {
   :refused(:malformed(declaration.names.key, origin, declaration.expected, shown))
 }
 
-fn warnings_about(source: Source, catalog: Catalog) -> List<Warning> {
-  source.keys().filter_map(key => warning_about(key, source, catalog))
+fn all_warnings(catalog: Catalog, sources: [Source]) -> List<Warning> {
+  claim every warning: Warning {
+    result.has(warning) == any source in sources {
+      any key in source.keys() { warning_about(key, source, catalog) == warning }
+    }
+  }
+
+  sources.flat_map(source => source.keys().filter_map(key => warning_about(key, source, catalog)))
 }
 
 fn warning_about(key: Str, source: Source, catalog: Catalog) -> Warning? {
+  spec is_declared = any declaration in catalog.declarations { declaration.names.has(key) }
+  spec is_old = any declaration in catalog.declarations { declaration.names.aliases.has(key) }
+
+  claim (result is some(:unknown_key(_))) == (not is_declared and not source.has_foreign_keys)
+  claim (result is some(:deprecated_key(_, _, _))) == is_old
+
+  // All that a warning holds is a source's name and some keys, so it can't give away a value.
+  claim if result is some(:unknown_key(origin)) {
+    origin.source == source.name and origin.key == key
+  }
+
+  claim if result is some(:deprecated_key(origin, setting, variable)) {
+    origin.source == source.name and origin.key == key and any declaration in catalog.declarations {
+      declaration.names.aliases.has(key)
+        and setting == declaration.names.key
+        and variable == declaration.names.variable
+    }
+  }
+
   origin = Origin { source: source.name, key }
   names = catalog.owner(key)?.names else {
     return if source.has_foreign_keys { none } else { :unknown_key(origin) }

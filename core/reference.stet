@@ -37,3 +37,11 @@ fn details(declaration: Declaration) -> Text {
 }
 
 fn columns(word: Str) -> F64 { F64(unicode.display_width(word)) }
+
+// A secret's entry is the same whatever its default is.
+pub proof fn ignores_secrets(declaration: Declaration, one: Text, other: Text) {
+  require declaration.is_secret
+
+  claim entry(Declaration { ..declaration, if_absent: :default(one) })
+    == entry(Declaration { ..declaration, if_absent: :default(other) })
+}

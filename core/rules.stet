@@ -28,7 +28,9 @@ pub spec fn mentions(source: Source, declaration: Declaration) -> Bool {
 
 pub spec fn follows_absence(decision: Decision, declaration: Declaration) -> Bool {
   match declaration.if_absent {
-    :required => decision is :refused(:missing(setting, _)) and setting == declaration.names.key
+    :required => decision is :refused(:missing(setting, variable))
+      and setting == declaration.names.key
+      and variable == declaration.names.variable
     :optional => decision is :read(:unset)
     :default(text) => decision is :read(:default(used)) and used == text
   }
@@ -45,9 +47,12 @@ pub spec fn follows_source(decision: Decision, declaration: Declaration, source:
           if declaration.names.has(key) and source.says(key, value) { value == text }
         }
       }
-    :refused(:malformed(setting, origin, _, _)) => setting == declaration.names.key
+    :refused(:malformed(setting, origin, expected, shown)) => setting == declaration.names.key
+      and expected == declaration.expected
       and any text: Text {
-        gives(source, declaration, origin, text) and not declaration.accepts(text)
+        gives(source, declaration, origin, text)
+          and not declaration.accepts(text)
+          and (if declaration.is_secret { shown is none } else { shown == text })
       }
     :refused(:conflict(setting, first, second)) => setting == declaration.names.key
       and any one: Text {

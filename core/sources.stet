@@ -37,7 +37,15 @@ pub fn environment(variables: [(Text, Text)], prefix: Str) -> Source {
 pub data Origin { source: Text, key: Text }
 
 // Returns each key once, in the order that they were given.
-internal fn Source.keys(self) -> List<Text> { @values.keys() }
+internal fn Source.keys(self) -> List<Text> {
+  claim every key: Text {
+    every value: Text {
+      if @says(key, value) { result.has(key) }
+    }
+  }
+
+  @values.keys()
+}
 
 internal data Entry { key: Text, value: Text }
 

@@ -3,6 +3,7 @@
 import ./catalog { Declaration }
 import ./loading { Reading }
 import ./quoting { quote }
+import ./sources { Origin }
 
 // Returns one line, with no line break.
 pub fn line(declaration: Declaration, reading: Reading) -> Text {
@@ -13,4 +14,13 @@ pub fn line(declaration: Declaration, reading: Reading) -> Text {
     :default(text) => "{key} = {declaration.show(text)} (default)"
     :unset => "{key} isn't set"
   }
+}
+
+// A secret's line is the same whatever its value is, so it doesn't even give away the length.
+pub proof fn ignores_secrets(declaration: Declaration, origin: Origin, one: Text, other: Text) {
+  require declaration.is_secret
+
+  claim line(declaration, :given(origin, one)) == line(declaration, :given(origin, other))
+  claim line(Declaration { ..declaration, if_absent: :default(one) }, :default(one))
+    == line(Declaration { ..declaration, if_absent: :default(other) }, :default(other))
 }
