@@ -3,6 +3,7 @@
 import unicode
 import unicode/wrapping
 import ./catalog { Catalog, Declaration }
+import ./joining { joined }
 
 const indent = "    "
 
@@ -10,15 +11,30 @@ const indent = "    "
 const description_width = 76.0
 
 // Has an entry for each setting, in the order that they were declared.
-pub fn text(catalog: Catalog) -> Text { catalog.declarations.map(entry).join("\n\n") }
+pub fn text(catalog: Catalog) -> Text {
+  claim every declaration in catalog.declarations {
+    every key: Text {
+      if declaration.names.has(key) { result.contains(key) }
+    }
+  }
+
+  joined(catalog.declarations.map(entry), "\n\n")
+}
 
 fn entry(declaration: Declaration) -> Text {
+  claim every key: Text {
+    if declaration.names.has(key) { result.contains(key) }
+  }
+
   names = declaration.names
-  var out = names.key
-  if names.variable is some(variable) { out.add(", {variable}") }
-  out.add(details(declaration))
-  if not names.aliases.is_empty() { out.add("\n{indent}Deprecated: {names.aliases.join(", ")}") }
-  out
+  heading = if names.variable is some(variable) {
+    joined([names.key, variable], ", ")
+  } else {
+    names.key
+  }
+
+  label = if names.aliases.is_empty() { "" } else { "\n{indent}Deprecated: " }
+  joined([heading, details(declaration), label, joined(names.aliases, ", ")], "")
 }
 
 // Returns the lines below the heading, each with a line break before it.
