@@ -3,7 +3,6 @@
 import unicode
 import unicode/wrapping
 import ./catalog { Catalog, Declaration }
-import ./joining { joined }
 
 const indent = "    "
 
@@ -18,7 +17,7 @@ pub fn text(catalog: Catalog) -> Text {
     }
   }
 
-  joined(catalog.declarations.map(entry), "\n\n")
+  catalog.declarations.map(entry).join("\n\n")
 }
 
 fn entry(declaration: Declaration) -> Text {
@@ -27,14 +26,11 @@ fn entry(declaration: Declaration) -> Text {
   }
 
   names = declaration.names
-  heading = if names.variable is some(variable) {
-    joined([names.key, variable], ", ")
-  } else {
-    names.key
-  }
-
-  label = if names.aliases.is_empty() { "" } else { "\n{indent}Deprecated: " }
-  joined([heading, details(declaration), label, joined(names.aliases, ", ")], "")
+  var out = names.key
+  if names.variable is some(variable) { out.add(", {variable}") }
+  out.add(details(declaration))
+  if not names.aliases.is_empty() { out.add("\n{indent}Deprecated: {names.aliases.join(", ")}") }
+  out
 }
 
 // Returns the lines below the heading, each with a line break before it.
