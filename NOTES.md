@@ -19,3 +19,21 @@
 5. Nothing that I set is silently ignored: every unknown key and every old name draws a warning.
 6. No key means two settings.
 7. Every key that can be read is in the reference text.
+
+## Other rules
+- Keys are case-sensitive. A declared key can't have whitespace, a control character or an empty part
+  between dots. A source's keys can be anything.
+- A variable's name is the prefix, and then the key in upper case with `_` for each ASCII punctuation
+  mark. So with a prefix, `db.host` and `db_host` collide. Any source may use either spelling.
+- The environment's variables that lack the prefix are never read, even if one is spelled like a key
+  or an alias. To keep reading such a variable, pass it in a plain source.
+- An outranked source's values aren't parsed, but its unknown keys and aliases still draw warnings.
+- An alias that's the setting's own key is a collision. One that's listed twice is accepted, and so
+  is one that has the setting's own variable, which doesn't become deprecated.
+- Two values in one source are compared as text, so `1` and `01` conflict.
+- A setting has at most one problem. Problems, the summary and the reference are in the order of
+  declaration. Warnings are by source, and then in the order of its keys, with one for each key.
+- The built-in kinds, apart from `text`, ignore spaces around a value. A list's items are trimmed, and
+  can't be empty or hold a comma. Blank text is the empty list.
+- The summary shows a value as it was written, and says whether a secret is set and by which source.
+- If a group's function fails, the settings that it had already added stay declared.

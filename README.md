@@ -1,3 +1,115 @@
 # knobs
 
-Typed, self-documenting settings for Stet programs. SPEC.md says what it's for.
+Typed, self-documenting settings for Stet programs. Declare each setting once, and that declaration
+both reads it from your sources of text keys and values, and documents it. The package only
+computes: you read the environment or the file, so it needs no grants.
+
+Add it with `stet add PATH/TO/knobs acme/knobs`.
+
+```stet
+import acme/knobs { Schema, Source }
+import acme/knobs/kinds
+
+fn main() -> u8 {
+  var schema = Schema.new(variable_prefix: "SHOP_")
+  port = schema.add("port", kinds.integer(1, 65535), "Where to listen.", default: "80")
+  _ = schema.group("db", (edit db) => {
+    db.add("password", kinds.text(), "The database's password.", secret: true, aliases: ["pass"])
+  })
+
+  // The highest-ranking source comes first.
+  values = schema.load([
+    schema.environment([("SHOP_PORT", "9000"), ("HOME", "/home/shop")]),
+    Source("shop.conf", [("port", "8080"), ("db.pass", "hunter2"), ("colour", "red")]),
+  ]) catch error {
+    Console.print("{error}")  // This has every problem, and the warnings.
+    return 2
+  }
+
+  for warning in values.warnings { Console.print("warning: {warning}") }
+  Console.print(values.summary())
+  Console.print("The next port is {values.get(port) + 1}.\n")
+  Console.print(schema.reference())
+  0
+}
+```
+```text
+warning: db.pass in "shop.conf" is deprecated; use db.password (or SHOP_DB_PASSWORD)
+warning: unknown key "colour" in "shop.conf"
+port = "9000" (SHOP_PORT in "environment")
+db.password = <secret> (db.pass in "shop.conf")
+The next port is 9001.
+
+port, SHOP_PORT
+    Where to listen.
+    Type: an integer from 1 to 65535
+    Default: "80"
+
+db.password, SHOP_DB_PASSWORD
+    The database's password.
+    Type: text
+    Required
+    Secret: its value is left out of reports
+    Deprecated: db.pass, SHOP_DB_PASS
+```
+
+demo/main.stet reads a real environment and a file, and has a custom type:
+
+    stet build demo/main.stet -o tmp/demo
+    SHOP_DB_PASSWORD=swordfish tmp/demo demo/shop.conf
+    tmp/demo --help
+
+## The calls
+
+| Call | What it does |
+|-|-|
+| `Schema.new(variable_prefix)` | Starts a schema. With the prefix `SHOP_`, `db.host` can also be written `SHOP_DB_HOST`. With none, there are only the keys. |
+| `schema.add(key, kind, description, default, secret, aliases, moved_from)` | Returns a `Setting<T>`. With no `default` it's required. A default is text, as a source would write it. |
+| `schema.add_optional(key, kind, description, secret, aliases, moved_from)` | Returns a `Setting<T?>`, which is none if no source mentions it. |
+| `schema.group(prefix, declare, aliases)` | Puts what `declare` adds under `prefix.`, and returns what it returns. Groups nest, and one function can serve several prefixes. |
+| `Source(name, pairs)` | Makes a source. |
+| `schema.environment(pairs)` | Makes a source from just the variables that begin with the prefix. With no prefix it takes them all, and flags none as unknown. |
+| `schema.load(sources)` | Returns `Values`, or fails with a `LoadError` that has `problems` and `warnings`. |
+| `values.get(setting)` | Returns the typed value, parsing it on each call. It panics if the setting wasn't in the schema that was loaded, which `values.has(setting)` tests. |
+| `values.warnings`, `values.summary()` | The unknown and deprecated keys, and each value with its origin. |
+| `schema.reference()` | The reference text. |
+
+`aliases` are old names within the same group, and `moved_from` are old keys in full. Declaring fails
+with a `Refusal` if a key, an alias or a variable is already taken, if a key is invalid, or if the
+default doesn't parse.
+
+| Kind | Value | Written as |
+|-|-|-|
+| `text()` | `Text` | anything, taken exactly |
+| `boolean()` | `Bool` | `true`, `yes`, `on`, `1`, or `false`, `no`, `off`, `0` |
+| `integer(min, max)` | `Int` | `-12` |
+| `number(min, max)` | `F64` | `0.25`, `1e-3`, but not `inf` or `nan` |
+| `duration(min, max)` | `Duration` | `250ms`, `1h30m`. `min` is `0s` unless you say otherwise |
+| `choice(Level.all)` | one of the options | as it prints |
+| `list(kind)` | `List<T>` | `a, b, c` |
+| `custom(expected, parse)` | your own T | whatever your `fn(Str) -> T?` accepts |
+
+Limits are optional and inclusive. `get` returns a secret as a plain value, so from there on it's
+yours to protect. Keys, descriptions and what a kind expects, such as a choice's options, are public.
+
+## What's proved
+
+These are proved of core/, which holds the declarations and does the loading:
+
+- The highest-ranking source that mentions a setting, by any of its names, decides it. If that value
+  is malformed, or the source gives two, it's a problem. The default is used only if no source
+  mentions the setting.
+- Loading fails just when some setting has a problem, and then lists each such setting.
+- Every unknown key draws a warning, apart from an environment's as described above, and so does
+  every alias that's used. No other key does. A warning holds only keys and a source's name.
+- A problem doesn't hold a secret setting's value. A secret's line in the summary and its entry in
+  the reference are the same whatever its value or default is.
+- No key belongs to two settings. A declaration is refused only for the reasons above, and a refusal
+  changes nothing.
+- Every key that can be read occurs in the reference text.
+
+These are only tested, by examples and against a plain model: passing a declaration to core/, with
+its `secret` flag and the keys that groups, aliases and variables give it; the kinds, and turning the
+deciding text into a typed value in `get`; which keys are valid; the wording and layout of reports,
+including that each key stands as a word of its own in the reference, and that outside text is
+escaped.

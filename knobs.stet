@@ -1,4 +1,5 @@
-// Typed, self-documenting settings.
+// Typed, self-documenting settings. Declare each one in a Schema, which then both loads it from
+// ranked sources of text and documents it. The types that a setting can have are in knobs/kinds.
 
 pub module
 
@@ -147,7 +148,8 @@ pub fn Schema.load(self, ranked: [Source]) -> Values fails LoadError {
   Values { catalog: @catalog, readings, warnings }
 }
 
-// Returns whether the schema that was loaded had declared this setting by then.
+// Returns whether the schema that was loaded had declared this setting by then. One from another
+// schema counts only if it has the same key, kind and position.
 pub fn Values.has<T: Owned>(self, setting: Setting<T>) -> Bool {
   @catalog.declarations.get(setting.position) is some(declaration)
     and declaration.names.key == setting.key
