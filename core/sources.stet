@@ -8,6 +8,7 @@ pub type Source {
   // Whether other programs' keys are mixed in with no way to tell which, so that none is "unknown".
   internal readonly has_foreign_keys: Bool = false,
 }
+  claim every _, given in @values { given.size > 0 }
 
 // `name` is how reports refer to the source, as in "environment" or "shop.conf".
 pub fn Source.new(name: Str, pairs: [(Text, Text)]) -> Source {
@@ -23,6 +24,7 @@ pub fn Source.new(name: Str, pairs: [(Text, Text)]) -> Source {
 
 // Takes the variables that begin with `prefix`. If it's empty, that's all of them.
 pub fn environment(variables: [(Text, Text)], prefix: Str) -> Source {
+  claim result.has_foreign_keys == prefix.is_empty()
   claim every key: Text {
     every value: Text {
       result.says(key, value) == (key.starts_with(prefix) and variables.has((key, value)))
@@ -39,9 +41,7 @@ pub data Origin { source: Text, key: Text }
 // Returns each key once, in the order that they were given.
 internal fn Source.keys(self) -> List<Text> {
   claim every key: Text {
-    every value: Text {
-      if @says(key, value) { result.has(key) }
-    }
+    result.has(key) == any value: Text { @says(key, value) }
   }
 
   @values.keys()

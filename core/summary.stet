@@ -20,7 +20,10 @@ pub fn line(declaration: Declaration, reading: Reading) -> Text {
 pub proof fn ignores_secrets(declaration: Declaration, origin: Origin, one: Text, other: Text) {
   require declaration.is_secret
 
+  spec with_one = Declaration { ..declaration, if_absent: :default(one) }
+  spec with_other = Declaration { ..declaration, if_absent: :default(other) }
+
   claim line(declaration, :given(origin, one)) == line(declaration, :given(origin, other))
-  claim line(Declaration { ..declaration, if_absent: :default(one) }, :default(one))
-    == line(Declaration { ..declaration, if_absent: :default(other) }, :default(other))
+  claim line(with_one, :given(origin, one)) == line(with_other, :given(origin, other))
+  claim line(with_one, :default(one)) == line(with_other, :default(other))
 }
