@@ -148,20 +148,23 @@ pub fn Schema.load(self, ranked: [Source]) -> Values fails LoadError {
   Values { catalog: @catalog, readings, warnings }
 }
 
-// Returns whether the schema that was loaded had declared this setting by then. One from another
-// schema counts only if it has the same key, kind and position.
-pub fn Values.has<T: Owned>(self, setting: Setting<T>) -> Bool {
-  @catalog.declarations.get(setting.position) is some(declaration)
-    and declaration.names.key == setting.key
-    and declaration.expected == setting.expected
-}
+// Returns whether `get` has a value for this setting. It does for each one that the loaded schema
+// had declared by then. One from another schema counts only if it has the same key, kind and
+// position, and can read what was loaded.
+pub fn Values.has<T: Owned>(self, setting: Setting<T>) -> Bool { @find(setting) is not none }
 
 // Returns a setting's value. Each call parses it again, so keep the result if it's used often.
 pub fn Values.get<T: Owned>(self, setting: Setting<T>) -> T {
-  require @has(setting)
+  @find(setting) else panic("the setting wasn't in the schema that was loaded")
+}
+
+fn Values.find<T: Owned>(self, setting: Setting<T>) -> T? {
+  declaration = try @catalog.declarations.get(setting.position)
+  if declaration.names.key != setting.key or declaration.expected != setting.expected {
+    return none
+  }
 
   setting.reader(@readings[setting.position].written())
-    else panic("the setting belongs to another schema")
 }
 
 // Returns a line for each setting, with its value and where that came from. Secrets are left out.

@@ -74,3 +74,17 @@ test "values know only the settings that were declared when they were loaded" {
   expect not values.has(other.add("size", kinds.integer(), ""))
   expect not values.has(retyped.add("port", kinds.text(), ""))
 }
+
+fn parse_even(written: Str) -> Int? {
+  number = try written.to_int()
+  if number % 2 == 0 { number } else { none }
+}
+
+test "another schema's setting doesn't count if `get` would have no value for it" {
+  var schema = Schema.new(), other = Schema.new()
+  _ = schema.add_optional("port", kinds.integer(), "")
+  _ = schema.add("size", kinds.integer(), "", default: "1")
+  values = schema.load([])
+  expect not values.has(other.add("port", kinds.integer(), ""))
+  expect not values.has(other.add("size", kinds.custom("an integer", parse_even), ""))
+}
