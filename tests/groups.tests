@@ -39,6 +39,20 @@ test "a renamed group answers to its old name, along with its settings' old name
   ]
 }
 
+test "any name of an outer group goes with any of an inner group, and any of a setting" {
+  var schema = Schema.new()
+  size = schema.group("db", aliases: ["sql", "pg"], declare: (edit db) => {
+    db.group("pool", aliases: ["queue", "line"], declare: (edit pool) => {
+      pool.add("size", kinds.integer(), "", aliases: ["max", "count"])
+    })
+  })
+
+  key = "{each("db", "sql", "pg")}.{each("pool", "queue", "line")}.{each("size", "max", "count")}"
+  values = schema.load([Source("file", [(key, "9")])])
+  expect values.get(size) == 9
+  expect values.warnings.size == if key == "db.pool.size" { 0 } else { 1 }
+}
+
 test "an alias stays inside its group, unless the setting moved" {
   var schema = Schema.new()
   host = schema.group("db", (edit db) => {

@@ -59,3 +59,20 @@ fn every_report(secret: Str) -> List<Text> {
 test "no report depends on a secret's text, or even its length" (secret: Text) {
   expect every_report(secret) == every_report("hunter2")
 }
+
+test "a secret stays hidden, and keeps its spaces, under whichever name it's given" {
+  var schema = Schema.new("X_")
+  (password, token) = schema.group(
+    "db",
+    aliases: ["sql"],
+    declare: (edit db) => (
+      db.add("password", kinds.text(), "", "hunter2", secret: true, moved_from: ["pw"]),
+      db.add_optional("token", kinds.text(), "", secret: true, moved_from: ["tk"]),
+    ),
+  )
+
+  (one, other) = each(("db.password", "db.token"), ("sql.password", "X_SQL_TOKEN"), ("pw", "tk"))
+  values = schema.load([Source("file", [("{one}", " hunter3 "), ("{other}", " hunter4 ")])])
+  expect values.get(password) == " hunter3 " and values.get(token) == " hunter4 "
+  expect not values.summary().contains("hunter") and not schema.reference().contains("hunter")
+}
