@@ -1,133 +1,324 @@
-// Compares the package with a plain reading of the spec. There are few keys and values, so that
-// declarations often collide and sources often overlap.
+// Compares the package with a plain reading of the spec. There are few names and values, so that
+// declarations often collide and sources often overlap. The model calls none of the package's code.
 
-import knobs { Schema, Setting, Source }
-import knobs/kinds
-import ./helpers { load_error }
+import knobs { Origin, Problem, Schema, Setting, Source, Warning }
+import knobs/kinds { Kind }
+import ./helpers { error_text, load_error }
 
-type Name = a | b | c | d
-
-table Value | written: Str | number: Int? {
-  one       | "1"          | 1
-  two       | "2"          | 2
-  bad       | "x"          | none
-  empty     | ""           | none
+// The last two can share a variable with other keys, and A can be its own variable.
+table Name | in_key: Str | in_variable: Str {
+  a        | "a"         | "A"
+  b        | "b"         | "B"
+  c        | "c"         | "C"
+  d        | "d2"        | "D2"
+  e        | "é"         | "é"
+  hyphened | "a-b"       | "A_B"
+  capital  | "A"         | "A"
 }
 
-data Draft { name: Name, alias: Name?, is_grouped: Bool, default: Value?, is_secret: Bool }
-data Line { name: Name, is_grouped: Bool, is_variable: Bool, value: Value }
+// A stand-in is valid just when its value is, and no two are the same.
+table Value | written: Str | stand_in: Str | is_valid: Bool {
+  one       | "1"          | "hunter2"     | true
+  two       | "2"          | "swordfish"   | true
+  padded    | " 1 "        | "3"           | true
+  bad       | "?"          | "what?"       | false
+  empty     | ""           | "??"          | false
+}
 
-fn spelled(name: Name, is_grouped: Bool, is_variable: Bool) -> Text {
-  if is_variable {
-    "X_{if is_grouped { "G_" } else { "" }}{name.name.upper_ascii()}"
-  } else {
-    "{if is_grouped { "g." } else { "" }}{name.name}"
+// This takes its text exactly, so the model sees any change to it on the way.
+fn answer() -> Kind<Text> { kinds.custom("an answer", parse_answer) }
+
+fn parse_answer(written: Str) -> Text? {
+  if written.is_empty() or written.has('?') { none } else { written }
+}
+
+// The parts of a key.
+type Route = List<Name> where 1 <= it.size <= 3
+
+data Label { name: Name, aliases: List<Name> } where aliases.size <= 2
+type Absence = required | optional | default(Value)
+
+// Its labels are those of its groups, outermost first, and then its own.
+data Draft { labels: List<Label>, moved_from: List<Route>, if_absent: Absence, is_secret: Bool }
+  where 1 <= labels.size <= 3 and moved_from.size <= 2
+
+// A key that's made up seldom hits a setting, so most are picked from the declared ones.
+type Choice = current(draft: u8) | declared(draft: u8, name: u8) | made_up(Route, is_variable: Bool)
+
+data Sheet { is_environment: Bool, lines: List<(Choice, Value)> }
+
+table Prefix | text: Str? {
+  shop       | "X_"
+  empty      | ""
+  absent     | none
+}
+
+// The declarations that were accepted.
+data Model { prefix: Prefix, drafts: List<Draft> = [] }
+
+fn key_of(route: [Name]) -> Text { route.map(name => name.in_key).join(".") }
+
+// Returns the route's key, and then its variable if the schema has those.
+fn Model.spellings(self, route: [Name]) -> List<Text> {
+  prefix = @prefix.text else return [key_of(route)]
+  [key_of(route), "{prefix}{route.map(name => name.in_variable).join("_")}"]
+}
+
+fn Draft.route(self) -> List<Name> { @labels.map(label => label.name) }
+
+// Returns each way to pick one name from every label, with the current one first, and then the
+// places that it was moved from.
+fn Draft.routes(self) -> List<List<Name>> {
+  var routes: List<List<Name>> = [[]]
+  for label in @labels {
+    names = [label.name].list() + label.aliases
+    routes = routes.flat_map(route => names.map(name => route + [name]))
+  }
+
+  for route in @moved_from { routes.push(route) }
+  routes
+}
+
+fn Model.keys(self, draft: Draft) -> List<Text> {
+  draft.routes().flat_map(route => @spellings(route))
+}
+
+fn Model.variable(self, draft: Draft) -> Text? {
+  try @spellings(draft.route()).first_where(key => key != key_of(draft.route()))
+}
+
+fn Model.owner(self, key: Text) -> Draft? {
+  try @drafts.first_where(draft => @keys(draft).has(key))
+}
+
+fn Model.refuses(self, draft: Draft) -> Bool {
+  draft.routes().count(route => route == draft.route()) > 1
+    or (draft.if_absent is :default(value) and not value.is_valid)
+    or @keys(draft).any(key => @owner(key) is not none)
+}
+
+// A source as the caller wrote it.
+data Page { name: Text, is_environment: Bool, lines: List<(Text, Value)> }
+
+fn Model.pages(self, sheets: [Sheet]) -> List<Page> {
+  List.filled_by(sheets.size, rank => Page {
+    name: if sheets[rank].is_environment { "environment" } else { "file {rank}" },
+    is_environment: sheets[rank].is_environment,
+    lines: sheets[rank].lines.map(((choice, value)) => (@chosen(choice), value)),
+  })
+}
+
+fn Model.chosen(self, choice: Choice) -> Text {
+  match choice {
+    :made_up(route, is_variable) => pick(@spellings(route), if is_variable { 1 } else { 0 })
+    _ if @drafts.is_empty() => "X_STRAY"
+    :current(draft) => key_of(pick(@drafts, draft).route())
+    :declared(draft, name) => pick(@keys(pick(@drafts, draft)), name)
   }
 }
 
-fn Line.key(self) -> Text { spelled(@name, @is_grouped, @is_variable) }
+fn pick<T: Copy + Owned>(items: [T], number: u8) -> T { items[Int(number) % items.size] }
 
-fn Draft.has(self, name: Name, is_grouped: Bool) -> Bool {
-  is_grouped == @is_grouped and (name == @name or name == @alias)
+// Leaves out an environment's variables that belong to other programs.
+fn Model.visible(self, page: Page) -> List<(Text, Value)> {
+  page.lines.filter(((key, _)) => not page.is_environment or key.starts_with(@prefix.text else ""))
 }
 
-fn Draft.is_refused(self, earlier: [Draft]) -> Bool {
-  @alias == @name
-    or (@default is some(value) and value.number is none)
-    or earlier.any(other => Name.all.any(name => {
-      other.has(name, @is_grouped) and @has(name, @is_grouped)
-    }))
-}
-
-// Returns none if the setting has a problem.
-fn Draft.value(self, sources: [List<Line>]) -> Int? {
-  for lines in sources {
-    mentions = lines.filter(line => @has(line.name, line.is_grouped))
-    first = mentions.first() else continue
-    return if mentions.all(line => line.value == first.value) { first.value.number } else { none }
+// Returns all that the deciding source says about a setting, which is nothing if none mentions it.
+fn Model.mentions(self, draft: Draft, pages: [Page]) -> List<(Origin, Value)> {
+  keys = @keys(draft)
+  for page in pages {
+    lines = @visible(page).filter(((key, _)) => keys.has(key))
+    if lines.is_empty() { continue }
+    return lines.map(((key, value)) => (Origin { source: page.name, key }, value))
   }
 
-  (try @default).number
+  []
 }
 
-fn declare(edit schema: Schema, draft: Draft) -> Setting<Int> {
-  if draft.is_grouped {
-    return schema.group("g", (edit g) => declare(edit g, Draft { ..draft, is_grouped: false }))
+// Returns the problems that would be true of a setting. The spec doesn't say which one is reported.
+fn Model.fair_problems(self, draft: Draft, pages: [Page]) -> List<Problem> {
+  key = key_of(draft.route())
+  mentions = @mentions(draft, pages)
+  var problems = List<Problem>()
+  if mentions.is_empty() and draft.if_absent is :required {
+    problems.push(:missing(key, @variable(draft)))
   }
 
-  var aliases = List<Str>()
-  if draft.alias is some(alias) { aliases.push(alias.name) }
-  schema.add(draft.name.name, kinds.integer(), "", draft.default?.written, draft.is_secret, aliases)
+  for (origin, value) in mentions {
+    shown: Text? = if draft.is_secret { none } else { value.written }
+    if not value.is_valid { problems.push(:malformed(key, origin, "an answer", shown)) }
+    for (other, other_value) in mentions {
+      if other_value != value { problems.push(:conflict(key, origin, other)) }
+    }
+  }
+
+  problems
 }
 
-// Each warning is its source, its key and whether that's unknown.
-fn expected_warnings(drafts: [Draft], sources: [List<Line>]) -> List<(Text, Text, Bool)> {
-  var warnings = List<(Text, Text, Bool)>()
-  for rank, lines in sources {
-    for line in lines {
-      owner = drafts.first_where(draft => draft.has(line.name, line.is_grouped))
-      if owner?.name != line.name { warnings.push_unique(("{rank}", line.key(), owner is none)) }
+fn Model.value(self, draft: Draft, pages: [Page]) -> Text? {
+  if @mentions(draft, pages).first() is some((_, value)) { return value.written }
+  if draft.if_absent is :default(value) { value.written } else { none }
+}
+
+// There are several if the deciding source uses several of the setting's keys.
+fn Model.fair_summary_lines(self, draft: Draft, pages: [Page]) -> List<Text> {
+  key = key_of(draft.route())
+  value = @value(draft, pages) else return ["{key} isn't set"]
+  shown = if draft.is_secret { "<secret>" } else { "\"{value}\"" }
+  mentions = @mentions(draft, pages)
+  if mentions.is_empty() { return ["{key} = {shown} (default)"] }
+  mentions.map(((origin, _)) => "{key} = {shown} ({origin.key} in \"{origin.source}\")")
+}
+
+fn Model.warnings(self, page: Page) -> List<Warning> {
+  var warnings = List<Warning>()
+  for (key, _) in @visible(page) {
+    origin = Origin { source: page.name, key }
+    if @owner(key) is some(owner) {
+      if @spellings(owner.route()).has(key) { continue }
+      warnings.push_unique(:deprecated_key(origin, key_of(owner.route()), @variable(owner)))
+    } else if not page.is_environment or @prefix is :shop {
+      warnings.push_unique(:unknown_key(origin))
     }
   }
 
   warnings
 }
 
-fn flattened(warning: knobs.Warning) -> (Text, Text, Bool) {
-  match warning {
-    :unknown_key(origin) => (origin.source, origin.key, true)
-    :deprecated_key(origin, _, _) => (origin.source, origin.key, false)
+// The rest drives the package.
+
+type Handle = always(Setting<Text>) | maybe(Setting<Text?>)
+
+fn declare(edit schema: Schema, draft: Draft, depth: Size = 0, disguise: Bool = false) -> Handle {
+  label = draft.labels[depth]
+  name = label.name.in_key
+  aliases = label.aliases.map(alias => alias.in_key)
+  if depth + 1 < draft.labels.size {
+    return schema.group(
+      name,
+      (edit group) => declare(edit group, draft, depth + 1, disguise),
+      aliases,
+    )
   }
+
+  old_keys = draft.moved_from.map(route => key_of(route))
+  moved_from = old_keys.map(key => key[..])
+  default: Str? = match draft.if_absent {
+    :optional =>
+      return :maybe(schema.add_optional(name, answer(), "", draft.is_secret, aliases, moved_from))
+    :required => none
+    :default(value) => if disguise and draft.is_secret { value.stand_in } else { value.written }
+  }
+
+  :always(schema.add(name, answer(), "", default, draft.is_secret, aliases, moved_from))
 }
 
-fn setting_of(problem: knobs.Problem) -> Text {
-  match problem {
-    :missing(setting, _) | :malformed(setting, _, _, _) | :conflict(setting, _, _) => setting
-  }
-}
-
-test "it agrees with a plain model" (drafts: List<Draft>, written: List<List<Line>>) {
-  var schema = Schema.new("X_"), accepted = List<Draft>(), settings = List<Setting<Int>>()
+// Declares each draft in both, and expects them to refuse the same ones.
+fn declare_all(prefix: Prefix, drafts: [Draft]) -> (Model, Schema, List<Handle>) {
+  var model = Model { prefix }, schema = Schema.new(prefix.text), handles = List<Handle>()
   for draft in drafts {
-    setting = declare(edit schema, draft) catch _ {
-      expect draft.is_refused(accepted)
+    handle = declare(edit schema, draft) catch _ {
+      expect model.refuses(draft)
       continue
     }
 
-    expect not draft.is_refused(accepted)
-    accepted.push(draft)
-    settings.push(setting)
+    expect not model.refuses(draft)
+    model.drafts.push(draft)
+    handles.push(handle)
   }
 
-  sources = List.filled_by(written.size, rank => {
-    Source("{rank}", written[rank].map(line => (line.key(), "{line.value.written}")))
-  })
+  (model, schema, handles)
+}
 
-  broken = accepted.filter(draft => draft.value(written) is none)
+fn sources_of(schema: Schema, pages: [Page], is_disguised: fn(Text) -> Bool) -> List<Source> {
+  pages.map(page => {
+    pairs = page.lines.map(((key, value)) => {
+      (key, "{if is_disguised(key) { value.stand_in } else { value.written }}")
+    })
+
+    if page.is_environment { schema.environment(pairs) } else { Source(page.name, pairs) }
+  })
+}
+
+// One problem hides every value, so this leaves out the settings that have one.
+fn Model.sound_drafts(self, pages: [Page]) -> List<Draft> {
+  @drafts.filter(draft => @fair_problems(draft, pages).is_empty())
+}
+
+fn expect_same_load(prefix: Prefix, drafts: [Draft], pages: [Page]) {
+  (model, schema, handles) = declare_all(prefix, drafts)
+  sources = sources_of(schema, pages, _ => false)
+  warnings = pages.flat_map(page => model.warnings(page))
+  problems =
+    model.drafts.map(draft => model.fair_problems(draft, pages)).filter(fair => not fair.is_empty())
+
   if load_error(schema, sources) is some(error) {
-    expect not broken.is_empty()
-    expect error.problems.map(setting_of) == broken.map(d => spelled(d.name, d.is_grouped, false))
-    expect error.warnings.map(flattened) == expected_warnings(accepted, written)
-  } else {
-    values = schema.load(sources)
-    for at, draft in accepted { expect values.get(settings[at]) == draft.value(written) }
-    expect values.warnings.map(flattened) == expected_warnings(accepted, written)
+    expect not problems.is_empty() and error.problems.size == problems.size
+    for at, problem in error.problems { expect problems[at].has(problem) }
+    expect error.warnings == warnings
+    return
+  }
+
+  values = schema.load(sources)
+  lines = values.summary().lines().map(line => "{line}")
+  expect problems.is_empty() and lines.size == model.drafts.size
+  expect values.warnings == warnings
+  for at, draft in model.drafts {
+    (key, value): (Text, Text?) = match handles[at] {
+      :always(setting) => (setting.key, some(values.get(setting)))
+      :maybe(setting) => (setting.key, values.get(setting))
+    }
+
+    expect key == key_of(draft.route()) and value == model.value(draft, pages)
+    expect model.fair_summary_lines(draft, pages).has(lines[at])
   }
 }
 
-test "the reference has just the keys that aren't unknown" (drafts: List<Draft>) {
-  var schema = Schema.new("X_")
-  for draft in drafts {
-    _ = declare(edit schema, draft) catch _ { continue }
-  }
+test "it agrees with a plain model" (prefix: Prefix, drafts: List<Draft>, sheets: List<Sheet>) {
+  model = declare_all(prefix, drafts).0
+  pages = model.pages(sheets)
+  expect_same_load(prefix, drafts, pages)
+  expect_same_load(prefix, model.sound_drafts(pages), pages)
+}
 
-  words = schema.reference().replace(",", " ").words().map(word => "{word}")
-  for name in Name.all {
-    for (is_grouped, is_variable) in [(false, false), (false, true), (true, false), (true, true)] {
-      key = spelled(name, is_grouped, is_variable)
+test "the reference has just the keys that are read" (prefix: Prefix, drafts: List<Draft>) {
+  (model, schema, _) = declare_all(prefix, drafts)
+  entries = schema.reference().split_text("\n\n").filter(entry => not entry.is_empty())
+  expect entries.size == model.drafts.size
+  for at, draft in model.drafts {
+    lines = entries[at].lines()
+    old_names = lines.filter_map(line => line.strip_prefix("    Deprecated: "))
+    current = Set.of(model.spellings(draft.route()))
+    expect listed(lines[..1]) == current
+    expect listed(old_names) == Set.of(model.keys(draft)).difference(current)
+
+    for key in model.keys(draft) {
       probe = [Source("probe", [(key, "1")])]
       warnings = load_error(schema, probe)?.warnings else schema.load(probe).warnings
-      expect words.has(key) == not warnings.any(warning => warning is :unknown_key(_))
+      expect not warnings.any(warning => warning is :unknown_key(_))
     }
   }
+}
+
+fn listed(lines: [Str]) -> Set<Text> {
+  Set.of(lines.flat_map(line => line.split_text(", ").map(key => "{key}")))
+}
+
+// Returns all that the package prints. To `disguise` is to change each secret's values and default,
+// and the value of each unknown key.
+fn reports(model: Model, pages: [Page], disguise: Bool) -> List<Text> {
+  var schema = Schema.new(model.prefix.text)
+  for draft in model.drafts { _ = declare(edit schema, draft, disguise: disguise) }
+  sources = sources_of(schema, pages, key => disguise and (model.owner(key)?.is_secret else true))
+  values = schema.load(sources) catch _ { return [schema.reference(), error_text(schema, sources)] }
+  values.warnings.map(warning => "{warning}") + [schema.reference(), values.summary()]
+}
+
+test "no report depends on a secret" (prefix: Prefix, drafts: List<Draft>, sheets: List<Sheet>) {
+  model = declare_all(prefix, drafts).0
+  pages = model.pages(sheets)
+  sound = Model { prefix, drafts: model.sound_drafts(pages) }
+  expect reports(model, pages, disguise: true) == reports(model, pages, disguise: false)
+  expect reports(sound, pages, disguise: true) == reports(sound, pages, disguise: false)
 }
