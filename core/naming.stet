@@ -3,25 +3,64 @@
 // The groups that a declaration is inside. Each prefix is empty or ends in a dot.
 pub type Scope { prefix: Text = "", old_prefixes: List<Text> = [] }
 
-pub fn Scope.top() -> Scope { Scope {} }
+pub fn Scope.top() -> Scope {
+  claim result.prefix == "" and result.old_prefixes.is_empty()
+
+  Scope {}
+}
 
 // Returns the scope of a group that's inside this one.
 pub fn Scope.inner(self, name: Str, aliases: [Str]) -> Scope {
+  claim result.prefix == @prefix + name + "."
+
+  // Each of the group's old keys is an old prefix, so this holds however deep the groups go.
+  claim every prefix: Text {
+    result.old_prefixes.has(prefix)
+      == any key: Text { @is_old_key(key, name, aliases) and prefix == key + "." }
+  }
+
   Scope { prefix: "{@key(name)}.", old_prefixes: @old_keys(name, aliases).map(key => "{key}.") }
 }
 
-pub fn Scope.key(self, name: Str) -> Text { "{@prefix}{name}" }
+pub fn Scope.key(self, name: Str) -> Text {
+  claim result == @prefix + name
+
+  "{@prefix}{name}"
+}
 
 // Returns every other combination of a prefix and a name, since a group and a setting in it may
 // have been renamed at different times.
 pub fn Scope.old_keys(self, name: Str, aliases: [Str]) -> List<Text> {
+  claim every key: Text { result.has(key) == @is_old_key(key, name, aliases) }
+
   var keys = aliases.map(alias => @key(alias))
-  for prefix in @old_prefixes {
-    keys.push("{prefix}{name}")
-    for alias in aliases { keys.push("{prefix}{alias}") }
+  for at, prefix in @old_prefixes {
+    invariant every key: Text {
+      keys.has(key)
+        == ((any alias in aliases { key == @prefix + alias })
+          or any done in @old_prefixes[..at] { is_under(done, key, name, aliases) })
+    }
+
+    keys.append(keys_under(prefix, name, aliases))
   }
 
   keys
+}
+
+fn keys_under(prefix: Str, name: Str, aliases: [Str]) -> List<Text> {
+  claim every key: Text { result.has(key) == is_under(prefix, key, name, aliases) }
+
+  ["{prefix}{name}"] + aliases.map(alias => "{prefix}{alias}")
+}
+
+// An old key has an old prefix, an old name, or both.
+pub spec fn Scope.is_old_key(self, key: [u8], name: Str, aliases: [Str]) -> Bool {
+  (any alias in aliases { key == @prefix + alias })
+    or any prefix in @old_prefixes { is_under(prefix, key, name, aliases) }
+}
+
+spec fn is_under(prefix: [u8], key: [u8], name: Str, aliases: [Str]) -> Bool {
+  key == prefix + name or any alias in aliases { key == prefix + alias }
 }
 
 // All that one setting can be called.
@@ -34,10 +73,34 @@ pub data Names {
 }
 
 pub fn Names.new(key: Str, old_keys: [Text], variable_prefix: Str?) -> Names {
+  claim result.key == key
+  claim if variable_prefix is some(prefix) and variable_of(prefix, key) != key {
+    result.variable is some(variable) and variable == variable_of(prefix, key)
+  } else {
+    result.variable is none
+  }
+
+  // The aliases are the old keys and their variables, apart from what's still current. An old key
+  // that's the key itself stays, so that the catalog can refuse it.
+  claim every name: Text {
+    result.aliases.has(name)
+      == (result.variable != name
+        and (old_keys.has(name)
+          or (name != key
+            and variable_prefix is some(prefix)
+            and any old_key in old_keys { name == variable_of(prefix, old_key) })))
+  }
+
   var aliases = Set.of(old_keys)
   prefix = variable_prefix else return Names { key, variable: none, aliases: aliases.keys() }
   variable = variable_name(prefix, key)
-  for old_key in old_keys {
+  for at, old_key in old_keys {
+    invariant every name: Text {
+      aliases.has(name)
+        == (old_keys.has(name)
+          or (name != key and any done in old_keys[..at] { name == variable_of(prefix, done) }))
+    }
+
     old_variable = variable_name(prefix, old_key)
     if old_variable != key { aliases.add(old_variable) }
   }
@@ -64,10 +127,30 @@ pub fn Names.all(self) -> List<Text> {
 
 // Punctuation becomes an underscore, since a shell allows no other in a variable's name.
 fn variable_name(prefix: Str, key: Str) -> Text {
+  claim result == variable_of(prefix, key)
+
   var name: Text = prefix
   for c in key.upper_ascii().chars {
+    invariant variable_of(name, _rest) == variable_of(prefix, key)
+    invariant every byte in _rest.bytes { not 'a' <= byte <= 'z' }
+
     name.push_char(if c is 'A'..='Z' | '0'..='9' or Int(c) > 0x7f { c } else { '_' })
   }
 
   name
+}
+
+// The prefix, and then the key in upper case with _ for each other ASCII mark.
+pub spec fn variable_of(prefix: [u8], key: [u8]) -> [u8] {
+  prefix + key.map(byte => in_variable(byte))
+}
+
+spec fn in_variable(byte: u8) -> u8 {
+  if 'a' <= byte <= 'z' {
+    byte - 32
+  } else if 'A' <= byte <= 'Z' or '0' <= byte <= '9' or byte >= 0x80 {
+    byte
+  } else {
+    '_'
+  }
 }
