@@ -23,6 +23,9 @@ pub type LoadError = reports.LoadError
 
 // A program's declared settings.
 pub type Schema { catalog: Catalog, scope: Scope, variable_prefix: Text? }
+  // No call leaves the schema inside a group, even if it fails.
+  claim every method { identical(@scope, old @scope) }
+  claim every method except [group] { @variable_prefix == old @variable_prefix }
 
 // Stands for one declared setting, whose value is a T.
 pub type Setting<T: Owned> {
@@ -40,6 +43,9 @@ pub type Values { catalog: Catalog, readings: List<Reading>, pub readonly warnin
 
 // With a `variable_prefix` such as "SHOP_", the key db.host can also be written SHOP_DB_HOST.
 pub fn Schema.new(variable_prefix: Str? = none) -> Schema {
+  claim result.catalog.declarations.is_empty() and identical(result.scope, Scope.top())
+  claim result.variable_prefix == variable_prefix
+
   Schema { catalog: Catalog.new(), scope: Scope.top(), variable_prefix }
 }
 
@@ -58,6 +64,28 @@ pub fn Schema.add<T: Owned>(
   aliases: [Str] = [],
   moved_from: [Str] = [],
 ) -> Setting<T> fails Refusal {
+  spec names = (old self).names(key, aliases, moved_from)
+
+  claim succeeds
+    == ((old @catalog).has_room_for(names)
+      and (if default is some(text) { kind.parse(text) is not none } else { true }))
+  claim if fails { identical(self, old self) }
+  claim if succeeds { @has_added(old self, result.position) and @declares(result) }
+  claim if succeeds {
+    @catalog.declarations.get(result.position) is some(added)
+      and is_as_declared(added, names, kind, description, secret)
+      and (if default is some(text) {
+        added.if_absent is :default(kept) and kept == text
+      } else {
+        added.if_absent is :required
+      })
+  }
+
+  // The value is what the kind makes of the text, exactly as that was written.
+  claim if succeeds {
+    every text: Text { identical(result.reader(some(text)), kind.parse(text)) }
+  }
+
   if_absent: Absence = if default is some(text) { :default(text) } else { :required }
   position = @declare(key, kind, description, if_absent, secret, aliases, moved_from)
   Setting { key: @scope.key(key), position, expected: kind.expected, reader: read_present(_, kind) }
@@ -73,6 +101,24 @@ pub fn Schema.add_optional<T: Owned>(
   aliases: [Str] = [],
   moved_from: [Str] = [],
 ) -> Setting<T?> fails Refusal {
+  spec names = (old self).names(key, aliases, moved_from)
+
+  claim succeeds == (old @catalog).has_room_for(names)
+  claim if fails { identical(self, old self) }
+  claim if succeeds { @has_added(old self, result.position) and @declares(result) }
+  claim if succeeds {
+    @catalog.declarations.get(result.position) is some(added)
+      and is_as_declared(added, names, kind, description, secret)
+      and added.if_absent is :optional
+  }
+
+  claim if succeeds { result.reader(none) is some(none) }
+  claim if succeeds {
+    every text: Text {
+      if kind.parse(text) is some(value) { identical(result.reader(some(text)), some(some(value))) }
+    }
+  }
+
   position = @declare(key, kind, description, :optional, secret, aliases, moved_from)
   Setting {
     key: @scope.key(key),
@@ -113,15 +159,33 @@ fn Schema.declare<T: Owned>(
   aliases: [Str],
   moved_from: [Str],
 ) -> Size {
-  old_keys = @scope.old_keys(key, aliases) + moved_from.map(old_key => "{old_key}")
   @catalog.add(Declaration {
-    names: Names.new(@scope.key(key), old_keys, @variable_prefix),
+    names: @names(key, aliases, moved_from),
     description,
     expected: kind.expected,
     accepts: accepts(_, kind),
     if_absent,
     is_secret,
   })
+}
+
+// Returns all that a setting would be called if it were declared now.
+fn Schema.names(self, key: Str, aliases: [Str], moved_from: [Str]) -> Names {
+  claim result.key == @scope.key(key)
+  claim result.has_variable(@variable_prefix)
+  claim every name: Text {
+    result.aliases.has(name)
+      == (result.variable != name and any old_key: Text {
+        (@scope.is_old_key(old_key, key, aliases) or moved_from.has(old_key))
+          and (name == old_key
+            or (name != result.key
+              and @variable_prefix is some(prefix)
+              and name == naming.variable_of(prefix, old_key)))
+      })
+  }
+
+  old_keys = @scope.old_keys(key, aliases) + moved_from.map(old_key => "{old_key}")
+  Names.new(@scope.key(key), old_keys, @variable_prefix)
 }
 
 fn accepts<T: Owned>(written: Str, kind: Kind<T>) -> Bool { kind.parse(written) is not none }
@@ -172,4 +236,43 @@ pub fn Values.summary(self) -> Text {
   List
     .filled_by(@readings.size, at => summary.line(@catalog.declarations[at], @readings[at]))
     .join("\n")
+}
+
+// The claims above are written in these terms, which are never compiled.
+
+// Whether the schema has what `before` had, and then one more setting, at `position`.
+spec fn Schema.has_added(self, before: Schema, position: Size) -> Bool {
+  position == before.catalog.declarations.size
+    and @catalog.declarations.size == position + 1
+    and identical(@catalog.declarations[..position], before.catalog.declarations[..])
+}
+
+spec fn is_as_declared<T: Owned>(
+  declaration: Declaration,
+  names: Names,
+  kind: Kind<T>,
+  description: Str,
+  is_secret: Bool,
+) -> Bool {
+  declaration.names == names
+    and declaration.is_secret == is_secret
+    and declaration.description == description
+    and declaration.expected == kind.expected
+    and every text: Text { declaration.accepts(text) == (kind.parse(text) is not none) }
+}
+
+// Whether a setting is one of this schema's.
+internal spec fn Schema.declares<T: Owned>(self, setting: Setting<T>) -> Bool {
+  setting.is_in(@catalog)
+}
+
+// Whether a setting matches its declaration, and can make a value of all that loading lets through.
+spec fn Setting.is_in(self, catalog: Catalog) -> Bool {
+  catalog.declarations.get(@position) is some(declaration)
+    and declaration.names.key == @key
+    and declaration.expected == @expected
+    and (declaration.if_absent is not :optional or @reader(none) is not none)
+    and every text: Text {
+      if declaration.accepts(text) { @reader(some(text)) is not none }
+    }
 }

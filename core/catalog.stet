@@ -13,6 +13,8 @@ pub data Declaration {
 }
 
 pub fn Declaration.has_valid_default(self) -> Bool {
+  claim if @if_absent is :default(text) { result == @accepts(text) } else { result }
+
   if @if_absent is :default(text) { @accepts(text) } else { true }
 }
 
@@ -64,7 +66,11 @@ pub type Catalog {
 
   claim every declaration in @declarations { declaration.has_valid_default() }
 
-pub fn Catalog.new() -> Catalog { Catalog {} }
+pub fn Catalog.new() -> Catalog {
+  claim result.declarations.is_empty()
+
+  Catalog {}
+}
 
 // Returns the declaration that reads this key, if there is one.
 pub fn Catalog.owner(self, key: Str) -> read Declaration? {
@@ -76,7 +82,7 @@ pub fn Catalog.owner(self, key: Str) -> read Declaration? {
 
 // Returns the new declaration's position. A refusal changes nothing.
 pub fn Catalog.add(edit self, take declaration: Declaration) -> Size fails Refusal {
-  claim succeeds == (old self).can_add(old declaration)
+  claim succeeds == (declaration.has_valid_default() and (old self).has_room_for(declaration.names))
   claim if succeeds {
     result == old @declarations.size
       and identical(@declarations, old @declarations + [old declaration])
@@ -114,12 +120,11 @@ fn is_valid_key(key: Str) -> Bool {
     and key.char_list().all(c => not c.is_space() and not c.is_unsafe_to_print())
 }
 
-spec fn Catalog.can_add(self, declaration: Declaration) -> Bool {
-  declaration.has_valid_default()
-    and not declaration.names.aliases.has(declaration.names.key)
-    and every key: Text {
-      if declaration.names.has(key) {
-        is_valid_key(key) and every other in @declarations { not other.names.has(key) }
-      }
+// Whether each of the names is valid and free, and none of the aliases is the key itself.
+pub spec fn Catalog.has_room_for(self, names: Names) -> Bool {
+  not names.aliases.has(names.key) and every key: Text {
+    if names.has(key) {
+      is_valid_key(key) and every other in @declarations { not other.names.has(key) }
     }
+  }
 }

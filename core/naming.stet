@@ -73,12 +73,7 @@ pub data Names {
 }
 
 pub fn Names.new(key: Str, old_keys: [Text], variable_prefix: Str?) -> Names {
-  claim result.key == key
-  claim if variable_prefix is some(prefix) and variable_of(prefix, key) != key {
-    result.variable is some(variable) and variable == variable_of(prefix, key)
-  } else {
-    result.variable is none
-  }
+  claim result.key == key and result.has_variable(variable_prefix)
 
   // The aliases are the old keys and their variables, apart from what's still current. An old key
   // that's the key itself stays, so that the catalog can refuse it.
@@ -112,6 +107,16 @@ pub fn Names.new(key: Str, old_keys: [Text], variable_prefix: Str?) -> Names {
   // Renaming db_host to db.host leaves its variable as it was, so that isn't deprecated.
   aliases.retain(alias => alias != variable)
   Names { key, variable, aliases: aliases.keys() }
+}
+
+// Whether the variable is the key's. There's none without a prefix, or if it would be the key
+// itself.
+pub spec fn Names.has_variable(self, variable_prefix: Str?) -> Bool {
+  if variable_prefix is some(prefix) and variable_of(prefix, @key) != @key {
+    @variable is some(variable) and variable == variable_of(prefix, @key)
+  } else {
+    @variable is none
+  }
 }
 
 pub spec fn Names.has(self, key: Text) -> Bool {
