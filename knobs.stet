@@ -10,6 +10,7 @@ import ./core/loading { Loaded, Reading }
 import ./core/naming { Names, Scope }
 import ./core/reference
 import ./core/reports
+import ./core/rules
 import ./core/sources
 import ./core/summary
 import ./kinds { Kind }
@@ -40,6 +41,7 @@ pub type Setting<T: Owned> {
 // What was loaded. Every setting in it has a valid value.
 pub type Values { catalog: Catalog, readings: List<Reading>, pub readonly warnings: List<Warning> }
   where readings.size == catalog.declarations.size
+  claim every at, reading in @readings { reading.suits(@catalog.declarations[at]) }
 
 // With a `variable_prefix` such as "SHOP_", the key db.host can also be written SHOP_DB_HOST.
 pub fn Schema.new(variable_prefix: Str? = none) -> Schema {
@@ -203,11 +205,28 @@ pub fn Schema.reference(self) -> Text { reference.text(@catalog) }
 // other programs, so it keeps only the ones that begin with the schema's variable prefix. With no
 // prefix it keeps them all, and can't warn of unknown keys.
 pub fn Schema.environment(self, variables: [(Text, Text)]) -> Source {
+  claim result.is_environment(variables, @variable_prefix else "")
+
   sources.environment(variables, @variable_prefix else "")
 }
 
 // Reads every setting from the sources, which are ranked highest first.
 pub fn Schema.load(self, ranked: [Source]) -> Values fails LoadError {
+  spec declarations = @catalog.declarations
+
+  claim fails == any declaration in declarations { rules.has_problem(declaration, ranked) }
+  claim if succeeds { identical(result.catalog, @catalog) }
+  claim if succeeds {
+    rules.are_right_readings(result.readings, declarations, ranked)
+  }
+
+  claim if fails LoadError(error) { rules.are_all_problems(error.problems, declarations, ranked) }
+  claim if succeeds {
+    rules.are_all_warnings(result.warnings, declarations, ranked)
+  }
+
+  claim if fails LoadError(error) { rules.are_all_warnings(error.warnings, declarations, ranked) }
+
   Loaded { readings, warnings } = loading.load(@catalog, ranked)
   Values { catalog: @catalog, readings, warnings }
 }

@@ -15,32 +15,56 @@ pub fn Reading.written(self) -> Str? {
   }
 }
 
+// Whether a reading is one that the setting's kind can make a value of.
+pub spec fn Reading.suits(self, declaration: Declaration) -> Bool {
+  match self {
+    :given(_, text) | :default(text) => declaration.accepts(text)
+    :unset => declaration.if_absent is :optional
+  }
+}
+
 // Has a reading for each of the catalog's declarations, in the same order.
 pub data Loaded { readings: List<Reading>, warnings: List<Warning> }
 
 pub fn load(catalog: Catalog, sources: [Source]) -> Loaded fails LoadError {
-  spec decisions = catalog.declarations.map(declaration => decide(declaration, sources))
+  spec declarations = catalog.declarations
 
-  claim fails == decisions.any(decision => decision is :refused(_))
+  claim fails == any declaration in declarations { rules.has_problem(declaration, sources) }
   claim if succeeds {
-    result.readings.size == decisions.size and every at, reading in result.readings {
-      rules.is_right(:read(reading), catalog.declarations[at], sources)
-    }
+    rules.are_right_readings(result.readings, declarations, sources)
+  }
+
+  claim if succeeds {
+    every at, reading in result.readings { reading.suits(declarations[at]) }
   }
 
   claim if fails LoadError(error) {
-    error.problems == decisions.filter_map(decision => decision.problem())
+    rules.are_all_problems(error.problems, declarations, sources)
   }
 
-  claim if succeeds { result.warnings == all_warnings(catalog, sources) }
-  claim if fails LoadError(error) { error.warnings == all_warnings(catalog, sources) }
+  claim if succeeds {
+    rules.are_all_warnings(result.warnings, declarations, sources)
+  }
+
+  claim if fails LoadError(error) {
+    rules.are_all_warnings(error.warnings, declarations, sources)
+  }
 
   var readings = List<Reading>(), problems = List<Problem>()
   for at, declaration in catalog.declarations {
     invariant if problems.is_empty() {
-      readings.size == at and every done, reading in readings {
-        rules.is_right(:read(reading), catalog.declarations[done], sources)
-      }
+      every done in 0..at { not rules.has_problem(declarations[done], sources) }
+    } else {
+      any done in 0..at { rules.has_problem(declarations[done], sources) }
+    }
+
+    invariant rules.are_all_problems(problems, declarations[..at], sources)
+    invariant if problems.is_empty() {
+      rules.are_right_readings(readings, declarations[..at], sources)
+    }
+
+    invariant if problems.is_empty() {
+      every done, reading in readings { reading.suits(declarations[done]) }
     }
 
     match decide(declaration, sources) {
@@ -56,12 +80,13 @@ pub fn load(catalog: Catalog, sources: [Source]) -> Loaded fails LoadError {
 
 pub type Decision = read(Reading) | refused(Problem)
 
-fn Decision.problem(self) -> Problem? {
-  if self is :refused(problem) { problem } else { none }
-}
-
 fn decide(declaration: Declaration, sources: [Source]) -> Decision {
+  proved require declaration.has_valid_default()
+
   claim rules.is_right(result, declaration, sources)
+  claim (result is :refused(_)) == rules.has_problem(declaration, sources)
+  claim if result is :read(reading) { reading.suits(declaration) }
+
   claim if result is :refused(:malformed(_, _, _, some(_))) { not declaration.is_secret }
 
   for source in sources {
@@ -92,13 +117,17 @@ fn judge(declaration: Declaration, source: Str, entries: [Entry]) -> Decision {
 }
 
 fn all_warnings(catalog: Catalog, sources: [Source]) -> List<Warning> {
+  claim rules.are_all_warnings(result, catalog.declarations, sources)
+
+  sources.flat_map(source => warnings_from(source, catalog))
+}
+
+fn warnings_from(source: Source, catalog: Catalog) -> List<Warning> {
   claim every warning: Warning {
-    result.has(warning) == any source in sources {
-      any key in source.keys() { warning_about(key, source, catalog) == warning }
-    }
+    result.has(warning) == rules.is_due(warning, catalog.declarations, source)
   }
 
-  sources.flat_map(source => source.keys().filter_map(key => warning_about(key, source, catalog)))
+  source.keys().filter_map(key => warning_about(key, source, catalog))
 }
 
 fn warning_about(key: Str, source: Source, catalog: Catalog) -> Warning? {

@@ -1,9 +1,86 @@
-// What SPEC.md says loading must do, in terms that the claims in loading.stet use. None of this is
-// compiled.
+// What SPEC.md says loading must do, in terms that the claims in loading.stet and knobs.stet use.
+// None of this is compiled.
 
 import ./catalog { Declaration }
-import ./loading { Decision }
+import ./loading { Decision, Reading }
+import ./reports { Problem, Warning }
 import ./sources { Origin, Source }
+
+// There's a reading for each setting, and it's the right one.
+pub spec fn are_right_readings(
+  readings: [Reading],
+  declarations: [Declaration],
+  sources: [Source],
+) -> Bool {
+  readings.size == declarations.size
+    and every at, reading in readings { is_right(:read(reading), declarations[at], sources) }
+}
+
+// Each setting that has a problem is reported, truly, once and in order.
+pub spec fn are_all_problems(
+  problems: [Problem],
+  declarations: [Declaration],
+  sources: [Source],
+) -> Bool {
+  broken = declarations.filter(declaration => has_problem(declaration, sources))
+  problems.size == broken.size
+    and every at, problem in problems { is_right(:refused(problem), broken[at], sources) }
+}
+
+// Every warning that's due is given, and no other.
+pub spec fn are_all_warnings(
+  warnings: [Warning],
+  declarations: [Declaration],
+  sources: [Source],
+) -> Bool {
+  every warning: Warning {
+    warnings.has(warning) == any source in sources { is_due(warning, declarations, source) }
+  }
+}
+
+// A source's unknown keys and old names draw warnings. This fixes every part of a warning without
+// reading a value, so none can hold one.
+pub spec fn is_due(warning: Warning, declarations: [Declaration], source: Source) -> Bool {
+  match warning {
+    :unknown_key(origin) => origin.source == source.name
+      and has_key(source, origin.key)
+      and not source.has_foreign_keys
+      and every declaration in declarations { not declaration.names.has(origin.key) }
+    :deprecated_key(origin, setting, variable) => origin.source == source.name
+      and has_key(source, origin.key)
+      and any declaration in declarations {
+        declaration.names.aliases.has(origin.key)
+          and setting == declaration.names.key
+          and variable == declaration.names.variable
+      }
+  }
+}
+
+pub spec fn has_key(source: Source, key: Text) -> Bool {
+  any value: Text { source.says(key, value) }
+}
+
+// A setting has a problem if it's required and no source mentions it, or if the source that decides
+// it gives a malformed value, or two values.
+pub spec fn has_problem(declaration: Declaration, sources: [Source]) -> Bool {
+  opaque
+
+  if sources.find_where(source => mentions(source, declaration)) is some(rank) {
+    not any text: Text {
+      gives_only(sources[rank], declaration, text) and declaration.accepts(text)
+    }
+  } else {
+    declaration.if_absent is :required
+  }
+}
+
+pub spec fn gives_only(source: Source, declaration: Declaration, text: Text) -> Bool {
+  every key: Text {
+    every value: Text {
+      if declaration.names.has(key) and source.says(key, value) { value == text }
+    }
+  }
+}
 
 // The highest-ranking source that mentions a setting decides it. Its default counts only if none
 // do.
@@ -42,11 +119,7 @@ pub spec fn follows_source(decision: Decision, declaration: Declaration, source:
   match decision {
     :read(:given(origin, text)) => gives(source, declaration, origin, text)
       and declaration.accepts(text)
-      and every key: Text {
-        every value: Text {
-          if declaration.names.has(key) and source.says(key, value) { value == text }
-        }
-      }
+      and gives_only(source, declaration, text)
     :refused(:malformed(setting, origin, expected, shown)) => setting == declaration.names.key
       and expected == declaration.expected
       and any text: Text {

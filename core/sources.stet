@@ -24,12 +24,7 @@ pub fn Source.new(name: Str, pairs: [(Text, Text)]) -> Source {
 
 // Takes the variables that begin with `prefix`. If it's empty, that's all of them.
 pub fn environment(variables: [(Text, Text)], prefix: Str) -> Source {
-  claim result.has_foreign_keys == prefix.is_empty()
-  claim every key: Text {
-    every value: Text {
-      result.says(key, value) == (key.starts_with(prefix) and variables.has((key, value)))
-    }
-  }
+  claim result.is_environment(variables, prefix)
 
   ours = variables.filter(((name, _)) => name.starts_with(prefix))
   Source { ..Source.new("environment", ours), has_foreign_keys: prefix.is_empty() }
@@ -66,4 +61,14 @@ internal fn Source.entries_for(self, keys: [Text]) -> List<Entry> {
 
 pub spec fn Source.says(self, key: Text, value: Text) -> Bool {
   @values.get(key) is some(values) and values.has(value)
+}
+
+// Whether the source has just the variables that begin with the prefix. It's excused from warnings
+// of unknown keys only if there's no prefix.
+pub spec fn Source.is_environment(self, variables: [(Text, Text)], prefix: Str) -> Bool {
+  @has_foreign_keys == prefix.is_empty() and every key: Text {
+    every value: Text {
+      @says(key, value) == (key.starts_with(prefix) and variables.has((key, value)))
+    }
+  }
 }

@@ -23,6 +23,7 @@ fn main() {
   }
 
   numbers = schema.add("numbers", kinds.list(kinds.integer()), "")
+  spare = schema.add_optional("spare", kinds.integer(), "")
   values = schema.load([
     schema.environment(pairs(n => "BIG_G{2 * n}_SIZE", n => "{2 * n}")),
     Source("old", pairs(n => "g{n}.length", n => "{n}")),
@@ -32,8 +33,9 @@ fn main() {
 
   for n, setting in settings { ensure(values.get(setting) == n, "a value") }
   ensure(values.get(numbers).size == 10 * count, "the list")
+  ensure(values.get(spare) is none, "the optional setting")
   ensure(values.warnings.size == count / 2 + count, "the warnings")
-  ensure(values.summary().lines().size == count + 1, "the summary")
+  ensure(values.summary().lines().size == count + 2, "the summary")
   ensure(schema.reference().count("Deprecated:") == count, "the reference")
 
   _ = schema.load([Source("bad", pairs(n => "g{n}.size", _ => "x"))]) catch error {
