@@ -25,7 +25,11 @@ pub fn custom<T: Owned>(expected: Str, take parse: fn(Str) -> T?) -> Kind<T> {
 }
 
 // Any text, exactly as it's written. It may be empty.
-pub fn text() -> Kind<Text> { custom("text", parse_text) }
+pub fn text() -> Kind<Text> {
+  claim every written: Text { result.parse(written) == written }
+
+  custom("text", parse_text)
+}
 
 fn parse_text(written: Str) -> Text? { written }
 

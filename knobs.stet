@@ -234,10 +234,22 @@ pub fn Schema.load(self, ranked: [Source]) -> Values fails LoadError {
 // Returns whether `get` has a value for this setting. It does for each one that the loaded schema
 // had declared by then. One from another schema counts only if it has the same key, kind and
 // position, and can read what was loaded.
-pub fn Values.has<T: Owned>(self, setting: Setting<T>) -> Bool { @find(setting) is not none }
+pub fn Values.has<T: Owned>(self, setting: Setting<T>) -> Bool {
+  claim if setting.is_in(@catalog) { result }
+  claim if result {
+    @catalog.declarations.get(setting.position) is some(declaration)
+      and declaration.names.key == setting.key
+      and declaration.expected == setting.expected
+  }
+
+  @find(setting) is not none
+}
 
 // Returns a setting's value. Each call parses it again, so keep the result if it's used often.
 pub fn Values.get<T: Owned>(self, setting: Setting<T>) -> T {
+  claim @readings.get(setting.position) is some(reading)
+    and identical(setting.reader(reading.written()), some(result))
+
   @find(setting) else panic("the setting wasn't in the schema that was loaded")
 }
 

@@ -9,6 +9,8 @@ import ./sources { Entry, Origin, Source }
 pub type Reading = given(origin: Origin, text: Text) | default(text: Text) | unset
 
 pub fn Reading.written(self) -> Str? {
+  claim if self is :given(_, text) | :default(text) { result == text } else { result is none }
+
   match self {
     :given(_, text) | :default(text) => text
     :unset => none
