@@ -292,6 +292,10 @@ spec fn is_as_declared<T: Owned>(
     and every text: Text { declaration.accepts(text) == (kind.parse(text) is not none) }
 }
 
+internal spec fn Schema.current_scope(self) -> Scope { @scope }
+
+internal spec fn Schema.declarations(self) -> [Declaration] { @catalog.declarations }
+
 // Whether a setting is one of this schema's.
 internal spec fn Schema.declares<T: Owned>(self, setting: Setting<T>) -> Bool {
   setting.is_in(@catalog)

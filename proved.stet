@@ -1,6 +1,8 @@
 // Rules that take several calls, stated on functions that make them as a user would. This file is
 // only here for its proofs, and the package's users can't import it.
 
+import ./core/naming
+import ./core/rules
 import ./kinds { Kind }
 import ./knobs { Schema, Setting, Source, Values }
 
@@ -79,4 +81,83 @@ pub fn get_is_safe(values: Values, name: Setting<Text>, limit: Setting<Int?>) ->
   claim never panics
 
   (values.get(name), values.get(limit))
+}
+
+// A name, and the names that it used to have.
+pub data Label { name: Text, aliases: List<Text> }
+
+fn Label.old_names(self) -> List<Str> {
+  claim every name: Text { result.has(name) == @aliases.has(name) }
+
+  @aliases.map(alias => alias[..])
+}
+
+spec fn Label.has(self, name: Text) -> Bool { name == @name or @aliases.has(name) }
+
+// A setting in a group in a group answers to any mix of their names, old or new. If the first
+// source gives it some text, `get` returns exactly that, whatever the other sources and its default
+// say.
+pub fn any_mix_of_names_is_read(
+  variable_prefix: Str?,
+  labels: (Label, Label, Label),
+  used: (Text, Text, Text),
+  default: Str?,
+  secret: Bool,
+  written: Text,
+  lower: [Source],
+) -> Bool fails nothing {
+  proved require labels.0.has(used.0) and labels.1.has(used.1) and labels.2.has(used.2)
+  claim result
+
+  (outer, inner, own) = labels
+  var schema = Schema.new(variable_prefix)
+  outer_key = used.0
+  outer_prefix = "{outer_key}."
+  inner_key = "{outer_prefix}{used.1}"
+  inner_prefix = "{inner_key}."
+  key = "{inner_prefix}{used.2}"
+  outer_aliases = outer.old_names()
+  inner_aliases = inner.old_names()
+  own_aliases = own.old_names()
+  proof naming.any_mix_is_a_key(schema.current_scope(), "", outer.name, outer_aliases, used.0)
+  setting = schema.group(outer.name, aliases: outer_aliases, declare: (edit group) => {
+    prove group.current_scope().has_prefix(outer_prefix)
+    proof naming.any_mix_is_a_key(
+      group.current_scope(),
+      outer_prefix,
+      inner.name,
+      inner_aliases,
+      used.1,
+    )
+    prove inner_key == group.current_scope().key(inner.name)
+      or group.current_scope().is_old_key(inner_key, inner.name, inner_aliases)
+    group.group(inner.name, aliases: inner_aliases, declare: (edit subgroup) => {
+      prove subgroup.current_scope().has_prefix(inner_prefix)
+      proof naming.any_mix_is_a_key(
+        subgroup.current_scope(),
+        inner_prefix,
+        own.name,
+        own_aliases,
+        used.2,
+      )
+      prove key == subgroup.current_scope().key(own.name)
+        or subgroup.current_scope().is_old_key(key, own.name, own_aliases)
+      subgroup.add(own.name, kinds.text(), "", default, secret, own_aliases)
+    })
+  }) catch _ {
+    return true
+  }
+
+  prove schema.declarations().size == 1
+  spec declaration = schema.declarations()[0]
+  prove declaration.names.has(key)
+  first = Source("first", [(copy key, written)])
+  sources = [first] + lower
+  prove sources[0].says(key, written)
+  prove rules.mentions(sources[0], declaration)
+  prove rules.gives_only(sources[0], declaration, written)
+  prove declaration.accepts(written)
+  prove not rules.has_problem(declaration, sources)
+  values = schema.load(sources) catch _ { return false }
+  values.get(setting) == written
 }

@@ -53,6 +53,17 @@ fn keys_under(prefix: Str, name: Str, aliases: [Str]) -> List<Text> {
   ["{prefix}{name}"] + aliases.map(alias => "{prefix}{alias}")
 }
 
+pub spec fn Scope.has_prefix(self, prefix: Text) -> Bool {
+  prefix == @prefix or @old_prefixes.has(prefix)
+}
+
+// Any of a scope's prefixes goes with any name of a setting or a group that's in it.
+pub proof fn any_mix_is_a_key(scope: Scope, prefix: Text, name: Str, aliases: [Str], used: Text) {
+  require scope.has_prefix(prefix), used == name or aliases.has(used)
+
+  claim prefix + used == scope.key(name) or scope.is_old_key(prefix + used, name, aliases)
+}
+
 // An old key has an old prefix, an old name, or both.
 pub spec fn Scope.is_old_key(self, key: [u8], name: Str, aliases: [Str]) -> Bool {
   (any alias in aliases { key == @prefix + alias })
