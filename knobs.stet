@@ -41,7 +41,7 @@ pub type Setting<T: Owned> {
 // What was loaded. Every setting in it has a valid value.
 pub type Values { catalog: Catalog, readings: List<Reading>, pub readonly warnings: List<Warning> }
   where readings.size == catalog.declarations.size
-  claim every at, reading in @readings { reading.suits(@catalog.declarations[at]) }
+  claim loading.all_suit(@readings, @catalog.declarations)
 
 // With a `variable_prefix` such as "SHOP_", the key db.host can also be written SHOP_DB_HOST.
 pub fn Schema.new(variable_prefix: Str? = none) -> Schema {
@@ -71,7 +71,10 @@ pub fn Schema.add<T: Owned>(
   claim succeeds
     == ((old @catalog).has_room_for(names)
       and (if default is some(text) { kind.parse(text) is not none } else { true }))
-  claim if fails { identical(self, old self) }
+  claim if fails Refusal(refusal) {
+    identical(self, old self) and catalog.tells_only(refusal, names, kind.expected, @catalog)
+  }
+
   claim if succeeds { @has_added(old self, result.position) and @declares(result) }
   claim if succeeds {
     @catalog.declarations.get(result.position) is some(added)
@@ -106,7 +109,10 @@ pub fn Schema.add_optional<T: Owned>(
   spec names = (old self).names(key, aliases, moved_from)
 
   claim succeeds == (old @catalog).has_room_for(names)
-  claim if fails { identical(self, old self) }
+  claim if fails Refusal(refusal) {
+    identical(self, old self) and catalog.tells_only(refusal, names, kind.expected, @catalog)
+  }
+
   claim if succeeds { @has_added(old self, result.position) and @declares(result) }
   claim if succeeds {
     @catalog.declarations.get(result.position) is some(added)
@@ -263,11 +269,7 @@ fn Values.find<T: Owned>(self, setting: Setting<T>) -> T? {
 }
 
 // Returns a line for each setting, with its value and where that came from. Secrets are left out.
-pub fn Values.summary(self) -> Text {
-  List
-    .filled_by(@readings.size, at => summary.line(@catalog.declarations[at], @readings[at]))
-    .join("\n")
-}
+pub fn Values.summary(self) -> Text { summary.text(@catalog.declarations, @readings) }
 
 // The claims above are written in these terms, which are never compiled.
 
@@ -295,6 +297,8 @@ spec fn is_as_declared<T: Owned>(
 internal spec fn Schema.current_scope(self) -> Scope { @scope }
 
 internal spec fn Schema.declarations(self) -> [Declaration] { @catalog.declarations }
+
+internal spec fn Values.all_readings(self) -> [Reading] { @readings }
 
 // Whether a setting is one of this schema's.
 internal spec fn Schema.declares<T: Owned>(self, setting: Setting<T>) -> Bool {

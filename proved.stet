@@ -3,6 +3,7 @@
 
 import ./core/naming
 import ./core/rules
+import ./core/summary
 import ./kinds { Kind }
 import ./knobs { Schema, Setting, Source, Values }
 
@@ -160,4 +161,53 @@ pub fn any_mix_of_names_is_read(
   prove not rules.has_problem(declaration, sources)
   values = schema.load(sources) catch _ { return false }
   values.get(setting) == written
+}
+
+// Declaring a secret with one default or another makes no difference to the reference.
+pub fn reference_keeps_secrets(
+  schema: Schema,
+  key: Str,
+  kind: Kind<Text>,
+  description: Str,
+  defaults: (Text, Text),
+  aliases: [Str],
+  moved_from: [Str],
+) -> Bool fails nothing {
+  claim result
+
+  var one = copy schema, other = copy schema
+  _ = one.add(key, kind, description, defaults.0, true, aliases, moved_from) catch _ { return true }
+  _ = other.add(key, kind, description, defaults.1, true, aliases, moved_from) catch _ {
+    return true
+  }
+
+  one.reference() == other.reference()
+}
+
+// The summary is the same whatever the secrets' values and defaults are, and whatever is given for
+// unknown keys.
+pub fn summary_keeps_secrets(
+  one: Schema,
+  one_sources: [Source],
+  other: Schema,
+  other_sources: [Source],
+) -> Bool fails nothing {
+  proved require rules.all_look_alike(one.declarations(), other.declarations())
+  proved require every declaration in one.declarations() {
+    rules.agree_on(declaration, one_sources, other_sources)
+  }
+
+  claim result
+
+  ones = one.load(one_sources) catch _ { return true }
+  others = other.load(other_sources) catch _ { return true }
+  proof summary.text_ignores_secrets(
+    one.declarations(),
+    ones.all_readings(),
+    one_sources,
+    other.declarations(),
+    others.all_readings(),
+    other_sources,
+  )
+  ones.summary() == others.summary()
 }

@@ -50,6 +50,18 @@ pub Refusal is Shown {
   }
 }
 
+// Whether all that a refusal holds is the setting's names, what it expects, and an earlier one's
+// key.
+pub spec fn tells_only(refusal: Refusal, names: Names, expected: Text, catalog: Catalog) -> Bool {
+  match refusal {
+    :invalid_key(key) => names.has(key)
+    :collision(key, setting, earlier) => names.has(key)
+      and setting == names.key
+      and (earlier == names.key or any other in catalog.declarations { earlier == other.names.key })
+    :invalid_default(setting, wanted) => setting == names.key and wanted == expected
+  }
+}
+
 pub type Catalog {
   pub readonly declarations: List<Declaration> = [],
   // For each key that can be read, the position of its declaration.
@@ -75,7 +87,9 @@ pub fn Catalog.new() -> Catalog {
 // Returns the declaration that reads this key, if there is one.
 pub fn Catalog.owner(self, key: Str) -> read Declaration? {
   claim (result is not none) == @declarations.any(declaration => declaration.names.has(key))
-  claim if result is some(owner) { owner.names.has(key) }
+  claim if result is some(owner) {
+    owner.names.has(key) and any declaration in @declarations { identical(declaration, owner) }
+  }
 
   @declarations[try @positions.get(key)]
 }
@@ -88,6 +102,10 @@ pub fn Catalog.add(edit self, take declaration: Declaration) -> Size fails Refus
       and identical(@declarations, old @declarations + [old declaration])
   } else {
     identical(self, old self)
+  }
+
+  claim if fails Refusal(refusal) {
+    tells_only(refusal, declaration.names, declaration.expected, self)
   }
 
   setting = declaration.names.key

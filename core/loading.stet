@@ -18,11 +18,18 @@ pub fn Reading.written(self) -> Str? {
 }
 
 // Whether a reading is one that the setting's kind can make a value of.
-pub spec fn Reading.suits(self, declaration: Declaration) -> Bool {
+spec fn Reading.suits(self, declaration: Declaration) -> Bool {
   match self {
     :given(_, text) | :default(text) => declaration.accepts(text)
     :unset => declaration.if_absent is :optional
   }
+}
+
+pub spec fn all_suit(readings: [Reading], declarations: [Declaration]) -> Bool {
+  opaque
+
+  readings.size == declarations.size
+    and every at, reading in readings { reading.suits(declarations[at]) }
 }
 
 // Has a reading for each of the catalog's declarations, in the same order.
@@ -36,9 +43,7 @@ pub fn load(catalog: Catalog, sources: [Source]) -> Loaded fails LoadError {
     rules.are_right_readings(result.readings, declarations, sources)
   }
 
-  claim if succeeds {
-    every at, reading in result.readings { reading.suits(declarations[at]) }
-  }
+  claim if succeeds { all_suit(result.readings, declarations) }
 
   claim if fails LoadError(error) {
     rules.are_all_problems(error.problems, declarations, sources)

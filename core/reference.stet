@@ -3,6 +3,7 @@
 import unicode
 import unicode/wrapping
 import ./catalog { Catalog, Declaration }
+import ./rules
 
 const indent = "    "
 
@@ -56,4 +57,16 @@ pub proof fn ignores_secrets(declaration: Declaration, one: Text, other: Text) {
 
   claim entry(Declaration { ..declaration, if_absent: :default(one) })
     == entry(Declaration { ..declaration, if_absent: :default(other) })
+}
+
+pub proof fn text_ignores_secrets(one: Catalog, other: Catalog) {
+  require rules.all_look_alike(one.declarations, other.declarations)
+
+  claim text(one) == text(other)
+
+  prove every at, declaration in one.declarations {
+    entry(declaration) == entry(other.declarations[at])
+  }
+
+  prove one.declarations.map(entry) == other.declarations.map(entry)
 }

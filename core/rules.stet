@@ -43,21 +43,17 @@ pub spec fn are_all_warnings(
 pub spec fn is_due(warning: Warning, declarations: [Declaration], source: Source) -> Bool {
   match warning {
     :unknown_key(origin) => origin.source == source.name
-      and has_key(source, origin.key)
+      and source.has_key(origin.key)
       and not source.has_foreign_keys
       and every declaration in declarations { not declaration.names.has(origin.key) }
     :deprecated_key(origin, setting, variable) => origin.source == source.name
-      and has_key(source, origin.key)
+      and source.has_key(origin.key)
       and any declaration in declarations {
         declaration.names.aliases.has(origin.key)
           and setting == declaration.names.key
           and variable == declaration.names.variable
       }
   }
-}
-
-pub spec fn has_key(source: Source, key: Text) -> Bool {
-  any value: Text { source.says(key, value) }
 }
 
 // A setting has a problem if it's required and no source mentions it, or if the source that decides
@@ -120,6 +116,7 @@ pub spec fn follows_source(decision: Decision, declaration: Declaration, source:
     :read(:given(origin, text)) => gives(source, declaration, origin, text)
       and declaration.accepts(text)
       and gives_only(source, declaration, text)
+      and source.first_key(declaration.names.all()) == origin.key
     :refused(:malformed(setting, origin, expected, shown)) => setting == declaration.names.key
       and expected == declaration.expected
       and any text: Text {
@@ -143,4 +140,29 @@ pub spec fn gives(source: Source, declaration: Declaration, origin: Origin, text
   origin.source == source.name
     and declaration.names.has(origin.key)
     and source.says(origin.key, text)
+}
+
+// Whether two declarations are the same, apart from a secret's default.
+pub spec fn look_alike(one: Declaration, other: Declaration) -> Bool {
+  identical(other, Declaration { ..one, if_absent: other.if_absent })
+    and (one.if_absent == other.if_absent
+      or (one.is_secret and one.if_absent is :default(_) and other.if_absent is :default(_)))
+}
+
+pub spec fn all_look_alike(ones: [Declaration], others: [Declaration]) -> Bool {
+  ones.size == others.size and every at, one in ones { look_alike(one, others[at]) }
+}
+
+// Whether two lists of sources have the same names and keys, and say the same of a setting unless
+// it's secret.
+pub spec fn agree_on(declaration: Declaration, ones: [Source], others: [Source]) -> Bool {
+  ones.size == others.size and every rank, one in ones {
+    one.name == others[rank].name and every key: Text {
+      one.has_key(key) == others[rank].has_key(key) and every value: Text {
+        if not declaration.is_secret and declaration.names.has(key) {
+          one.says(key, value) == others[rank].says(key, value)
+        }
+      }
+    }
+  }
 }

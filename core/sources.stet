@@ -35,9 +35,7 @@ pub data Origin { source: Text, key: Text }
 
 // Returns each key once, in the order that they were given.
 internal fn Source.keys(self) -> List<Text> {
-  claim every key: Text {
-    result.has(key) == any value: Text { @says(key, value) }
-  }
+  claim every key: Text { result.has(key) == @has_key(key) }
 
   @values.keys()
 }
@@ -50,8 +48,16 @@ internal fn Source.entries_for(self, keys: [Text]) -> List<Entry> {
     result.has(entry) == (keys.has(entry.key) and @says(entry.key, entry.value))
   }
 
+  claim if result.first() is some(first) { @first_key(keys) == first.key }
+
   var entries = List<Entry>()
-  for key in keys {
+  for at, key in keys {
+    invariant if entries.first() is some(first) {
+      @first_key(keys) == first.key
+    } else {
+      every done in keys[..at] { not @has_key(done) }
+    }
+
     values = @values.get(key) else continue
     for value in values { entries.push(Entry { key, value }) }
   }
@@ -61,6 +67,14 @@ internal fn Source.entries_for(self, keys: [Text]) -> List<Entry> {
 
 pub spec fn Source.says(self, key: Text, value: Text) -> Bool {
   @values.get(key) is some(values) and values.has(value)
+}
+
+pub spec fn Source.has_key(self, key: Text) -> Bool {
+  any value: Text { @says(key, value) }
+}
+
+pub spec fn Source.first_key(self, keys: [Text]) -> Text? {
+  if keys.find_where(key => @has_key(key)) is some(at) { keys[at] } else { none }
 }
 
 // Whether the source has just the variables that begin with the prefix. It's excused from warnings
