@@ -6,6 +6,7 @@ pub module
 must only panic explicitly
 
 import ./core/catalog { Absence, Catalog, Declaration }
+import ./core/listing
 import ./core/loading { Loaded, Reading }
 import ./core/naming { Names, Scope }
 import ./core/reference
@@ -205,7 +206,15 @@ fn read_optional<T: Owned>(written: Str?, kind: Kind<T>) -> T?? {
 }
 
 // Documents every setting, with each key that it can be read from. Secret defaults are left out.
-pub fn Schema.reference(self) -> Text { reference.text(@catalog) }
+pub fn Schema.reference(self) -> Text {
+  claim every declaration in @catalog.declarations {
+    every key: Text {
+      if declaration.names.has(key) { listing.is_listed(key, result) }
+    }
+  }
+
+  reference.text(@catalog)
+}
 
 // Makes a source from the names and values of a process's environment. Most of those belong to
 // other programs, so it keeps only the ones that begin with the schema's variable prefix. With no

@@ -3,6 +3,8 @@
 import unicode
 import unicode/wrapping
 import ./catalog { Catalog, Declaration }
+import ./listing { is_listed }
+import ./naming { Names }
 import ./rules
 
 const indent = "    "
@@ -14,27 +16,60 @@ const description_width = 76.0
 pub fn text(catalog: Catalog) -> Text {
   claim every declaration in catalog.declarations {
     every key: Text {
-      if declaration.names.has(key) { result.contains(key) }
+      if declaration.names.has(key) { is_listed(key, result) }
     }
   }
 
-  catalog.declarations.map(entry).join("\n\n")
+  entries = catalog.declarations.map(entry)
+  proof listing.joining_keeps(entries, "\n\n")
+  prove every at, declaration in catalog.declarations {
+    every key: Text {
+      if declaration.names.has(key) { is_listed(key, entries[at]) }
+    }
+  }
+
+  entries.join("\n\n")
 }
 
 fn entry(declaration: Declaration) -> Text {
   claim every key: Text {
-    if declaration.names.has(key) { result.contains(key) }
+    if declaration.names.has(key) { is_listed(key, result) }
   }
 
   names = declaration.names
-  var out = names.key
-  if names.variable is some(variable) { out.add(", {variable}") }
-  out.add(details(declaration))
-  if not names.aliases.is_empty() { out.add("\n{indent}Deprecated: {names.aliases.join(", ")}") }
-  out
+  var lines = [heading(names), details(declaration)].list()
+  if not names.aliases.is_empty() { lines.push(deprecated(names.aliases)) }
+  proof listing.joining_keeps(lines, "\n")
+  prove is_listed(names.key, lines[0])
+  lines.join("\n")
 }
 
-// Returns the lines below the heading, each with a line break before it.
+fn heading(names: Names) -> Text {
+  claim is_listed(names.key, result)
+  claim if names.variable is some(variable) { is_listed(variable, result) }
+
+  variable = names.variable else {
+    proof listing.lists_itself(names.key)
+    return names.key
+  }
+
+  proof listing.lists_itself(names.key)
+  proof listing.lists_itself(variable)
+  proof listing.appending_keeps(names.key, ", " + variable)
+  proof listing.prepending_keeps(names.key + ", ", variable)
+  "{names.key}, {variable}"
+}
+
+fn deprecated(aliases: [Text]) -> Text {
+  claim every alias in aliases { is_listed(alias, result) }
+
+  prove every alias in aliases { is_listed(alias, alias) } by { listing.lists_itself(alias) }
+  proof listing.joining_keeps(aliases, ", ")
+  proof listing.prepending_keeps(indent + "Deprecated: ", aliases.join(", "))
+  "{indent}Deprecated: {aliases.join(", ")}"
+}
+
+// Returns the lines below the heading.
 fn details(declaration: Declaration) -> Text {
   var lines = wrapping.at_spaces(declaration.description.trim(), description_width, columns)
   if declaration.description.is_blank() { lines.clear() }
@@ -46,7 +81,7 @@ fn details(declaration: Declaration) -> Text {
   })
 
   if declaration.is_secret { lines.push("Secret: its value is left out of reports") }
-  lines.map(line => if line.is_empty() { "\n" } else { "\n{indent}{line}" }).join("")
+  lines.map(line => if line.is_empty() { "" } else { "{indent}{line}" }).join("\n")
 }
 
 fn columns(word: Str) -> F64 { F64(unicode.display_width(word)) }
