@@ -54,6 +54,7 @@ fn is_loaded_after<T: Owned>(
   claim result
 
   for other in later {
+    // A later declaration, accepted or not, leaves the earlier ones as they were.
     invariant schema.declares(setting)
 
     if other.group is some(prefix) {
@@ -112,8 +113,7 @@ pub fn any_mix_of_names_is_read(
 
   (outer, inner, own) = labels
   var schema = Schema.new(variable_prefix)
-  outer_key = used.0
-  outer_prefix = "{outer_key}."
+  outer_prefix = "{used.0}."
   inner_key = "{outer_prefix}{used.1}"
   inner_prefix = "{inner_key}."
   key = "{inner_prefix}{used.2}"
@@ -122,7 +122,6 @@ pub fn any_mix_of_names_is_read(
   own_aliases = own.old_names()
   proof naming.any_mix_is_a_key(schema.current_scope(), "", outer.name, outer_aliases, used.0)
   setting = schema.group(outer.name, aliases: outer_aliases, declare: (edit group) => {
-    prove group.current_scope().has_prefix(outer_prefix)
     proof naming.any_mix_is_a_key(
       group.current_scope(),
       outer_prefix,
@@ -130,17 +129,7 @@ pub fn any_mix_of_names_is_read(
       inner_aliases,
       used.1,
     )
-    prove inner_key == group.current_scope().key(inner.name)
-      or group.current_scope().is_old_key(inner_key, inner.name, inner_aliases)
     group.group(inner.name, aliases: inner_aliases, declare: (edit subgroup) => {
-      prove subgroup.current_scope().has_prefix(inner_prefix)
-      proof naming.any_mix_is_a_key(
-        subgroup.current_scope(),
-        inner_prefix,
-        own.name,
-        own_aliases,
-        used.2,
-      )
       prove key == subgroup.current_scope().key(own.name)
         or subgroup.current_scope().is_old_key(key, own.name, own_aliases)
       subgroup.add(own.name, kinds.text(), "", default, secret, own_aliases)
@@ -157,8 +146,7 @@ pub fn any_mix_of_names_is_read(
   prove sources[0].says(key, written)
   prove rules.mentions(sources[0], declaration)
   prove rules.gives_only(sources[0], declaration, written)
-  prove declaration.accepts(written)
-  prove not rules.has_problem(declaration, sources)
+
   values = schema.load(sources) catch _ { return false }
   values.get(setting) == written
 }

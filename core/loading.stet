@@ -59,12 +59,6 @@ pub fn load(catalog: Catalog, sources: [Source]) -> Loaded fails LoadError {
 
   var readings = List<Reading>(), problems = List<Problem>()
   for at, declaration in catalog.declarations {
-    invariant if problems.is_empty() {
-      every done in 0..at { not rules.has_problem(declarations[done], sources) }
-    } else {
-      any done in 0..at { rules.has_problem(declarations[done], sources) }
-    }
-
     invariant rules.are_all_problems(problems, declarations[..at], sources)
     invariant if problems.is_empty() {
       rules.are_right_readings(readings, declarations[..at], sources)

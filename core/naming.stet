@@ -34,16 +34,7 @@ pub fn Scope.old_keys(self, name: Str, aliases: [Str]) -> List<Text> {
   claim every key: Text { result.has(key) == @is_old_key(key, name, aliases) }
 
   var keys = aliases.map(alias => @key(alias))
-  for at, prefix in @old_prefixes {
-    invariant every key: Text {
-      keys.has(key)
-        == ((any alias in aliases { key == @prefix + alias })
-          or any done in @old_prefixes[..at] { is_under(done, key, name, aliases) })
-    }
-
-    keys.append(keys_under(prefix, name, aliases))
-  }
-
+  for prefix in @old_prefixes { keys.append(keys_under(prefix, name, aliases)) }
   keys
 }
 

@@ -22,12 +22,6 @@ pub fn text(catalog: Catalog) -> Text {
 
   entries = catalog.declarations.map(entry)
   proof listing.joining_keeps(entries, "\n\n")
-  prove every at, declaration in catalog.declarations {
-    every key: Text {
-      if declaration.names.has(key) { is_listed(key, entries[at]) }
-    }
-  }
-
   entries.join("\n\n")
 }
 
@@ -40,7 +34,6 @@ fn entry(declaration: Declaration) -> Text {
   var lines = [heading(names), details(declaration)].list()
   if not names.aliases.is_empty() { lines.push(deprecated(names.aliases)) }
   proof listing.joining_keeps(lines, "\n")
-  prove is_listed(names.key, lines[0])
   lines.join("\n")
 }
 
@@ -48,22 +41,14 @@ fn heading(names: Names) -> Text {
   claim is_listed(names.key, result)
   claim if names.variable is some(variable) { is_listed(variable, result) }
 
-  variable = names.variable else {
-    proof listing.lists_itself(names.key)
-    return names.key
-  }
-
-  proof listing.lists_itself(names.key)
-  proof listing.lists_itself(variable)
-  proof listing.appending_keeps(names.key, ", " + variable)
-  proof listing.prepending_keeps(names.key + ", ", variable)
+  variable = names.variable else return names.key
   "{names.key}, {variable}"
 }
 
 fn deprecated(aliases: [Text]) -> Text {
   claim every alias in aliases { is_listed(alias, result) }
 
-  prove every alias in aliases { is_listed(alias, alias) } by { listing.lists_itself(alias) }
+  prove every alias in aliases { is_listed(alias, alias) }
   proof listing.joining_keeps(aliases, ", ")
   proof listing.prepending_keeps(indent + "Deprecated: ", aliases.join(", "))
   "{indent}Deprecated: {aliases.join(", ")}"
@@ -102,6 +87,4 @@ pub proof fn text_ignores_secrets(one: Catalog, other: Catalog) {
   prove every at, declaration in one.declarations {
     entry(declaration) == entry(other.declarations[at])
   }
-
-  prove one.declarations.map(entry) == other.declarations.map(entry)
 }

@@ -101,6 +101,4 @@ pub proof fn text_ignores_secrets(
       other_sources,
     )
   }
-
-  prove one_lines == other_lines
 }
