@@ -38,6 +38,9 @@ pub data Loaded { readings: List<Reading>, warnings: List<Warning> }
 pub fn load(catalog: Catalog, sources: [Source]) -> Loaded fails LoadError {
   spec declarations = catalog.declarations
 
+  // An importer's release proves a guard from this, so it has to stay short and stand by itself.
+  claim if succeeds { result.readings.size == catalog.declarations.size }
+
   claim fails == any declaration in declarations { rules.has_problem(declaration, sources) }
   claim if succeeds {
     rules.are_right_readings(result.readings, declarations, sources)
@@ -59,6 +62,9 @@ pub fn load(catalog: Catalog, sources: [Source]) -> Loaded fails LoadError {
 
   var readings = List<Reading>(), problems = List<Problem>()
   for at, declaration in catalog.declarations {
+    // That first claim rests on this alone.
+    invariant readings.size + problems.size == at
+
     invariant rules.are_all_problems(problems, declarations[..at], sources)
     invariant if problems.is_empty() {
       rules.are_right_readings(readings, declarations[..at], sources)

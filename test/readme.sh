@@ -20,6 +20,8 @@ block text >expected
 test -s expected
 
 stet add "$package" acme/knobs
-stet build --dev -o example
-./example >printed
+
+# A release proves the package's guards again, which can fail here and pass in the package itself.
+stet release
+out/main >printed
 diff expected printed
