@@ -37,3 +37,5 @@
   can't be empty or hold a comma. Blank text is the empty list.
 - The summary shows a value as it was written, and says whether a secret is set and by which source.
 - If a group's function fails, the settings that it had already added stay declared.
+- A setting from another schema works with `has` and `get` only if it has the same key, kind and
+  position, and can read what was loaded. Whenever `has` says yes, `get` has a value.

@@ -94,22 +94,45 @@ yours to protect. Keys, descriptions and what a kind expects, such as a choice's
 
 ## What's proved
 
-These are proved of core/, which holds the declarations and does the loading:
+These are proved of the calls above. The claims are in knobs.stet and core/, and those about several
+calls are in proved.stet.
 
-- The highest-ranking source that mentions a setting, by any of its names, decides it. If that value
-  is malformed, or the source gives two, it's a problem. The default is used only if no source
-  mentions the setting.
-- Loading fails just when some setting has a problem, and then lists each such setting.
-- Every unknown key draws a warning, apart from an environment's as described above, and so does
-  every alias that's used. No other key does. A warning holds only keys and a source's name.
-- A problem doesn't hold a secret setting's value. A secret's line in the summary and its entry in
-  the reference are the same whatever its value or default is.
-- No key belongs to two settings. A declaration is refused only for the reasons above, and a refusal
-  changes nothing.
-- Every key that can be read occurs in the reference text.
+- **Declaring.** `add` and `add_optional` keep the kind, description, default and `secret` flag that
+  you give them. They refuse only for the reasons above, and a refusal changes nothing. No key
+  belongs to two settings.
+- **Names.** A setting's keys are just these: its name or an alias, under any current or old prefix
+  of its group; its `moved_from` keys; and the variable of each. A group's prefixes are made from
+  the enclosing group's in the same way. Two groups deep, it's proved from `group` through to `get`
+  that any mix of old and new names is read.
+- **Precedence.** The highest-ranking source that mentions a setting, by any of its names, decides
+  it. The default is used only if no source mentions the setting.
+- **Problems.** `load` fails just when a required setting is missing, or a deciding source gives a
+  malformed value or two values. It then lists each such setting once, in order.
+- **Values.** If `load` succeeds, `get` doesn't panic on a setting that the schema had declared. It
+  returns what the kind makes of the deciding text, and a `text()` value is exactly as written.
+- **Warnings.** Every unknown key draws a warning, apart from an environment's as described above,
+  and so does every alias that's used. No other key does. A warning holds only keys and a source's
+  name.
+- **Secrets.** A problem doesn't hold a secret's value, and a refusal doesn't hold a default. The
+  reference is the same whatever a secret's default is. The summary is the same whatever the
+  secrets' values and defaults are, and whatever is given for unknown keys.
+- **The reference.** It lists every key that can be read, whole, so "export" doesn't count for
+  "port".
 
-These are only tested, by examples and against a plain model: passing a declaration to core/, with
-its `secret` flag and the keys that groups, aliases and variables give it; the kinds, and turning the
-deciding text into a typed value in `get`; which keys are valid; the wording and layout of reports,
-including that each key stands as a word of its own in the reference, and that outside text is
-escaped.
+Where the proofs stop:
+
+- Generic calls are proved for the value types and kinds that proved.stet, the demo and
+  test/large.stet use, which include `Int` and `Text`. The same code serves your own types. The
+  proofs take it that your parser returns, and doesn't panic.
+- They don't cover a group's function that replaces the whole schema that it's given.
+- Reports do show whether a secret was set and where, whether it was valid, and whether two of its
+  values differ.
+
+These are only tested, by examples and mostly against a plain model too: what the kinds other than
+`text()` accept; which keys are valid; `group` at other depths, and that it adds no other names; the
+order of warnings; and the wording and layout of reports, including that the summary shows the right
+values, that the reference lists no other keys, and that outside text is escaped. Scripts run the
+example above in a project of its own, and check that printing a `Schema`, a `Source` or `Values`
+doesn't compile.
+
+That a setting belongs to the schema that was loaded is checked at run time, by `get`.
