@@ -33,6 +33,13 @@ test "a duration needs its unit, and is negative only if that's allowed" {
   expect duration(1s, 1m).parse(each("999ms", "61s")) is none
 }
 
+test "a duration that's too fine to hold is refused, and not rounded" {
+  expect duration().parse(each("500ns", "1500ns", "1.5us", "1 ms 500 ns", "PT0.0000005S")) is none
+  expect duration().parse(each("0.5ns", "0.0000000001s")) is none
+  expect duration().parse(each("2000ns", "0.002ms", "PT0.000002S")) == 2us
+  expect duration().parse(each("0", "0ns", "-0.000s")) == 0s
+}
+
 type Level = debug | info
 
 test "a choice is written as it prints" {
