@@ -40,6 +40,31 @@ test "a duration that's too fine to hold is refused, and not rounded" {
   expect duration().parse(each("0", "0ns", "-0.000s")) == 0s
 }
 
+type Notation = nanoseconds | fraction | parts | words | iso
+
+// Its parts are drawn separately, so that each is often zero.
+data Length { days: u16, seconds: u8, micros: u16, nanos: u8 }
+
+fn Length.written(self, notation: Notation) -> Text {
+  seconds = Int(@days) * 86_400 + Int(@seconds)
+  nanos = Int(@micros) * 1000 + Int(@nanos)
+  match notation {
+    :nanoseconds => "{seconds}{nanos.zero_pad(9)}ns"
+    :fraction => "{seconds}.{nanos.zero_pad(9)}s"
+    :parts => "{@days}d{@seconds}s{@micros}µs{@nanos}ns"
+    :words => "{@days} days {@seconds} sec {@micros} us {@nanos} ns"
+    :iso => "P{@days}DT{@seconds}.{nanos.zero_pad(9)}S"
+  }
+}
+
+test "a duration is just what was written, or is refused" (length: Length, notation: Notation) {
+  micros = (Int(length.days) * 86_400 + Int(length.seconds)) * 1_000_000 + Int(length.micros)
+  sign = if notation is :words { "" } else { each("", "+", "-") }
+  signed = if sign == "-" { -micros } else { micros }
+  parsed = duration(min: none).parse(sign + length.written(notation))
+  expect parsed?.micros() == if length.nanos == 0 { some(signed) } else { none }
+}
+
 type Level = debug | info
 
 test "a choice is written as it prints" {
