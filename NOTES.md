@@ -35,6 +35,8 @@
   declaration. Warnings are by source, and then in the order of its keys, with one for each key.
 - The built-in kinds, apart from `text`, ignore spaces around a value. A list's items are trimmed, and
   can't be empty or hold a comma. Blank text is the empty list.
+- A duration is refused if it would have to be rounded to a microsecond, or to zero. Otherwise digits
+  finer than a nanosecond are dropped. A number is the nearest F64, so `1e-400` is 0.
 - The summary shows a value as it was written, and says whether a secret is set and by which source.
 - If a group's function fails, the settings that it had already added stay declared.
 - A setting from another schema works with `has` and `get` only if it has the same key, kind and

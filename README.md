@@ -84,7 +84,7 @@ default doesn't parse.
 | `boolean()` | `Bool` | `true`, `yes`, `on`, `1`, or `false`, `no`, `off`, `0` |
 | `integer(min, max)` | `Int` | `-12` |
 | `number(min, max)` | `F64` | `0.25`, `1e-3`, but not `inf` or `nan` |
-| `duration(min, max)` | `Duration` | `250ms`, `1h30m`. `min` is `0s` unless you say otherwise |
+| `duration(min, max)` | `Duration` | `250ms`, `1h30m`, in whole microseconds, so not `500ns`. `min` is `0s` unless you say otherwise |
 | `choice(Level.all)` | one of the options | as it prints |
 | `list(kind)` | `List<T>` | `a, b, c` |
 | `custom(expected, parse)` | your own T | whatever your `fn(Str) -> T?` accepts |

@@ -9,6 +9,8 @@ must only panic explicitly
 
 import time
 
+const signs = ascii_set("+-")
+
 pub type Kind<T: Owned> {
   // What a valid value is, worded to follow "must be", as in "an integer from 1 to 9".
   pub readonly expected: Text,
@@ -58,14 +60,27 @@ fn parse_number(written: Str, min: F64?, max: F64?) -> F64? {
   only_within(try written.trim().to_float(), min, max)
 }
 
-// A length of time with its units, such as 250ms, 1h30m or 7d. The limits are inclusive.
+// A length of time with its units, such as 250ms, 1h30m or 7d. The limits are inclusive. A Duration
+// counts microseconds, so 500ns is refused, since it would become 0s.
 pub fn duration(min: Duration? = 0s, max: Duration? = none) -> Kind<Duration> {
   range = range_words(min.map(time.format_duration), max.map(time.format_duration))
-  custom("a duration{range}", parse_duration(_, min, max))
+  custom("a duration{range}, in whole microseconds", parse_duration(_, min, max))
 }
 
 fn parse_duration(written: Str, min: Duration?, max: Duration?) -> Duration? {
-  only_within(try time.parse_duration(written.trim()), min, max)
+  trimmed = written.trim()
+  length = try time.parse_duration(trimmed)
+  if was_rounded(trimmed, length) { none } else { only_within(length, min, max) }
+}
+
+// `time.parse_duration` drops what's below a nanosecond, and then rounds down to a microsecond.
+fn was_rounded(written: Str, length: Duration) -> Bool {
+  if length == 0s { return written.bytes.any(byte => byte is '1'..='9') }
+
+  // Rounding down takes a length toward zero and its negative away from it, so those two are
+  // opposites only if there was nothing to round. A text with spaces can't be given a sign.
+  unsigned = written.trim_chars(signs).replace(" ", "")
+  time.parse_duration("-{unsigned}") != time.parse_duration(unsigned).map(positive => -positive)
 }
 
 fn only_within<T: Ordered + Plain>(value: T, min: T?, max: T?) -> T? {

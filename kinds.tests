@@ -95,6 +95,6 @@ test "a custom kind sees the text untrimmed" {
 expect integer().expected == "an integer"
 expect integer(1, 9).expected == "an integer from 1 to 9"
 expect number(max: 0.5).expected == "a number of at most 0.5"
-expect duration().expected == "a duration of at least 0s"
-expect duration(1ms, 90m).expected == "a duration from 1ms to 1h30m0s"
+expect duration().expected == "a duration of at least 0s, in whole microseconds"
+expect duration(1ms, 90m).expected == "a duration from 1ms to 1h30m0s, in whole microseconds"
 expect list(choice(Level.all)).expected == "a comma-separated list, each item one of debug, info"
