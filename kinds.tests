@@ -73,6 +73,14 @@ test "a choice is written as it prints" {
   expect choice<Text>(["eu-west", "us-east"]).parse("us-east") == "us-east"
 }
 
+test "an option that has spaces around it, or is one, can be chosen" {
+  separator = choice<Text>([",", ", ", "\t"])
+  expect separator.parse(", ") == ", "
+  expect separator.parse("\t") == "\t"
+  expect separator.parse(each(",", " , ")) == ","
+  expect separator.parse(each("", " ")) is none
+}
+
 test "a list is refused if any item is bad or missing" {
   expect list(integer()).parse("1, 2 ,3") == [1, 2, 3]
   expect list(text()).parse(" a , b c") == ["a", "b c"]
