@@ -81,6 +81,27 @@ test "an option that has spaces around it, or is one, can be chosen" {
   expect separator.parse(each("", " ")) is none
 }
 
+// With so few characters, options often differ only in their spaces and punctuation.
+table Mark  | written: Str {
+  letter    | "a"
+  space     | " "
+  tab       | "\t"
+  line_feed | "\n"
+  comma     | ","
+  quote     | "\""
+  backslash | "\\"
+}
+
+fn spelled(words: [List<Mark>]) -> List<Text> {
+  words.map(word => word.map(mark => mark.written).join(""))
+}
+
+test "each option is what you get by writing it" (words: List<List<Mark>>, others: List<Text>) {
+  options = spelled(words) + others
+  kind = choice<Text>(options)
+  for option in options { expect kind.parse(option) == option }
+}
+
 test "a list is refused if any item is bad or missing" {
   expect list(integer()).parse("1, 2 ,3") == [1, 2, 3]
   expect list(text()).parse(" a , b c") == ["a", "b c"]
