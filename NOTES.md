@@ -33,8 +33,9 @@
 - Two values in one source are compared as text, so `1` and `01` conflict.
 - A setting has at most one problem. Problems, the summary and the reference are in the order of
   declaration. Warnings are by source, and then in the order of its keys, with one for each key.
-- The built-in kinds, apart from `text`, ignore spaces around a value. A list's items are trimmed, and
-  can't be empty or hold a comma. Blank text is the empty list.
+- The built-in kinds, apart from `text`, ignore ASCII spaces around a value, unless with them it's
+  exactly one of a choice's options. Of two options that print alike, the first is chosen.
+- A list's items are trimmed, and can't be empty or hold a comma. Blank text is the empty list.
 - A duration is refused if it would have to be rounded to a microsecond, or to zero. Otherwise digits
   finer than a nanosecond are dropped. A number is the nearest F64, so `1e-400` is 0.
 - The summary shows a value as it was written, and says whether a secret is set and by which source.

@@ -102,7 +102,12 @@ pub fn choice<T: Shown + Equal + Copy + Owned>(options: [T]) -> Kind<T> {
 }
 
 fn parse_choice<T: Shown + Copy + Owned>(written: Str, options: [T]) -> T? {
-  try options.first_where(option => "{option}" == written.trim())
+  // The spaces may be part of an option, so an exact match comes first.
+  find_option(written, options) else find_option(written.trim(), options)
+}
+
+fn find_option<T: Shown + Copy + Owned>(written: Str, options: [T]) -> T? {
+  try options.first_where(option => "{option}" == written)
 }
 
 // Items with commas between them. Blank text is the empty list.
