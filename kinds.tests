@@ -81,6 +81,10 @@ test "an option that has spaces around it, or is one, can be chosen" {
   expect separator.parse(each("", " ")) is none
 }
 
+test "an option that would be misread in the list of them is quoted" {
+  expect choice<Text>(["a b", ",", "", " ", "\n"]).expected == `one of a b, ",", "", " ", "\n"`
+}
+
 // With so few characters, options often differ only in their spaces and punctuation.
 table Mark  | written: Str {
   letter    | "a"
