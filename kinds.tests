@@ -106,6 +106,22 @@ test "each option is what you get by writing it" (words: List<List<Mark>>, other
   for option in options { expect kind.parse(option) == option }
 }
 
+test "no option can forge a line" (words: List<List<Mark>>, others: List<Text>) {
+  expect not choice<Text>(spelled(words) + others).expected.has_controls()
+}
+
+test "choices with different options are never described alike" {
+  marks = [""].list() + Mark.all.map(mark => mark.written)
+  words = Set.of(marks.flat_map(first => marks.map(second => first + second))).keys()
+  var described = Set<Text>()
+  for first in words {
+    described.add(choice<Text>([first]).expected)
+    for second in words { described.add(choice<Text>([first, second]).expected) }
+  }
+
+  expect described.size == words.size + words.size * words.size
+}
+
 test "a list is refused if any item is bad or missing" {
   expect list(integer()).parse("1, 2 ,3") == [1, 2, 3]
   expect list(text()).parse(" a , b c") == ["a", "b c"]
