@@ -8,6 +8,7 @@ pub module
 must only panic explicitly
 
 import time
+import ./core/quoting { quote_unless_plain }
 
 const signs = ascii_set("+-")
 
@@ -98,7 +99,8 @@ fn range_words<T: Shown>(min: T?, max: T?) -> Text {
 
 // One of `options`, written as it prints. For a variant, pass its `all`.
 pub fn choice<T: Shown + Equal + Copy + Owned>(options: [T]) -> Kind<T> {
-  custom("one of {options.map(option => "{option}").join(", ")}", parse_choice(_, options))
+  listed = options.map(option => quote_unless_plain("{option}")).join(", ")
+  custom("one of {listed}", parse_choice(_, options))
 }
 
 fn parse_choice<T: Shown + Copy + Owned>(written: Str, options: [T]) -> T? {

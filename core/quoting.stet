@@ -17,6 +17,18 @@ pub fn quote(text: Str) -> Text {
   quoted + "\""
 }
 
+// Returns an item for a list with commas, which is in quotes if a reader couldn't otherwise tell
+// just what it is.
+pub fn quote_unless_plain(item: Str) -> Text {
+  quoted = quote(item)
+  needs_escapes = quoted != "\"{item}\""
+  if needs_escapes or item.is_empty() or item != item.trim() or item.has(',') {
+    quoted
+  } else {
+    item
+  }
+}
+
 expect quote("café 1") == `"café 1"`
 expect quote("a\"b\\c\r\n\t") == `"a\"b\\c\r\n\t"`
 expect quote("\u{1b}[2J\u{202e}") == `"\u{001b}[2J\u{202e}"`
