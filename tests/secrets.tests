@@ -76,3 +76,13 @@ test "a secret stays hidden, and keeps its spaces, under whichever name it's giv
   expect values.get(password) == " hunter3 " and values.get(token) == " hunter4 "
   expect not values.summary().contains("hunter") and not schema.reference().contains("hunter")
 }
+
+test "a secret that's chosen from some options isn't given away by the list of them" {
+  var schema = Schema.new()
+  keys = kinds.choice<Text>(["hunter2", "hunter3"])
+  key = schema.add("key", keys, "", default: "hunter2", secret: true)
+  expect schema.load([Source("file", [("key", "hunter3")])]).get(key) == "hunter3"
+  expect not schema.reference().contains("hunter")
+  expect error_text(schema, [Source("file", [("key", "guess")])])
+    == `error: key in "file" must be one of the allowed values (its value is secret)`
+}
