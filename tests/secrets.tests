@@ -1,5 +1,5 @@
 import knobs { Origin, Schema, Source }
-import knobs/kinds
+import knobs/kinds { Kind }
 import ./helpers { error_text, load_error }
 
 test "a secret is read like any other setting" {
@@ -85,4 +85,26 @@ test "a secret that's chosen from some options isn't given away by the list of t
   expect not schema.reference().contains("hunter")
   expect error_text(schema, [Source("file", [("key", "guess")])])
     == `error: key in "file" must be one of the allowed values (its value is secret)`
+}
+
+// Returns all that the package prints of a secret of this kind: its reference, the errors for a
+// value that it refuses, and the refusal of that as a default.
+fn reports_on<T: Owned>(kind: Kind<T>, refused: Str) -> List<Text> {
+  var schema = Schema.new()
+  _ = schema.add("always", kind, "", secret: true)
+  _ = schema.add_optional("maybe", kind, "", secret: true)
+  source = Source("file", [("always", refused), ("maybe", refused)])
+  _ = schema.add("other", kind, "", default: refused, secret: true) catch refusal {
+    return [schema.reference(), error_text(schema, [source]), "{refusal}"]
+  }
+
+  panic("the kind accepts {refused}")
+}
+
+test "no report depends on what a secret is chosen from" (options: List<Text>) {
+  refused = "?{options.join("")}?"
+  drawn = kinds.choice<Text>(options)
+  fixed = kinds.choice<Text>(["hunter2"])
+  expect reports_on(drawn, refused) == reports_on(fixed, "?")
+  expect reports_on(kinds.list(drawn), ",") == reports_on(kinds.list(fixed), ",")
 }
