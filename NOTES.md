@@ -9,6 +9,8 @@
 - **Which of the environment's variables are unknown keys?** Those that begin with the schema's
   variable prefix. With no prefix, a misspelt variable can't be told from PATH or HOME, so
   `environment` flags none. A caller who wants them flagged can make a plain source.
+- **Are the options of a secret choice secret?** We say yes, since its value is one of them and they
+  may be API keys. The cost is that the reference can't list harmless ones.
 
 ## Rules that must always hold
 1. The highest-ranking source that mentions a setting decides it. If that value is malformed I get
@@ -40,5 +42,5 @@
   finer than a nanosecond are dropped. A number is the nearest F64, so `1e-400` is 0.
 - The summary shows a value as it was written, and says whether a secret is set and by which source.
 - If a group's function fails, the settings that it had already added stay declared.
-- A setting from another schema works with `has` and `get` only if it has the same key, kind and
-  position, and can read what was loaded. Whenever `has` says yes, `get` has a value.
+- A setting from another schema works with `has` and `get` only if it has the same key, position
+  and wording of its kind, and can read what was loaded. Whenever `has` says yes, `get` has a value.

@@ -90,7 +90,8 @@ default doesn't parse.
 | `custom(expected, parse)` | your own T | whatever your `fn(Str) -> T?` accepts |
 
 Limits are optional and inclusive. `get` returns a secret as a plain value, so from there on it's
-yours to protect. Keys, descriptions and what a kind expects, such as a choice's options, are public.
+yours to protect. Keys, descriptions, limits and a custom kind's `expected` are public. A secret
+choice's options aren't listed, so name them in its description if they may be known.
 
 ## What's proved
 
@@ -131,8 +132,8 @@ Where the proofs stop:
 These are only tested, by examples and mostly against a plain model too: what the kinds other than
 `text()` accept; which keys are valid; `group` at other depths, and that it adds no other names; the
 order of warnings; and the wording and layout of reports, including that the summary shows the right
-values, that the reference lists no other keys, and that outside text is escaped. Scripts run the
-example above in a project of its own, and check that printing a `Schema`, a `Source` or `Values`
-doesn't compile.
+values, that the reference lists no other keys, that a secret choice's options are left out, and that
+outside text is escaped. Scripts run the example above in a project of its own, and check that
+printing a `Schema`, a `Source` or `Values` doesn't compile.
 
 That a setting belongs to the schema that was loaded is checked at run time, by `get`.

@@ -15,7 +15,14 @@ const signs = ascii_set("+-")
 pub type Kind<T: Owned> {
   // What a valid value is, worded to follow "must be", as in "an integer from 1 to 9".
   pub readonly expected: Text,
+  // The same for a secret, so it doesn't spell out any value that the setting could have.
+  expected_of_secret: Text,
   reader: fn(Str) -> T?,
+}
+
+// Returns what reports say that a setting of this kind must be.
+internal fn Kind.wording(self, is_secret: Bool) -> Text {
+  if is_secret { @expected_of_secret } else { @expected }
 }
 
 // Returns none if the text isn't a value of this kind.
@@ -24,7 +31,7 @@ pub fn Kind.parse(self, written: Str) -> T? { @reader(written) }
 // A kind for a type of your own. `parse` is given the text exactly as its source has it. It gives
 // no reason for a refusal, since that could repeat a secret, so say what it accepts in `expected`.
 pub fn custom<T: Owned>(expected: Str, take parse: fn(Str) -> T?) -> Kind<T> {
-  Kind { expected, reader: parse }
+  Kind { expected, expected_of_secret: expected, reader: parse }
 }
 
 // Any text, exactly as it's written. It may be empty.
@@ -97,10 +104,15 @@ fn range_words<T: Shown>(min: T?, max: T?) -> Text {
   }
 }
 
-// One of `options`, written as it prints. For a variant, pass its `all`.
+// One of `options`, written as it prints. For a variant, pass its `all`. No report lists a
+// secret's options.
 pub fn choice<T: Shown + Equal + Copy + Owned>(options: [T]) -> Kind<T> {
   listed = options.map(option => quote_unless_plain("{option}")).join(", ")
-  custom("one of {listed}", parse_choice(_, options))
+  Kind {
+    expected: "one of {listed}",
+    expected_of_secret: "one of the allowed values",
+    reader: parse_choice(_, options),
+  }
 }
 
 fn parse_choice<T: Shown + Copy + Owned>(written: Str, options: [T]) -> T? {
@@ -114,7 +126,12 @@ fn find_option<T: Shown + Copy + Owned>(written: Str, options: [T]) -> T? {
 
 // Items with commas between them. Blank text is the empty list.
 pub fn list<T: Owned>(item: Kind<T>) -> Kind<List<T>> {
-  custom("a comma-separated list, each item {item.expected}", parse_list(_, item))
+  intro = "a comma-separated list, each item"
+  Kind {
+    expected: "{intro} {item.expected}",
+    expected_of_secret: "{intro} {item.expected_of_secret}",
+    reader: parse_list(_, item),
+  }
 }
 
 fn parse_list<T: Owned>(written: Str, item: Kind<T>) -> List<T>? {

@@ -73,7 +73,7 @@ pub fn Schema.add<T: Owned>(
     == ((old @catalog).has_room_for(names)
       and (if default is some(text) { kind.parse(text) is not none } else { true }))
   claim if fails Refusal(refusal) {
-    identical(self, old self) and catalog.tells_only(refusal, names, kind.expected, @catalog)
+    identical(self, old self) and catalog.tells_only(refusal, names, kind.wording(secret), @catalog)
   }
 
   claim if succeeds { @has_added(old self, result.position) and @declares(result) }
@@ -94,7 +94,12 @@ pub fn Schema.add<T: Owned>(
 
   if_absent: Absence = if default is some(text) { :default(text) } else { :required }
   position = @declare(key, kind, description, if_absent, secret, aliases, moved_from)
-  Setting { key: @scope.key(key), position, expected: kind.expected, reader: read_present(_, kind) }
+  Setting {
+    key: @scope.key(key),
+    position,
+    expected: kind.wording(secret),
+    reader: read_present(_, kind),
+  }
 }
 
 // Declares a setting whose value is none if no source mentions it.
@@ -111,7 +116,7 @@ pub fn Schema.add_optional<T: Owned>(
 
   claim succeeds == (old @catalog).has_room_for(names)
   claim if fails Refusal(refusal) {
-    identical(self, old self) and catalog.tells_only(refusal, names, kind.expected, @catalog)
+    identical(self, old self) and catalog.tells_only(refusal, names, kind.wording(secret), @catalog)
   }
 
   claim if succeeds { @has_added(old self, result.position) and @declares(result) }
@@ -132,7 +137,7 @@ pub fn Schema.add_optional<T: Owned>(
   Setting {
     key: @scope.key(key),
     position,
-    expected: kind.expected,
+    expected: kind.wording(secret),
     reader: read_optional(_, kind),
   }
 }
@@ -171,7 +176,7 @@ fn Schema.declare<T: Owned>(
   @catalog.add(Declaration {
     names: @names(key, aliases, moved_from),
     description,
-    expected: kind.expected,
+    expected: kind.wording(is_secret),
     accepts: accepts(_, kind),
     if_absent,
     is_secret,
@@ -299,7 +304,7 @@ spec fn is_as_declared<T: Owned>(
   declaration.names == names
     and declaration.is_secret == is_secret
     and declaration.description == description
-    and declaration.expected == kind.expected
+    and declaration.expected == kind.wording(is_secret)
     and every text: Text { declaration.accepts(text) == (kind.parse(text) is not none) }
 }
 
