@@ -23,6 +23,18 @@ test "variables without the prefix are neither read nor flagged" {
   expect values.warnings.map(warning => "{warning}") == [`unknown key "SHOP_USR" in "environment"`]
 }
 
+test "an old name is read from the environment, with a warning, though it lacks the prefix" {
+  var schema = Schema.new("SHOP_")
+  name = each("DATABASE_URL", "STORE_URL")
+  early = schema.environment([("{name}", "live")])
+  url = schema.add("url", kinds.text(), "", aliases: ["STORE_URL"], moved_from: ["DATABASE_URL"])
+  environment = each(early, schema.environment([("{name}", "live")]))
+  values = schema.load([environment, Source("file", [("url", "scratch")])])
+  expect values.get(url) == "live"
+  expect values.warnings.map(warning => "{warning}")
+    == ["{name} in \"environment\" is deprecated; use url (or SHOP_URL)"]
+}
+
 test "with no prefix, declared variables are read and the rest are left alone" {
   var schema = Schema.new(each(some(""), none))
   port = schema.add("PORT", kinds.integer(), "", aliases: ["LISTEN"])
