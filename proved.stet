@@ -151,6 +151,35 @@ pub fn any_mix_of_names_is_read(
   values.get(setting) == written
 }
 
+// A variable that was declared as an old name is never passed over, whatever the prefix is. If it's
+// all that the environment has, it decides the setting.
+pub fn old_variable_is_read(
+  variable_prefix: Str?,
+  key: Str,
+  old_name: Text,
+  default: Str?,
+  written: Text,
+  lower: [Source],
+) -> Bool fails nothing {
+  claim result
+
+  var schema = Schema.new(variable_prefix)
+  environment = schema.environment([(copy old_name, written)])
+  setting = schema.add(key, kinds.text(), "", default, moved_from: [old_name]) catch _ {
+    return true
+  }
+
+  prove schema.declarations().size == 1
+  spec declaration = schema.declarations()[0]
+  sources = [environment] + lower
+  prove sources[0].says(old_name, written)
+  prove rules.mentions(sources[0], declaration)
+  prove rules.gives_only(sources[0], declaration, written)
+
+  values = schema.load(sources) catch _ { return false }
+  values.get(setting) == written
+}
+
 // Declaring a secret with one default or another makes no difference to the reference.
 pub fn reference_keeps_secrets(
   schema: Schema,

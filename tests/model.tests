@@ -91,6 +91,10 @@ fn Model.owner(self, key: Text) -> Draft? {
   try @drafts.first_where(draft => @keys(draft).has(key))
 }
 
+fn Model.is_old_name(self, key: Text) -> Bool {
+  @owner(key) is some(owner) and not @spellings(owner.route()).has(key)
+}
+
 fn Model.refuses(self, draft: Draft) -> Bool {
   draft.routes().count(route => route == draft.route()) > 1
     or (draft.if_absent is :default(value) and not value.is_valid)
@@ -119,9 +123,10 @@ fn Model.chosen(self, choice: Choice) -> Text {
 
 fn pick<T: Copy + Owned>(items: [T], number: u8) -> T { items[Int(number) % items.size] }
 
-// Leaves out an environment's variables that belong to other programs.
+// Leaves out an environment's variables that belong to other programs. An old name is always ours.
 fn Model.visible(self, page: Page) -> List<(Text, Value)> {
-  page.lines.filter(((key, _)) => not page.is_environment or key.starts_with(@prefix.text else ""))
+  if not page.is_environment { return page.lines }
+  page.lines.filter(((key, _)) => key.starts_with(@prefix.text else "") or @is_old_name(key))
 }
 
 // Returns all that the deciding source says about a setting, which is nothing if none mentions it.
@@ -176,7 +181,7 @@ fn Model.warnings(self, page: Page) -> List<Warning> {
   for (key, _) in @visible(page) {
     origin = Origin { source: page.name, key }
     if @owner(key) is some(owner) {
-      if @spellings(owner.route()).has(key) { continue }
+      if not @is_old_name(key) { continue }
       warnings.push_unique(:deprecated_key(origin, key_of(owner.route()), @variable(owner)))
     } else if not page.is_environment or @prefix is :shop {
       warnings.push_unique(:unknown_key(origin))
