@@ -9,6 +9,10 @@
 - **Which of the environment's variables are unknown keys?** Those that begin with the schema's
   variable prefix. With no prefix, a misspelt variable can't be told from PATH or HOME, so
   `environment` flags none. A caller who wants them flagged can make a plain source.
+- **Which variables that lack the prefix are read?** Old names are, with their warning, so that
+  `DATABASE_URL` can become `SHOP_URL`. An alias such as `http_proxy` thus picks up the system's
+  variable too. One that's spelled like a current key, such as `USER`, is ignored with no warning,
+  since it would silently take that setting over. To read it, pass it in a plain source.
 - **Are the options of a secret choice secret?** We say yes, since its value is one of them and they
   may be API keys. The cost is that the reference can't list harmless ones.
 
@@ -19,6 +23,7 @@
 3. A warning never shows a value, since a misspelt key may hold a secret.
 4. Loading gives me a value of the right type for every setting, or all of the problems at once.
 5. Nothing that I set is silently ignored: every unknown key and every old name draws a warning.
+   The exception is a variable that's taken to be another program's, as described above.
 6. No key means two settings.
 7. Every key that can be read is in the reference text.
 
@@ -27,8 +32,6 @@
   between dots. A source's keys can be anything.
 - A variable's name is the prefix, and then the key in upper case with `_` for each ASCII punctuation
   mark. So with a prefix, `db.host` and `db_host` collide. Any source may use either spelling.
-- The environment's variables that lack the prefix are never read, even if one is spelled like a key
-  or an alias. To keep reading such a variable, pass it in a plain source.
 - An outranked source's values aren't parsed, but its unknown keys and aliases still draw warnings.
 - An alias that's the setting's own key is a collision. One that's listed twice is accepted, and so
   is one that has the setting's own variable, which doesn't become deprecated.

@@ -68,7 +68,7 @@ demo/main.stet reads a real environment and a file, and has a custom type:
 | `schema.add_optional(key, kind, description, secret, aliases, moved_from)` | Returns a `Setting<T?>`, which is none if no source mentions it. |
 | `schema.group(prefix, declare, aliases)` | Puts what `declare` adds under `prefix.`, and returns what it returns. Groups nest, and one function can serve several prefixes. |
 | `Source(name, pairs)` | Makes a source. |
-| `schema.environment(pairs)` | Makes a source from just the variables that begin with the prefix. With no prefix it takes them all, and flags none as unknown. |
+| `schema.environment(pairs)` | Makes a source that reads just old names and the variables that begin with the prefix. Only the latter can be flagged as unknown. With no prefix it reads any, and flags none. |
 | `schema.load(sources)` | Returns `Values`, or fails with a `LoadError` that has `problems` and `warnings`. |
 | `values.get(setting)` | Returns the typed value, parsing it on each call. It panics if the setting wasn't in the schema that was loaded, which `values.has(setting)` tests. |
 | `values.warnings`, `values.summary()` | The unknown and deprecated keys, and each value with its origin. |
@@ -106,7 +106,8 @@ calls are in proved.stet.
   the enclosing group's in the same way. Two groups deep, it's proved from `group` through to `get`
   that any mix of old and new names is read.
 - **Precedence.** The highest-ranking source that mentions a setting, by any of its names, decides
-  it. The default is used only if no source mentions the setting.
+  it. The default is used only if no source mentions the setting. In an environment, a current name
+  counts only if it has the prefix, but an old name always does.
 - **Problems.** `load` fails just when a required setting is missing, or a deciding source gives a
   malformed value or two values. It then lists each such setting once, in order.
 - **Values.** If `load` succeeds, `get` doesn't panic on a setting that the schema had declared. It

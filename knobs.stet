@@ -222,8 +222,8 @@ pub fn Schema.reference(self) -> Text {
 }
 
 // Makes a source from the names and values of a process's environment. Most of those belong to
-// other programs, so it keeps only the ones that begin with the schema's variable prefix. With no
-// prefix it keeps them all, and can't warn of unknown keys.
+// other programs, so it reads only old names and the ones that begin with the schema's variable
+// prefix. With no prefix it reads any, and can't warn of unknown keys.
 pub fn Schema.environment(self, variables: [(Text, Text)]) -> Source {
   claim result.is_environment(variables, @variable_prefix else "")
 

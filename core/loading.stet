@@ -97,7 +97,7 @@ fn decide(declaration: Declaration, sources: [Source]) -> Decision {
   claim if result is :refused(:malformed(_, _, _, some(_))) { not declaration.is_secret }
 
   for source in sources {
-    entries = source.entries_for(declaration.names.all())
+    entries = source.entries_for(source.keys_for(declaration.names))
     if not entries.is_empty() { return judge(declaration, source.name, entries) }
   }
 
@@ -141,7 +141,7 @@ fn warning_about(key: Str, source: Source, catalog: Catalog) -> Warning? {
   spec is_declared = any declaration in catalog.declarations { declaration.names.has(key) }
   spec is_old = any declaration in catalog.declarations { declaration.names.aliases.has(key) }
 
-  claim (result is some(:unknown_key(_))) == (not is_declared and not source.has_foreign_keys)
+  claim (result is some(:unknown_key(_))) == (not is_declared and source.flags_unknown(key))
   claim (result is some(:deprecated_key(_, _, _))) == is_old
 
   // All that a warning holds is a source's name and some keys, so it can't give away a value.
@@ -159,7 +159,7 @@ fn warning_about(key: Str, source: Source, catalog: Catalog) -> Warning? {
 
   origin = Origin { source: source.name, key }
   names = catalog.owner(key)?.names else {
-    return if source.has_foreign_keys { none } else { :unknown_key(origin) }
+    return if source.flags_unknown(key) { :unknown_key(origin) } else { none }
   }
 
   if names.aliases.has(key) { :deprecated_key(origin, names.key, names.variable) } else { none }

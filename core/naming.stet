@@ -129,7 +129,12 @@ pub spec fn Names.has(self, key: Text) -> Bool {
 pub fn Names.all(self) -> List<Text> {
   claim every key: Text { result.has(key) == @has(key) }
 
-  if @variable is some(variable) { [@key, variable] + @aliases } else { [@key] + @aliases }
+  @current() + @aliases
+}
+
+// Returns the keys that draw no warning.
+pub fn Names.current(self) -> List<Text> {
+  if @variable is some(variable) { [@key, variable] } else { [@key] }
 }
 
 // Punctuation becomes an underscore, since a shell allows no other in a variable's name.

@@ -4,7 +4,7 @@
 import ./catalog { Declaration }
 import ./loading { Decision, Reading }
 import ./reports { Problem, Warning }
-import ./sources { Origin, Source }
+import ./sources { Origin, Source, reads }
 
 // There's a reading for each setting, and it's the right one.
 pub spec fn are_right_readings(
@@ -44,6 +44,7 @@ pub spec fn is_due(warning: Warning, declarations: [Declaration], source: Source
   match warning {
     :unknown_key(origin) => origin.source == source.name
       and source.has_key(origin.key)
+      and origin.key.starts_with(source.prefix)
       and not source.has_foreign_keys
       and every declaration in declarations { not declaration.names.has(origin.key) }
     :deprecated_key(origin, setting, variable) => origin.source == source.name
@@ -73,7 +74,7 @@ pub spec fn has_problem(declaration: Declaration, sources: [Source]) -> Bool {
 pub spec fn gives_only(source: Source, declaration: Declaration, text: Text) -> Bool {
   every key: Text {
     every value: Text {
-      if declaration.names.has(key) and source.says(key, value) { value == text }
+      if reads(source, declaration.names, key) and source.says(key, value) { value == text }
     }
   }
 }
@@ -95,7 +96,9 @@ pub spec fn is_right(decision: Decision, declaration: Declaration, sources: [Sou
 
 pub spec fn mentions(source: Source, declaration: Declaration) -> Bool {
   any key: Text {
-    any value: Text { declaration.names.has(key) and source.says(key, value) }
+    any value: Text {
+      reads(source, declaration.names, key) and source.says(key, value)
+    }
   }
 }
 
@@ -116,7 +119,7 @@ pub spec fn follows_source(decision: Decision, declaration: Declaration, source:
     :read(:given(origin, text)) => gives(source, declaration, origin, text)
       and declaration.accepts(text)
       and gives_only(source, declaration, text)
-      and source.first_key(declaration.names.all()) == origin.key
+      and source.first_key(source.keys_for(declaration.names)) == origin.key
     :refused(:malformed(setting, origin, expected, shown)) => setting == declaration.names.key
       and expected == declaration.expected
       and any text: Text {
@@ -138,7 +141,7 @@ pub spec fn follows_source(decision: Decision, declaration: Declaration, source:
 
 pub spec fn gives(source: Source, declaration: Declaration, origin: Origin, text: Text) -> Bool {
   origin.source == source.name
-    and declaration.names.has(origin.key)
+    and reads(source, declaration.names, origin.key)
     and source.says(origin.key, text)
 }
 
@@ -153,11 +156,11 @@ pub spec fn all_look_alike(ones: [Declaration], others: [Declaration]) -> Bool {
   ones.size == others.size and every at, one in ones { look_alike(one, others[at]) }
 }
 
-// Whether two lists of sources have the same names and keys, and say the same of a setting unless
-// it's secret.
+// Whether two lists of sources have the same names, prefixes and keys, and say the same of a
+// setting unless it's secret.
 pub spec fn agree_on(declaration: Declaration, ones: [Source], others: [Source]) -> Bool {
   ones.size == others.size and every rank, one in ones {
-    one.name == others[rank].name and every key: Text {
+    one.name == others[rank].name and one.prefix == others[rank].prefix and every key: Text {
       one.has_key(key) == others[rank].has_key(key) and every value: Text {
         if not declaration.is_secret and declaration.names.has(key) {
           one.says(key, value) == others[rank].says(key, value)

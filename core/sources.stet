@@ -1,10 +1,15 @@
 // Where values come from.
 
+import ./naming { Names }
+
 // A named set of keys and values. It can't be printed, since any of its values may be a secret.
 pub type Source {
   pub readonly name: Text,
   // A key has several values if it was repeated.
   values: Map<Text, List<Text>>,
+  // In an environment, what the program's own variables begin with. The rest are read only as old
+  // names, since a key such as USER may be spelled like another program's variable by chance.
+  internal readonly prefix: Text = "",
   // Whether other programs' keys are mixed in with no way to tell which, so that none is "unknown".
   internal readonly has_foreign_keys: Bool = false,
 }
@@ -12,7 +17,7 @@ pub type Source {
 
 // `name` is how reports refer to the source, as in "environment" or "shop.conf".
 pub fn Source.new(name: Str, pairs: [(Text, Text)]) -> Source {
-  claim result.name == name and not result.has_foreign_keys
+  claim result.name == name and result.prefix == "" and not result.has_foreign_keys
   claim every key: Text {
     every value: Text { result.says(key, value) == pairs.has((key, value)) }
   }
@@ -22,12 +27,23 @@ pub fn Source.new(name: Str, pairs: [(Text, Text)]) -> Source {
   Source { name, values }
 }
 
-// Takes the variables that begin with `prefix`. If it's empty, that's all of them.
+// Keeps every variable, since which of them are old names isn't settled until loading.
 pub fn environment(variables: [(Text, Text)], prefix: Str) -> Source {
   claim result.is_environment(variables, prefix)
 
-  ours = variables.filter(((name, _)) => name.starts_with(prefix))
-  Source { ..Source.new("environment", ours), has_foreign_keys: prefix.is_empty() }
+  Source { ..Source.new("environment", variables), prefix, has_foreign_keys: prefix.is_empty() }
+}
+
+// Returns the keys that a setting is read from in this source.
+internal fn Source.keys_for(self, names: Names) -> List<Text> {
+  claim every key: Text { result.has(key) == reads(self, names, key) }
+
+  names.current().filter(key => key.starts_with(@prefix)) + names.aliases
+}
+
+// Returns whether a key that no setting has should draw a warning.
+internal fn Source.flags_unknown(self, key: Str) -> Bool {
+  key.starts_with(@prefix) and not @has_foreign_keys
 }
 
 // A source's name, and a key as that source wrote it.
@@ -69,6 +85,11 @@ pub spec fn Source.says(self, key: Text, value: Text) -> Bool {
   @values.get(key) is some(values) and values.has(value)
 }
 
+// An old name counts in any source. A current one needs the source's prefix, if it has one.
+pub spec fn reads(source: Source, names: Names, key: Text) -> Bool {
+  names.aliases.has(key) or (names.has(key) and key.starts_with(source.prefix))
+}
+
 pub spec fn Source.has_key(self, key: Text) -> Bool {
   any value: Text { @says(key, value) }
 }
@@ -77,12 +98,10 @@ pub spec fn Source.first_key(self, keys: [Text]) -> Text? {
   if keys.find_where(key => @has_key(key)) is some(at) { keys[at] } else { none }
 }
 
-// Whether the source has just the variables that begin with the prefix. It's excused from warnings
-// of unknown keys only if there's no prefix.
+// Whether the source has just these variables and this prefix. It's excused from all warnings of
+// unknown keys only if there's no prefix.
 pub spec fn Source.is_environment(self, variables: [(Text, Text)], prefix: Str) -> Bool {
-  @has_foreign_keys == prefix.is_empty() and every key: Text {
-    every value: Text {
-      @says(key, value) == (key.starts_with(prefix) and variables.has((key, value)))
-    }
+  @prefix == prefix and @has_foreign_keys == prefix.is_empty() and every key: Text {
+    every value: Text { @says(key, value) == variables.has((key, value)) }
   }
 }

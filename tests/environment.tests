@@ -15,7 +15,7 @@ test "the environment outranks a file, though they spell keys differently" {
   expect values.warnings == []
 }
 
-test "variables without the prefix are neither read nor flagged" {
+test "other variables without the prefix are neither read nor flagged" {
   var schema = Schema.new("SHOP_")
   user = schema.add("USER", kinds.text(), "", default: "shop")
   values = schema.load([schema.environment([("USER", "root"), ("HOME", "/"), ("SHOP_USR", "a")])])
