@@ -29,3 +29,15 @@ test "no key or source name can forge a line" (name: Text, key: Text) {
   expect values.warnings.size == 1
   expect not "{values.warnings[0]}".has_controls()
 }
+
+test "a character that can't be seen is spelled out, since it's why the key or value is wrong" {
+  var schema = Schema.new()
+  _ = schema.add("name", kinds.text(), "")
+  _ = schema.add("port", kinds.integer(), "")
+  source = Source("file", [("\u{feff}name", "a"), ("port", "80\u{200b}\u{a0}")])
+  expect error_text(schema, [source]).lines() == [
+    "error: name is required, but isn't set",
+    `error: port in "file" must be an integer, but is "80\u{200b}\u{00a0}"`,
+    `warning: unknown key "\u{feff}name" in "file"`,
+  ]
+}
