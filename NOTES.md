@@ -44,6 +44,7 @@
 - A duration is refused if it would have to be rounded to a microsecond, or to zero. Otherwise digits
   finer than a nanosecond are dropped. A number is the nearest F64, so `1e-400` is 0.
 - The summary shows a value as it was written, and says whether a secret is set and by which source.
+- In quoted text, a report spells out each control or invisible character, as in `"80\u{200b}"`.
 - If a group's function fails, the settings that it had already added stay declared.
 - A setting from another schema works with `has` and `get` only if it has the same key, position
   and wording of its kind, and can read what was loaded. Whenever `has` says yes, `get` has a value.

@@ -1,6 +1,9 @@
 // Puts outside text in a message.
 
-// Returns the text in double quotes, escaped so that it can't start a line or control a terminal.
+import unicode
+
+// Returns the text in double quotes, escaped so that it can't start a line or control a terminal,
+// and so that nothing in it is invisible.
 pub fn quote(text: Str) -> Text {
   var quoted = "\""
   for c in text.chars {
@@ -9,12 +12,17 @@ pub fn quote(text: Str) -> Text {
       '\n' => quoted.add("\\n")
       '\r' => quoted.add("\\r")
       '\t' => quoted.add("\\t")
-      _ if c.is_unsafe_to_print() => quoted.add("\\u\{{Int(c).hex(4)}}")
+      _ if not is_visible(c) => quoted.add("\\u\{{Int(c).hex(4)}}")
       else => quoted.push_char(c)
     }
   }
 
   quoted + "\""
+}
+
+// The plain space counts, but no other kind of space does.
+fn is_visible(c: Char) -> Bool {
+  unicode.is_printable(c) and not unicode.is_default_ignorable(c)
 }
 
 // Returns an item for a list with commas, which is in quotes if a reader couldn't otherwise tell
