@@ -40,4 +40,9 @@ check 2 "$work/bad.conf" <<'END'
 error: line 2 isn't of the form key = value
 END
 
+printf 'port = 1\ndb.password =\nc2VjcmV0cw==\n' >"$work/wrapped.conf"
+check 2 "$work/wrapped.conf" <<'END'
+error: line 3 isn't of the form key = value
+END
+
 "$work/demo" --help | grep -qx '    Deprecated: listen, SHOP_LISTEN'
