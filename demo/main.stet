@@ -56,6 +56,13 @@ fn parse_file(text: Str) -> List<(Text, Text)> {
 
     // In "password: abc=", part of a secret would become an unknown key, and be printed.
     if key.words().count() != 1 or key.has(':') { fail BadLine { number: index + 1 } }
+
+    // So would a secret that has wrapped onto a line of its own, and ends in base64's padding. An
+    // empty value needs a space before its =.
+    if not key.ends_with(" ") and value.trim().trim_chars("=").is_empty() {
+      fail BadLine { number: index + 1 }
+    }
+
     pairs.push((key.trim(), value.trim()))
   }
 
