@@ -78,6 +78,10 @@ demo/main.stet reads a real environment and a file, and has a custom type:
 with a `Refusal` if a key, an alias or a variable is already taken, if a key is invalid, or if the
 default doesn't parse.
 
+Catch a `LoadError` and print it, as the example does. If it passes out of `main` or goes into a log
+line, Stet cuts it to 1,000 bytes, and the later problems are lost. To log it, log each of its
+`problems`.
+
 | Kind | Value | Written as |
 |-|-|-|
 | `text()` | `Text` | anything, taken exactly |
