@@ -68,9 +68,6 @@ proof fn line_ignores_secrets(
     prove rules.follows_source(:read(other_reading), other, other_sources[rank])
     prove one_sources[rank].first_key(one_sources[rank].keys_for(one.names))
       == other_sources[rank].first_key(other_sources[rank].keys_for(other.names))
-  } else {
-    prove rules.follows_absence(:read(one_reading), one)
-    prove rules.follows_absence(:read(other_reading), other)
   }
 }
 
