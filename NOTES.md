@@ -15,6 +15,8 @@
   since it would silently take that setting over. To read it, pass it in a plain source.
 - **Are the options of a secret choice secret?** We say yes, since its value is one of them and they
   may be API keys. The cost is that the reference can't list harmless ones.
+- **Do "all the problems" include a second one in the same setting?** We report one for each setting.
+  If a source's two values differ and one is malformed too, only the conflict is reported.
 
 ## Rules that must always hold
 1. The highest-ranking source that mentions a setting decides it. If that value is malformed I get
@@ -36,8 +38,8 @@
 - An alias that's the setting's own key is a collision. One that's listed twice is accepted, and so
   is one that has the setting's own variable, which doesn't become deprecated.
 - Two values in one source are compared as text, so `1` and `01` conflict.
-- A setting has at most one problem. Problems, the summary and the reference are in the order of
-  declaration. Warnings are by source, and then in the order of its keys, with one for each key.
+- Problems, the summary and the reference are in the order of declaration. Warnings are by source,
+  and then in the order of its keys, with one for each key.
 - The built-in kinds, apart from `text`, ignore ASCII spaces around a value, unless with them it's
   exactly one of a choice's options. Of two options that print alike, the first is chosen.
 - A list's items are trimmed, and can't be empty or hold a comma. Blank text is the empty list.

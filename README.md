@@ -133,6 +133,8 @@ Where the proofs stop:
 - They don't cover a group's function that replaces the whole schema that it's given.
 - Reports do show whether a secret was set and where, whether it was valid, and whether two of its
   values differ.
+- The claims about secrets take keys and a kind's wording to be public. If your reader of a file
+  mistakes a secret for a key, a warning prints it. The demo's reader refuses two such cases.
 
 These are only tested, by examples and mostly against a plain model too: what the kinds other than
 `text()` accept; which keys are valid; `group` at other depths, and that it adds no other names; the
