@@ -1,22 +1,11 @@
 # Notes
 
 ## Open questions
-- **What if one source gives a setting two different values,** under its key and an old name, or by
-  repeating a key? SPEC.md only ranks whole sources. Picking one would be a silent guess, so it's a
-  problem. The same text given twice is accepted.
-- **Does an empty value mention a setting?** We say yes. `PORT=` decides the port, and is malformed.
-  It doesn't fall through to a lower source or to the default.
-- **Which of the environment's variables are unknown keys?** Those that begin with the schema's
-  variable prefix. With no prefix, a misspelt variable can't be told from PATH or HOME, so
-  `environment` flags none. A caller who wants them flagged can make a plain source.
-- **Which variables that lack the prefix are read?** Old names are, with their warning, so that
-  `DATABASE_URL` can become `SHOP_URL`. An alias such as `http_proxy` thus picks up the system's
-  variable too. One that's spelled like a current key, such as `USER`, is ignored with no warning,
-  since it would silently take that setting over. To read it, pass it in a plain source.
-- **Are the options of a secret choice secret?** We say yes, since its value is one of them and they
-  may be API keys. The cost is that the reference can't list harmless ones.
-- **Do "all the problems" include a second one in the same setting?** We report one for each setting.
-  If a source's two values differ and one is malformed too, only the conflict is reported.
+- **What if a rule names another schema's setting that can't read what's loaded?** `has` asks for the
+  same key, position and wording of the kind, and that the setting can read the loaded value. When a
+  rule is declared there's no value yet, so only the first three are asked. If loading then needs a
+  value that the setting can't read, the rule counts as broken, since skipping it would let values
+  through unjudged.
 
 ## Rules that must always hold
 1. The highest-ranking source that mentions a setting decides it. If that value is malformed I get
@@ -25,15 +14,29 @@
 3. A warning never shows a value, since a misspelt key may hold a secret.
 4. Loading gives me a value of the right type for every setting, or all of the problems at once.
 5. Nothing that I set is silently ignored: every unknown key and every old name draws a warning.
-   The exception is a variable that's taken to be another program's, as described above.
+   The exception is a variable that's taken to be another program's, as described below.
 6. No key means two settings.
 7. Every key that can be read is in the reference text.
+8. If loading succeeds, every rule that I declared holds of the values that I get. If it fails, I'm
+   told of every broken rule that could be judged, and of none that holds.
+9. No rule puts a secret's value in an error, a refusal or the reference.
+10. Adding a rule never changes which source decides a setting, its value, its own problem, or the
+    warnings.
 
 ## Other rules
 - Keys are case-sensitive. A declared key can't have whitespace, a control character or an empty part
   between dots. A source's keys can be anything.
 - A variable's name is the prefix, and then the key in upper case with `_` for each ASCII punctuation
   mark. So with a prefix, `db.host` and `db_host` collide. Any source may use either spelling.
+- An empty value mentions a setting. `PORT=` decides the port, and is malformed.
+- It's a problem if the deciding source gives a setting two different values, under its key and an
+  old name or by repeating a key. The same text given twice is accepted.
+- A setting has at most one problem of its own. If two values differ and one is malformed too, only
+  the conflict is reported.
+- In an environment, a variable that lacks the prefix is taken to be another program's, and is
+  ignored with no warning, even if it's spelled like a current key. An old name is still read, so an
+  alias such as `http_proxy` picks up the system's variable. With no prefix, every variable can be
+  read and none is flagged as unknown.
 - An outranked source's values aren't parsed, but its unknown keys and aliases still draw warnings.
 - An alias that's the setting's own key is a collision. One that's listed twice is accepted, and so
   is one that has the setting's own variable, which doesn't become deprecated.
@@ -47,6 +50,13 @@
   finer than a nanosecond are dropped. A number is the nearest F64, so `1e-400` is 0.
 - The summary shows a value as it was written, and says whether a secret is set and by which source.
 - In quoted text, a report spells out each control or invisible character, as in `"80\u{200b}"`.
-- If a group's function fails, the settings that it had already added stay declared.
+- If a group's function fails, the settings and rules that it had already added stay declared.
 - A setting from another schema works with `has` and `get` only if it has the same key, position
   and wording of its kind, and can read what was loaded. Whenever `has` says yes, `get` has a value.
+- In "required when", a default matches as any other value does. Only an optional setting that no
+  source mentions matches nothing. The sentence quotes the value as the program wrote it.
+- In a sentence, as in a key, a tab and a mark that changes the direction of text count as control
+  characters. A sentence is kept exactly as it's given, and the reference doesn't wrap it.
+- "Optional" means declared by `add_optional`, whatever the type of the setting's value is.
+- The refusal of a "required when" never shows the given value, secret or not.
+- A rule that's declared twice is listed and reported twice.
