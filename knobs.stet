@@ -11,6 +11,7 @@ import ./core/loading { Loaded, Reading }
 import ./core/naming { Names, Scope }
 import ./core/reference
 import ./core/reports
+import ./core/rulebook
 import ./core/rules
 import ./core/sources
 import ./core/summary
@@ -18,12 +19,13 @@ import ./kinds { Kind }
 
 pub type Source = sources.Source
 pub type Origin = sources.Origin
+pub type AnySetting = rulebook.AnySetting
 pub type Refusal = catalog.Refusal
 pub type Problem = reports.Problem
 pub type Warning = reports.Warning
 pub type LoadError = reports.LoadError
 
-// A program's declared settings.
+// A program's declared settings, and the rules across them.
 pub type Schema { catalog: Catalog, scope: Scope, variable_prefix: Text? }
   // No call leaves the schema inside a group, even if it fails.
   claim every method { identical(@scope, old @scope) }
@@ -38,6 +40,9 @@ pub type Setting<T: Owned> {
   // Makes the value from the text that decided it. That's none if the setting was left unset.
   reader: fn(Str?) -> T?,
 }
+
+// Returns the setting without its type, so that it can go in a list with settings of other types.
+pub fn Setting.untyped(self) -> AnySetting { rulebook.any_setting(@key, @position, @expected) }
 
 // What was loaded. Every setting in it has a valid value.
 pub type Values { catalog: Catalog, readings: List<Reading>, pub readonly warnings: List<Warning> }
@@ -145,7 +150,7 @@ pub fn Schema.add_optional<T: Owned>(
 // Calls `declare`, and puts `prefix` and a dot before the key of each setting that it adds. Groups
 // can nest. `aliases` are the group's old names.
 //
-// If `declare` fails, the settings that it had already added stay declared.
+// If `declare` fails, the settings and rules that it had already added stay declared.
 pub fn Schema.group<R: Owned, E>(
   edit self,
   prefix: Str,
@@ -210,6 +215,16 @@ fn read_optional<T: Owned>(written: Str?, kind: Kind<T>) -> T?? {
   if written is some(text) { some(some(try kind.parse(text))) } else { some(none) }
 }
 
+// Declares that sources must set exactly one of two or more optional settings.
+pub fn Schema.exactly_one(edit self, settings: [AnySetting]) fails Refusal {
+  @catalog.add_rule(rulebook.exactly_one(settings))
+}
+
+// Declares that sources may set at most one of two or more optional settings.
+pub fn Schema.at_most_one(edit self, settings: [AnySetting]) fails Refusal {
+  @catalog.add_rule(rulebook.at_most_one(settings))
+}
+
 // Documents every setting, with each key that it can be read from. Secret defaults are left out.
 pub fn Schema.reference(self) -> Text {
   claim every declaration in @catalog.declarations {
@@ -230,7 +245,7 @@ pub fn Schema.environment(self, variables: [(Text, Text)]) -> Source {
   sources.environment(variables, @variable_prefix else "")
 }
 
-// Reads every setting from the sources, which are ranked highest first.
+// Reads every setting from the sources, which are ranked highest first, and judges the rules.
 pub fn Schema.load(self, ranked: [Source]) -> Values fails LoadError {
   spec declarations = @catalog.declarations
 
@@ -274,11 +289,7 @@ pub fn Values.get<T: Owned>(self, setting: Setting<T>) -> T {
 }
 
 fn Values.find<T: Owned>(self, setting: Setting<T>) -> T? {
-  declaration = try @catalog.declarations.get(setting.position)
-  if declaration.names.key != setting.key or declaration.expected != setting.expected {
-    return none
-  }
-
+  if not @catalog.has(setting.position, setting.key, setting.expected) { return none }
   setting.reader(@readings[setting.position].written())
 }
 

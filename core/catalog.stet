@@ -1,7 +1,9 @@
-// The declared settings, without their types. Loading and the reference text both work from this.
+// The declared settings and rules, without their types. Loading and the reference text both work
+// from this.
 
 import ./naming { Names }
 import ./quoting { quote }
+import ./rulebook { AnySetting, Rule }
 
 pub data Declaration {
   names: Names,
@@ -33,11 +35,16 @@ pub fn Declaration.show(self, value: Str) -> Text {
 // What happens when no source mentions a setting.
 pub type Absence = required | optional | default(Text)
 
-// Why a declaration was refused. It never holds the default, which may be a secret.
+// Why a declaration was refused. It never holds a default or a rule's value, which may be a secret.
 pub type Refusal =
   | invalid_key(key: Text)
   | collision(key: Text, setting: Text, earlier_setting: Text)
   | invalid_default(setting: Text, expected: Text)
+  // The rest are for rules.
+  | foreign_setting(setting: Text)
+  | repeated_setting(setting: Text)
+  | too_few_settings
+  | not_optional(setting: Text)
 
 pub Refusal is Shown {
   fn text(self) -> Text {
@@ -46,6 +53,10 @@ pub Refusal is Shown {
       :collision(key, setting, earlier) =>
         "{setting} can't have the key {key}, which is {earlier}'s"
       :invalid_default(setting, expected) => "the default of {setting} must be {expected}"
+      :foreign_setting(setting) => "a rule names {setting}, which isn't this schema's"
+      :repeated_setting(setting) => "a rule names {setting} twice"
+      :too_few_settings => "a rule that allows only one of its settings needs at least two"
+      :not_optional(setting) => "a rule needs {setting} to be optional"
     }
   }
 }
@@ -59,11 +70,13 @@ pub spec fn tells_only(refusal: Refusal, names: Names, expected: Text, catalog: 
       and setting == names.key
       and (earlier == names.key or any other in catalog.declarations { earlier == other.names.key })
     :invalid_default(setting, wanted) => setting == names.key and wanted == expected
+    else => false
   }
 }
 
 pub type Catalog {
   pub readonly declarations: List<Declaration> = [],
+  pub readonly rules: List<Rule> = [],
   // For each key that can be read, the position of its declaration.
   positions: Map<Text, Size> = Map(),
 }
@@ -92,6 +105,13 @@ pub fn Catalog.owner(self, key: Str) -> read Declaration? {
   }
 
   @declarations[try @positions.get(key)]
+}
+
+// Returns whether a setting with this position, key and wording of its kind was declared.
+pub fn Catalog.has(self, position: Size, key: Str, expected: Str) -> Bool {
+  @declarations.get(position) is some(declaration)
+    and declaration.names.key == key
+    and declaration.expected == expected
 }
 
 // Returns the new declaration's position. A refusal changes nothing.
@@ -130,6 +150,33 @@ fn assign(edit positions: Map<Text, Size>, keys: [Text], position: Size) {
   }
 
   for key in keys { positions[key] = position }
+}
+
+// A refusal changes nothing.
+pub fn Catalog.add_rule(edit self, take rule: Rule) fails Refusal {
+  var named = Set<Size>()
+  for setting in rule.settings {
+    if not @has(setting.position, setting.key, setting.expected) {
+      fail :foreign_setting(setting.key)
+    }
+
+    if named.has(setting.position) { fail :repeated_setting(setting.key) }
+    named.add(setting.position)
+  }
+
+  match rule.condition {
+    :exactly_one | :at_most_one => {
+      if rule.settings.size < 2 { fail :too_few_settings }
+      for setting in rule.settings { @ensure_optional(setting) }
+    }
+  }
+
+  @rules.push(rule)
+}
+
+// A setting's type doesn't settle this, since a custom kind's values may themselves be optional.
+fn Catalog.ensure_optional(self, setting: AnySetting) fails Refusal {
+  if @declarations[setting.position].if_absent is not :optional { fail :not_optional(setting.key) }
 }
 
 // Reports print declared keys without quotes, so a reader has to be able to see where one ends.

@@ -1,6 +1,7 @@
 // Decides each setting's value from the sources.
 
 import ./catalog { Catalog, Declaration }
+import ./judging
 import ./reports { LoadError, Problem, Warning }
 import ./rules
 import ./sources { Entry, Origin, Source }
@@ -60,8 +61,11 @@ pub fn load(catalog: Catalog, sources: [Source]) -> Loaded fails LoadError {
     rules.are_all_warnings(error.warnings, declarations, sources)
   }
 
+  decisions = catalog.declarations.map(declaration => decide(declaration, sources))
+  broken_rules = judging.broken_rules(catalog, decisions)
+
   var readings = List<Reading>(), problems = List<Problem>()
-  for at, declaration in catalog.declarations {
+  for at, decision in take decisions {
     // That first claim rests on this alone.
     invariant readings.size + problems.size == at
 
@@ -74,12 +78,13 @@ pub fn load(catalog: Catalog, sources: [Source]) -> Loaded fails LoadError {
       every done, reading in readings { reading.suits(declarations[done]) }
     }
 
-    match decide(declaration, sources) {
+    match take decision {
       :read(reading) => readings.push(reading)
       :refused(problem) => problems.push(problem)
     }
   }
 
+  problems.append(broken_rules)
   warnings = all_warnings(catalog, sources)
   if not problems.is_empty() { fail LoadError { problems, warnings } }
   Loaded { readings, warnings }

@@ -3,20 +3,24 @@
 import ./quoting { quote }
 import ./sources { Origin }
 
-// Why a setting has no value. `setting` is its key, and `variable` its environment variable.
+// Why a setting has no value, or which rule is broken. `setting` is a key, and `variable` that
+// setting's environment variable.
 pub type Problem =
   | missing(setting: Text, variable: Text?)
   // The value is none if the setting is secret.
   | malformed(setting: Text, origin: Origin, expected: Text, value: Text?)
   | conflict(setting: Text, first: Origin, second: Origin)
+  // Has the key of each of the rule's settings, and the summary's line for each.
+  | broken_rule(sentence: Text, settings: List<Text>, lines: List<Text>)
 
 // A warning never holds a value, since a misspelt key may be a secret's.
 pub type Warning =
   | unknown_key(origin: Origin)
   | deprecated_key(origin: Origin, setting: Text, variable: Text?)
 
-// Has a problem for each setting that has one, in the order that they were declared. It has the
-// warnings too, since a misspelt key is often why a setting is missing.
+// Has a problem for each setting that has one, and then for each broken rule, in the order that
+// they were declared. It has the warnings too, since a misspelt key is often why a setting is
+// missing.
 pub data LoadError { problems: List<Problem>, warnings: List<Warning> }
 
 pub Problem is Shown {
@@ -31,6 +35,7 @@ pub Problem is Shown {
         "{first.key} has different values in {quote(first.source)}"
       :conflict(_, first, second) =>
         "{first.key} and {second.key} are one setting, but differ in {quote(first.source)}"
+      :broken_rule(sentence, _, lines) => "{sentence}: {lines.join("; ")}"
     }
   }
 }

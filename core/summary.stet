@@ -12,7 +12,7 @@ pub fn text(declarations: [Declaration], readings: [Reading]) -> Text {
   lines(declarations, readings).join("\n")
 }
 
-fn lines(declarations: [Declaration], readings: [Reading]) -> List<Text> {
+pub fn lines(declarations: [Declaration], readings: [Reading]) -> List<Text> {
   require readings.size == declarations.size
 
   claim result.size == readings.size

@@ -1,0 +1,37 @@
+// The rules that a program declares across its settings, without their types.
+
+// Stands for one declared setting, whatever its type is.
+pub type AnySetting {
+  pub readonly key: Text,
+  pub readonly position: Size,
+  pub readonly expected: Text,
+}
+
+pub fn any_setting(key: Str, position: Size, expected: Str) -> AnySetting {
+  AnySetting { key, position, expected }
+}
+
+// The sentence is public, so it must never be made from a secret's value.
+pub data Rule { sentence: Text, settings: List<AnySetting>, condition: Condition }
+
+pub type Condition = exactly_one | at_most_one
+
+pub fn exactly_one(settings: [AnySetting]) -> Rule {
+  sentence = "exactly one of {keys(settings).join(", ")} must be set"
+  Rule { sentence, settings, condition: :exactly_one }
+}
+
+pub fn at_most_one(settings: [AnySetting]) -> Rule {
+  sentence = "at most one of {keys(settings).join(", ")} may be set"
+  Rule { sentence, settings, condition: :at_most_one }
+}
+
+pub fn keys(settings: [AnySetting]) -> List<Text> { settings.map(setting => setting.key) }
+
+// `written` has the text that decided each of the rule's settings, or none if it was left unset.
+pub fn Rule.holds(self, written: [Text?]) -> Bool {
+  match @condition {
+    :exactly_one => written.count(text => text is not none) == 1
+    :at_most_one => written.count(text => text is not none) <= 1
+  }
+}
