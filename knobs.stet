@@ -6,6 +6,7 @@ pub module
 must only panic explicitly
 
 import ./core/catalog { Absence, Catalog, Declaration }
+import ./core/checks
 import ./core/listing
 import ./core/loading { Loaded, Reading }
 import ./core/naming { Names, Scope }
@@ -213,6 +214,64 @@ fn read_present<T: Owned>(written: Str?, kind: Kind<T>) -> T? { kind.parse(try w
 
 fn read_optional<T: Owned>(written: Str?, kind: Kind<T>) -> T?? {
   if written is some(text) { some(some(try kind.parse(text))) } else { some(none) }
+}
+
+// Declares that `test` must say yes to a setting's value. Reports give the `sentence` as the rule,
+// so it's public. `check2`, `check3` and `check4` do the same for more settings.
+pub fn Schema.check<A: Owned>(edit self, sentence: Str, a: Setting<A>, take test: fn(A) -> Bool)
+    fails Refusal {
+  @catalog.add_rule(rulebook.check(sentence, [a.untyped()], checks.passes(_, a.reader, test)))
+}
+
+pub fn Schema.check2<A: Owned, B: Owned>(
+  edit self,
+  sentence: Str,
+  a: Setting<A>,
+  b: Setting<B>,
+  take test: fn(A, B) -> Bool,
+) fails Refusal {
+  @catalog.add_rule(
+    rulebook.check(
+      sentence,
+      [a.untyped(), b.untyped()],
+      checks.passes2(_, a.reader, b.reader, test),
+    )
+  )
+}
+
+pub fn Schema.check3<A: Owned, B: Owned, C: Owned>(
+  edit self,
+  sentence: Str,
+  a: Setting<A>,
+  b: Setting<B>,
+  c: Setting<C>,
+  take test: fn(A, B, C) -> Bool,
+) fails Refusal {
+  @catalog.add_rule(
+    rulebook.check(
+      sentence,
+      [a.untyped(), b.untyped(), c.untyped()],
+      checks.passes3(_, a.reader, b.reader, c.reader, test),
+    )
+  )
+}
+
+pub fn Schema.check4<A: Owned, B: Owned, C: Owned, D: Owned>(
+  edit self,
+  sentence: Str,
+  a: Setting<A>,
+  b: Setting<B>,
+  c: Setting<C>,
+  d: Setting<D>,
+  take test: fn(A, B, C, D) -> Bool,
+) fails Refusal {
+  @catalog.add_rule(
+    rulebook.check(
+      sentence,
+      [a.untyped(), b.untyped(), c.untyped(), d.untyped()],
+      checks.passes4(_, a.reader, b.reader, c.reader, d.reader, test),
+    )
+  )
 }
 
 // Declares that sources must set exactly one of two or more optional settings.

@@ -43,6 +43,7 @@ pub type Refusal =
   // The rest are for rules.
   | foreign_setting(setting: Text)
   | repeated_setting(setting: Text)
+  | invalid_sentence(sentence: Text)
   | too_few_settings
   | not_optional(setting: Text)
 
@@ -55,6 +56,8 @@ pub Refusal is Shown {
       :invalid_default(setting, expected) => "the default of {setting} must be {expected}"
       :foreign_setting(setting) => "a rule names {setting}, which isn't this schema's"
       :repeated_setting(setting) => "a rule names {setting} twice"
+      :invalid_sentence(sentence) =>
+        "{quote(sentence)} can't be a rule's sentence: it's blank, or has a line break or a control"
       :too_few_settings => "a rule that allows only one of its settings needs at least two"
       :not_optional(setting) => "a rule needs {setting} to be optional"
     }
@@ -165,6 +168,7 @@ pub fn Catalog.add_rule(edit self, take rule: Rule) fails Refusal {
   }
 
   match rule.condition {
+    :check(_) => if not is_valid_sentence(rule.sentence) { fail :invalid_sentence(rule.sentence) }
     :exactly_one | :at_most_one => {
       if rule.settings.size < 2 { fail :too_few_settings }
       for setting in rule.settings { @ensure_optional(setting) }
@@ -177,6 +181,11 @@ pub fn Catalog.add_rule(edit self, take rule: Rule) fails Refusal {
 // A setting's type doesn't settle this, since a custom kind's values may themselves be optional.
 fn Catalog.ensure_optional(self, setting: AnySetting) fails Refusal {
   if @declarations[setting.position].if_absent is not :optional { fail :not_optional(setting.key) }
+}
+
+// Reports print a sentence without quotes, so it mustn't be able to start a line of its own.
+fn is_valid_sentence(sentence: Str) -> Bool {
+  not sentence.is_blank() and sentence.char_list().all(c => not c.is_unsafe_to_print())
 }
 
 // Reports print declared keys without quotes, so a reader has to be able to see where one ends.

@@ -14,7 +14,11 @@ pub fn any_setting(key: Str, position: Size, expected: Str) -> AnySetting {
 // The sentence is public, so it must never be made from a secret's value.
 pub data Rule { sentence: Text, settings: List<AnySetting>, condition: Condition }
 
-pub type Condition = exactly_one | at_most_one
+pub type Condition = check(passes: fn([Text?]) -> Bool) | exactly_one | at_most_one
+
+pub fn check(sentence: Str, settings: [AnySetting], take passes: fn([Text?]) -> Bool) -> Rule {
+  Rule { sentence, settings, condition: :check(passes) }
+}
 
 pub fn exactly_one(settings: [AnySetting]) -> Rule {
   sentence = "exactly one of {keys(settings).join(", ")} must be set"
@@ -31,6 +35,7 @@ pub fn keys(settings: [AnySetting]) -> List<Text> { settings.map(setting => sett
 // `written` has the text that decided each of the rule's settings, or none if it was left unset.
 pub fn Rule.holds(self, written: [Text?]) -> Bool {
   match @condition {
+    :check(passes) => passes(written)
     :exactly_one => written.count(text => text is not none) == 1
     :at_most_one => written.count(text => text is not none) <= 1
   }

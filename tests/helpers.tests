@@ -10,3 +10,5 @@ pub fn load_error(schema: Schema, sources: [Source]) -> LoadError? {
 pub fn error_text(schema: Schema, sources: [Source]) -> Text {
   if load_error(schema, sources) is some(error) { "{error}" } else { "" }
 }
+
+pub fn is_in_order(min: Int, max: Int) -> Bool { min <= max }

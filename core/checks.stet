@@ -1,0 +1,51 @@
+// Runs a program's own test on the typed values of a rule's settings. With its readers and its test
+// supplied, each of these has the same type, so one schema can keep them all.
+//
+// A reader returns none only if it's from another schema's setting that looks like one of ours. The
+// test then can't be shown to pass, so the rule counts as broken.
+
+// Makes a setting's value from the text that decided it, which is none if it was left unset.
+pub type Reader<T> = fn(Str?) -> T?
+
+pub fn passes<A: Owned>(written: [Text?], a: Reader<A>, test: fn(A) -> Bool) -> Bool {
+  [first] = written else panic("a check has a text for each setting")
+  test(a(first) else return false)
+}
+
+pub fn passes2<A: Owned, B: Owned>(
+  written: [Text?],
+  a: Reader<A>,
+  b: Reader<B>,
+  test: fn(A, B) -> Bool,
+) -> Bool {
+  [first, second] = written else panic("a check has a text for each setting")
+  test(a(first) else return false, b(second) else return false)
+}
+
+pub fn passes3<A: Owned, B: Owned, C: Owned>(
+  written: [Text?],
+  a: Reader<A>,
+  b: Reader<B>,
+  c: Reader<C>,
+  test: fn(A, B, C) -> Bool,
+) -> Bool {
+  [first, second, third] = written else panic("a check has a text for each setting")
+  test(a(first) else return false, b(second) else return false, c(third) else return false)
+}
+
+pub fn passes4<A: Owned, B: Owned, C: Owned, D: Owned>(
+  written: [Text?],
+  a: Reader<A>,
+  b: Reader<B>,
+  c: Reader<C>,
+  d: Reader<D>,
+  test: fn(A, B, C, D) -> Bool,
+) -> Bool {
+  [first, second, third, fourth] = written else panic("a check has a text for each setting")
+  test(
+    a(first) else return false,
+    b(second) else return false,
+    c(third) else return false,
+    d(fourth) else return false,
+  )
+}
