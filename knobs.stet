@@ -274,6 +274,24 @@ pub fn Schema.check4<A: Owned, B: Owned, C: Owned, D: Owned>(
   )
 }
 
+// Declares that sources must set an optional setting when `trigger` has the given value. That's
+// written as a source would write it, and reports show it, so `trigger` can't be a secret.
+pub fn Schema.required_when<A: Owned, B: Owned + Equal>(
+  edit self,
+  required: Setting<A?>,
+  trigger: Setting<B>,
+  value: Str,
+) fails Refusal {
+  @catalog.add_rule(
+    rulebook.required_when(
+      required.untyped(),
+      trigger.untyped(),
+      value,
+      checks.differs(_, value, trigger.reader),
+    )
+  )
+}
+
 // Declares that sources must set exactly one of two or more optional settings.
 pub fn Schema.exactly_one(edit self, settings: [AnySetting]) fails Refusal {
   @catalog.add_rule(rulebook.exactly_one(settings))

@@ -46,6 +46,8 @@ pub type Refusal =
   | invalid_sentence(sentence: Text)
   | too_few_settings
   | not_optional(setting: Text)
+  | secret_value(setting: Text)
+  | invalid_value(setting: Text, expected: Text)
 
 pub Refusal is Shown {
   fn text(self) -> Text {
@@ -60,6 +62,8 @@ pub Refusal is Shown {
         "{quote(sentence)} can't be a rule's sentence: it's blank, or has a line break or a control"
       :too_few_settings => "a rule that allows only one of its settings needs at least two"
       :not_optional(setting) => "a rule needs {setting} to be optional"
+      :secret_value(setting) => "a rule can't give a value of {setting}, which is secret"
+      :invalid_value(setting, expected) => "a rule's value of {setting} must be {expected}"
     }
   }
 }
@@ -169,6 +173,10 @@ pub fn Catalog.add_rule(edit self, take rule: Rule) fails Refusal {
 
   match rule.condition {
     :check(_) => if not is_valid_sentence(rule.sentence) { fail :invalid_sentence(rule.sentence) }
+    :required_when(value, _) => {
+      @ensure_optional(rule.settings[0])
+      @ensure_may_state(rule.settings[1], value)
+    }
     :exactly_one | :at_most_one => {
       if rule.settings.size < 2 { fail :too_few_settings }
       for setting in rule.settings { @ensure_optional(setting) }
@@ -181,6 +189,13 @@ pub fn Catalog.add_rule(edit self, take rule: Rule) fails Refusal {
 // A setting's type doesn't settle this, since a custom kind's values may themselves be optional.
 fn Catalog.ensure_optional(self, setting: AnySetting) fails Refusal {
   if @declarations[setting.position].if_absent is not :optional { fail :not_optional(setting.key) }
+}
+
+// Secrecy comes first, so that a refusal doesn't even tell whether a secret's value is valid.
+fn Catalog.ensure_may_state(self, setting: AnySetting, value: Str) fails Refusal {
+  declaration = @declarations[setting.position]
+  if declaration.is_secret { fail :secret_value(setting.key) }
+  if not declaration.accepts(value) { fail :invalid_value(setting.key, declaration.expected) }
 }
 
 // Reports print a sentence without quotes, so it mustn't be able to start a line of its own.

@@ -1,8 +1,8 @@
-// Runs a program's own test on the typed values of a rule's settings. With its readers and its test
-// supplied, each of these has the same type, so one schema can keep them all.
+// The parts of rules that need typed values. Once its readers and its test or value are supplied,
+// each of these takes only text, so one schema can keep them all.
 //
-// A reader returns none only if it's from another schema's setting that looks like one of ours. The
-// test then can't be shown to pass, so the rule counts as broken.
+// A reader returns none only if it's from another schema's setting that looks like one of ours. A
+// rule that needs that value can't be shown to hold, so it counts as broken.
 
 // Makes a setting's value from the text that decided it, which is none if it was left unset.
 pub type Reader<T> = fn(Str?) -> T?
@@ -48,4 +48,9 @@ pub fn passes4<A: Owned, B: Owned, C: Owned, D: Owned>(
     c(third) else return false,
     d(fourth) else return false,
   )
+}
+
+// Returns whether two texts are known to mean different values.
+pub fn differs<T: Owned + Equal>(written: Str, value: Str, reader: Reader<T>) -> Bool {
+  reader(written) is some(one) and reader(value) is some(other) and one != other
 }
