@@ -302,7 +302,8 @@ pub fn Schema.at_most_one(edit self, settings: [AnySetting]) fails Refusal {
   @catalog.add_rule(rulebook.at_most_one(settings))
 }
 
-// Documents every setting, with each key that it can be read from. Secret defaults are left out.
+// Documents every setting, with each key that it can be read from and each rule that names it.
+// Secret defaults are left out.
 pub fn Schema.reference(self) -> Text {
   claim every declaration in @catalog.declarations {
     every key: Text {

@@ -5,6 +5,7 @@ import unicode/wrapping
 import ./catalog { Catalog, Declaration }
 import ./listing { is_listed }
 import ./naming { Names }
+import ./rulebook { Rule }
 import ./rules
 
 const indent = "    "
@@ -20,12 +21,34 @@ pub fn text(catalog: Catalog) -> Text {
     }
   }
 
-  entries = catalog.declarations.map(entry)
+  rule_lines = rule_lines_by_position(catalog.rules, catalog.declarations.size)
+  entries = List.filled_by(rule_lines.size, at => entry(catalog.declarations[at], rule_lines[at]))
   proof listing.joining_keeps(entries, "\n\n")
   entries.join("\n\n")
 }
 
-fn entry(declaration: Declaration) -> Text {
+// Returns the lines that end each of `count` settings' entries.
+fn rule_lines_by_position(all: [Rule], count: Size) -> List<List<Text>> {
+  var lines = List.filled(count, List<Text>())
+  for rule in all {
+    line = rule_line(rule)
+    for setting in rule.settings { lines[setting.position].push(line) }
+  }
+
+  lines
+}
+
+// Only a check's sentence doesn't already name its settings.
+fn rule_line(rule: Rule) -> Text {
+  line = "{indent}Rule: {rule.sentence}"
+  if rule.condition is :check(_) {
+    "{line} ({rulebook.keys(rule.settings).join(", ")})"
+  } else {
+    line
+  }
+}
+
+fn entry(declaration: Declaration, rule_lines: [Text]) -> Text {
   claim every key: Text {
     if declaration.names.has(key) { is_listed(key, result) }
   }
@@ -33,6 +56,7 @@ fn entry(declaration: Declaration) -> Text {
   names = declaration.names
   var lines = [heading(names), details(declaration)].list()
   if not names.aliases.is_empty() { lines.push(deprecated(names.aliases)) }
+  lines.extend(rule_lines)
   proof listing.joining_keeps(lines, "\n")
   lines.join("\n")
 }
@@ -72,19 +96,21 @@ fn details(declaration: Declaration) -> Text {
 fn columns(word: Str) -> F64 { F64(unicode.display_width(word)) }
 
 // A secret's entry is the same whatever its default is.
-pub proof fn ignores_secrets(declaration: Declaration, one: Text, other: Text) {
+pub proof fn ignores_secrets(declaration: Declaration, rule_lines: [Text], one: Text, other: Text) {
   require declaration.is_secret
 
-  claim entry(Declaration { ..declaration, if_absent: :default(one) })
-    == entry(Declaration { ..declaration, if_absent: :default(other) })
+  claim entry(Declaration { ..declaration, if_absent: :default(one) }, rule_lines)
+    == entry(Declaration { ..declaration, if_absent: :default(other) }, rule_lines)
 }
 
 pub proof fn text_ignores_secrets(one: Catalog, other: Catalog) {
   require rules.all_look_alike(one.declarations, other.declarations)
+  require identical(one.rules, other.rules)
 
   claim text(one) == text(other)
 
+  rule_lines = rule_lines_by_position(one.rules, one.declarations.size)
   prove every at, declaration in one.declarations {
-    entry(declaration) == entry(other.declarations[at])
+    entry(declaration, rule_lines[at]) == entry(other.declarations[at], rule_lines[at])
   }
 }

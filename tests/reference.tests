@@ -1,5 +1,6 @@
 import knobs { Schema }
 import knobs/kinds
+import ./helpers { is_in_order }
 
 test "the reference has every name and rule, but no secret default" {
   var schema = Schema.new("SHOP_")
@@ -51,3 +52,46 @@ test "a description is wrapped at 80 columns, and keeps its paragraphs" {
 }
 
 expect Schema.new().reference() == ""
+
+test "an entry has a line for each of its rules, in order, however long it is" {
+  var schema = Schema.new()
+  sentence = "a long sentence, ".repeat(5)
+  schema.group("g", (edit group) => {
+    a = group.add_optional("a", kinds.text(), "")
+    b = group.add("b", kinds.integer(), "")
+    c = group.add("c", kinds.integer(), "")
+    d = group.add_optional("d", kinds.text(), "")
+    _ = group.add("e", kinds.text(), "")
+    group.at_most_one([d.untyped(), a.untyped()])
+    group.check2(sentence, c, b, is_in_order)
+    group.required_when(a, b, "1")
+  })
+
+  expect schema.reference() == """
+    g.a
+        Type: text
+        Optional
+        Rule: at most one of g.d, g.a may be set
+        Rule: g.a is required when g.b is "1"
+
+    g.b
+        Type: an integer
+        Required
+        Rule: {sentence} (g.c, g.b)
+        Rule: g.a is required when g.b is "1"
+
+    g.c
+        Type: an integer
+        Required
+        Rule: {sentence} (g.c, g.b)
+
+    g.d
+        Type: text
+        Optional
+        Rule: at most one of g.d, g.a may be set
+
+    g.e
+        Type: text
+        Required
+    """
+}

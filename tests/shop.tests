@@ -102,6 +102,15 @@ test "one rule is skipped, and another is judged" {
   expect (load_error(schema, []) is not none) == needs_token
 }
 
+test "each entry of the reference ends with its rule" {
+  pool = "the minimum can't exceed the maximum (pool.min, pool.max)"
+  tls = `tls.key is required when tls.on is "true"`
+  token = "exactly one of token, token_file must be set"
+  plain = without_rules().0.reference().split_text("\n\n").map(entry => "{entry}")
+  expected = List.filled_by(6, at => "{plain[at]}\n    Rule: {[pool, tls, token][at / 2]}")
+  expect with_rules().0.reference() == expected.join("\n\n")
+}
+
 fn never_passes(_port: Int) -> Bool { false }
 
 test "a refused rule changes nothing" {
