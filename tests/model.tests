@@ -1,7 +1,7 @@
 // Compares the package with a plain reading of the spec. There are few names and values, so that
 // declarations often collide and sources often overlap. The model calls none of the package's code.
 
-import knobs { Origin, Problem, Schema, Setting, Source, Warning }
+import knobs { AnySetting, Origin, Problem, Schema, Setting, Source, Warning }
 import knobs/kinds { Kind }
 import ./helpers { error_text, load_error }
 
@@ -53,8 +53,16 @@ table Prefix | text: Str? {
   absent     | none
 }
 
+// Each number picks one of the declared settings.
+type RuleDraft =
+  | check(first: u8, second: u8)
+  | required_when(required: u8, trigger: u8, Value)
+  | one_of(Picks, is_exact: Bool)
+
+type Picks = List<u8> where it.size <= 3
+
 // The declarations that were accepted.
-data Model { prefix: Prefix, drafts: List<Draft> = [] }
+data Model { prefix: Prefix, drafts: List<Draft> = [], rules: List<RuleDraft> = [] }
 
 fn key_of(route: [Name]) -> Text { route.map(name => name.in_key).join(".") }
 
@@ -191,6 +199,76 @@ fn Model.warnings(self, page: Page) -> List<Warning> {
   warnings
 }
 
+fn Model.named(self, rule: RuleDraft) -> List<Draft> {
+  numbers: List<u8> = match rule {
+    :check(first, second) | :required_when(first, second, _) => [first, second]
+    :one_of(picks, _) => picks
+  }
+
+  numbers.map(number => pick(@drafts, number))
+}
+
+fn Model.named_keys(self, rule: RuleDraft) -> List<Text> {
+  @named(rule).map(draft => key_of(draft.route()))
+}
+
+fn Model.refuses_rule(self, rule: RuleDraft) -> Bool {
+  named = @named(rule)
+  Set.of(@named_keys(rule)).size < named.size or match rule {
+    :check(_, _) => false
+    :required_when(_, _, value) =>
+      named[0].if_absent is not :optional or named[1].is_secret or not value.is_valid
+    :one_of(_, _) => named.size < 2 or named.any(draft => draft.if_absent is not :optional)
+  }
+}
+
+fn Model.sentence(self, rule: RuleDraft) -> Text {
+  keys = @named_keys(rule)
+  match rule {
+    :check(_, _) => check_sentence
+    :required_when(_, _, value) => "{keys[0]} is required when {keys[1]} is \"{value.written}\""
+    :one_of(_, true) => "exactly one of {keys.join(", ")} must be set"
+    :one_of(_, false) => "at most one of {keys.join(", ")} may be set"
+  }
+}
+
+const check_sentence = "the first must be one, unless the second is two"
+
+// It treats a stand-in like its value, since a report does reveal whether a secret passed.
+fn passes(first: Text?, second: Text?) -> Bool {
+  first == Value.one.written
+    or first == Value.one.stand_in
+    or second == Value.two.written
+    or second == Value.two.stand_in
+}
+
+// Returns whether a rule can be judged, and doesn't hold.
+fn Model.breaks(self, rule: RuleDraft, pages: [Page]) -> Bool {
+  named = @named(rule)
+  if named.any(draft => not @fair_problems(draft, pages).is_empty()) { return false }
+  set = named.map(draft => not @mentions(draft, pages).is_empty())
+  match rule {
+    :check(_, _) => not passes(@value(named[0], pages), @value(named[1], pages))
+    :required_when(_, _, value) => @value(named[1], pages) == value.written and not set[0]
+    :one_of(_, is_exact) => set.count(is_set => is_set) > 1 or (is_exact and not set.has(true))
+  }
+}
+
+fn Model.is_fair_report(self, problem: Problem, rule: RuleDraft, pages: [Page]) -> Bool {
+  :broken_rule(sentence, keys, lines) = problem else return false
+  sentence == @sentence(rule)
+    and keys == @named_keys(rule)
+    and lines.size == keys.size
+    and (every at, draft in @named(rule) { @fair_summary_lines(draft, pages).has(lines[at]) })
+}
+
+fn Model.rule_lines(self, draft: Draft) -> List<Text> {
+  @rules.filter(rule => @named(rule).has(draft)).map(rule => {
+    keys = if rule is :check(_, _) { " ({@named_keys(rule).join(", ")})" } else { "" }
+    "    Rule: {@sentence(rule)}{keys}"
+  })
+}
+
 // The rest drives the package.
 
 type Handle = always(Setting<Text>) | maybe(Setting<Text?>)
@@ -219,8 +297,42 @@ fn declare(edit schema: Schema, draft: Draft, depth: Size = 0, disguise: Bool = 
   :always(schema.add(name, answer(), "", default, draft.is_secret, aliases, moved_from))
 }
 
-// Declares each draft in both, and expects them to refuse the same ones.
-fn declare_all(prefix: Prefix, drafts: [Draft]) -> (Model, Schema, List<Handle>) {
+fn Handle.untyped(self) -> AnySetting {
+  match self {
+    :always(setting) => setting.untyped()
+    :maybe(setting) => setting.untyped()
+  }
+}
+
+// A misuse that the types rule out counts as a refusal.
+data WouldNotCompile {}
+
+fn declare_rule(edit schema: Schema, rule: RuleDraft, handles: [Handle]) {
+  match rule {
+    :check(first, second) => match (pick(handles, first), pick(handles, second)) {
+      (:always(a), :always(b)) => schema.check2(check_sentence, a, b, passes(_, _))
+      (:always(a), :maybe(b)) => schema.check2(check_sentence, a, b, passes(_, _))
+      (:maybe(a), :always(b)) => schema.check2(check_sentence, a, b, passes(_, _))
+      (:maybe(a), :maybe(b)) => schema.check2(check_sentence, a, b, passes)
+    }
+    :required_when(first, second, value) => match (pick(handles, first), pick(handles, second)) {
+      (:always(_), _) => fail WouldNotCompile {}
+      (:maybe(a), :always(b)) => schema.required_when(a, b, value.written)
+      (:maybe(a), :maybe(b)) => schema.required_when(a, b, value.written)
+    }
+    :one_of(picks, is_exact) => {
+      settings = picks.map(number => pick(handles, number).untyped())
+      if is_exact { schema.exactly_one(settings) } else { schema.at_most_one(settings) }
+    }
+  }
+}
+
+// Declares each draft and rule in both, and expects them to refuse the same ones.
+fn declare_all(
+  prefix: Prefix,
+  drafts: [Draft],
+  rules: [RuleDraft] = [],
+) -> (Model, Schema, List<Handle>) {
   var model = Model { prefix }, schema = Schema.new(prefix.text), handles = List<Handle>()
   for draft in drafts {
     handle = declare(edit schema, draft) catch _ {
@@ -231,6 +343,17 @@ fn declare_all(prefix: Prefix, drafts: [Draft]) -> (Model, Schema, List<Handle>)
     expect not model.refuses(draft)
     model.drafts.push(draft)
     handles.push(handle)
+  }
+
+  if handles.is_empty() { return (model, schema, handles) }
+  for rule in rules {
+    declare_rule(edit schema, rule, handles) catch _ {
+      expect model.refuses_rule(rule)
+      continue
+    }
+
+    expect not model.refuses_rule(rule)
+    model.rules.push(rule)
   }
 
   (model, schema, handles)
@@ -251,23 +374,28 @@ fn Model.sound_drafts(self, pages: [Page]) -> List<Draft> {
   @drafts.filter(draft => @fair_problems(draft, pages).is_empty())
 }
 
-fn expect_same_load(prefix: Prefix, drafts: [Draft], pages: [Page]) {
-  (model, schema, handles) = declare_all(prefix, drafts)
+fn expect_same_load(prefix: Prefix, drafts: [Draft], rules: [RuleDraft], pages: [Page]) {
+  (model, schema, handles) = declare_all(prefix, drafts, rules)
   sources = sources_of(schema, pages, _ => false)
   warnings = pages.flat_map(page => model.warnings(page))
   problems =
     model.drafts.map(draft => model.fair_problems(draft, pages)).filter(fair => not fair.is_empty())
+  broken = model.rules.filter(rule => model.breaks(rule, pages))
 
   if load_error(schema, sources) is some(error) {
-    expect not problems.is_empty() and error.problems.size == problems.size
-    for at, problem in error.problems { expect problems[at].has(problem) }
+    expect not error.problems.is_empty() and error.problems.size == problems.size + broken.size
+    for at, fair in problems { expect fair.has(error.problems[at]) }
+    for at, rule in broken {
+      expect model.is_fair_report(error.problems[problems.size + at], rule, pages)
+    }
+
     expect error.warnings == warnings
     return
   }
 
   values = schema.load(sources)
   lines = values.summary().lines().map(line => "{line}")
-  expect problems.is_empty() and lines.size == model.drafts.size
+  expect problems.is_empty() and broken.is_empty() and lines.size == model.drafts.size
   expect values.warnings == warnings
   for at, draft in model.drafts {
     (key, value): (Text, Text?) = match handles[at] {
@@ -283,8 +411,53 @@ fn expect_same_load(prefix: Prefix, drafts: [Draft], pages: [Page]) {
 test "it agrees with a plain model" (prefix: Prefix, drafts: List<Draft>, sheets: List<Sheet>) {
   model = declare_all(prefix, drafts).0
   pages = model.pages(sheets)
-  expect_same_load(prefix, drafts, pages)
-  expect_same_load(prefix, model.sound_drafts(pages), pages)
+  expect_same_load(prefix, drafts, [], pages)
+  expect_same_load(prefix, model.sound_drafts(pages), [], pages)
+}
+
+// Drafts seldom leave several optional settings for a rule to name, so these never collide.
+data Simple { if_absent: Absence?, is_secret: Bool }
+
+fn drafts_of(simple: [Simple; 4]) -> List<Draft> {
+  List.filled_by(4, at => Draft {
+    labels: [Label { name: Name.all[at], aliases: [] }],
+    moved_from: [[:e, Name.all[at]]],
+    if_absent: simple[at].if_absent else :optional,
+    is_secret: simple[at].is_secret,
+  })
+}
+
+test "its rules agree with a plain model" (
+  prefix: Prefix,
+  simple: [Simple; 4],
+  rules: List<RuleDraft>,
+  sheets: List<Sheet>,
+) {
+  drafts = drafts_of(simple)
+  model = declare_all(prefix, drafts).0
+  pages = model.pages(sheets)
+  expect_same_load(prefix, drafts, rules, pages)
+
+  // One broken rule hides every value, so this goes on to leave out the rules that are broken.
+  sound = declare_all(prefix, model.sound_drafts(pages), rules).0
+  expect_same_load(prefix, sound.drafts, sound.rules, pages)
+  held = sound.rules.filter(rule => not sound.breaks(rule, pages))
+  expect_same_load(prefix, sound.drafts, held, pages)
+}
+
+test "rules only add their lines to the reference" (
+  prefix: Prefix,
+  simple: [Simple; 4],
+  rules: List<RuleDraft>,
+) {
+  (model, schema, _) = declare_all(prefix, drafts_of(simple), rules)
+  plain = declare_all(prefix, model.drafts).1.reference().split_text("\n\n").map(entry => "{entry}")
+  var entries = List<Text>()
+  for at, draft in model.drafts {
+    entries.push(([plain[at]] + model.rule_lines(draft)).join("\n"))
+  }
+
+  expect schema.reference() == entries.join("\n\n")
 }
 
 test "the reference has just the keys that are read" (prefix: Prefix, drafts: List<Draft>) {
@@ -314,7 +487,8 @@ fn listed(lines: [Str]) -> Set<Text> {
 // and the value of each unknown key.
 fn reports(model: Model, pages: [Page], disguise: Bool) -> List<Text> {
   var schema = Schema.new(model.prefix.text)
-  for draft in model.drafts { _ = declare(edit schema, draft, disguise: disguise) }
+  handles = model.drafts.map(draft => declare(edit schema, draft, disguise: disguise))
+  for rule in model.rules { declare_rule(edit schema, rule, handles) }
   sources = sources_of(schema, pages, key => disguise and (model.owner(key)?.is_secret else true))
   values = schema.load(sources) catch _ { return [schema.reference(), error_text(schema, sources)] }
   values.warnings.map(warning => "{warning}") + [schema.reference(), values.summary()]
@@ -326,4 +500,15 @@ test "no report depends on a secret" (prefix: Prefix, drafts: List<Draft>, sheet
   sound = Model { prefix, drafts: model.sound_drafts(pages) }
   expect reports(model, pages, disguise: true) == reports(model, pages, disguise: false)
   expect reports(sound, pages, disguise: true) == reports(sound, pages, disguise: false)
+}
+
+test "no rule's report depends on a secret that fares the same" (
+  prefix: Prefix,
+  simple: [Simple; 4],
+  rules: List<RuleDraft>,
+  sheets: List<Sheet>,
+) {
+  model = declare_all(prefix, drafts_of(simple), rules).0
+  pages = model.pages(sheets)
+  expect reports(model, pages, disguise: true) == reports(model, pages, disguise: false)
 }
