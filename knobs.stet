@@ -12,7 +12,7 @@ import ./core/loading { Loaded, Reading }
 import ./core/naming { Names, Scope }
 import ./core/reference
 import ./core/reports
-import ./core/rulebook
+import ./core/rulebook { Rule }
 import ./core/rules
 import ./core/sources
 import ./core/summary
@@ -28,9 +28,15 @@ pub type LoadError = reports.LoadError
 
 // A program's declared settings, and the rules across them.
 pub type Schema { catalog: Catalog, scope: Scope, variable_prefix: Text? }
-  // No call leaves the schema inside a group, even if it fails.
-  claim every method { identical(@scope, old @scope) }
-  claim every method except [group] { @variable_prefix == old @variable_prefix }
+  // No call leaves the schema inside a group, even if it fails. Proofs can't read the typed rules'
+  // methods in a program that doesn't call them, so proved.stet claims both of these for those.
+  claim every method except [check, check2, check3, check4, required_when] {
+    identical(@scope, old @scope)
+  }
+
+  claim every method except [group, check, check2, check3, check4, required_when] {
+    @variable_prefix == old @variable_prefix
+  }
 
 // Stands for one declared setting, whose value is a T.
 pub type Setting<T: Owned> {
@@ -53,7 +59,7 @@ pub type Values { catalog: Catalog, readings: List<Reading>, pub readonly warnin
 // With a `variable_prefix` such as "SHOP_", the key db.host can also be written SHOP_DB_HOST.
 pub fn Schema.new(variable_prefix: Str? = none) -> Schema {
   claim result.catalog.declarations.is_empty() and identical(result.scope, Scope.top())
-  claim result.variable_prefix == variable_prefix
+  claim result.catalog.rules.is_empty() and result.variable_prefix == variable_prefix
 
   Schema { catalog: Catalog.new(), scope: Scope.top(), variable_prefix }
 }
@@ -220,7 +226,7 @@ fn read_optional<T: Owned>(written: Str?, kind: Kind<T>) -> T?? {
 // so it's public. `check2`, `check3` and `check4` do the same for more settings.
 pub fn Schema.check<A: Owned>(edit self, sentence: Str, a: Setting<A>, take test: fn(A) -> Bool)
     fails Refusal {
-  @catalog.add_rule(rulebook.check(sentence, [a.untyped()], checks.passes(_, a.reader, test)))
+  @catalog.add_rule(rulebook.check(sentence, [a.untyped()], :one(checks.passes(_, a.reader, test))))
 }
 
 pub fn Schema.check2<A: Owned, B: Owned>(
@@ -234,7 +240,7 @@ pub fn Schema.check2<A: Owned, B: Owned>(
     rulebook.check(
       sentence,
       [a.untyped(), b.untyped()],
-      checks.passes2(_, a.reader, b.reader, test),
+      :two(checks.passes2(_, _, a.reader, b.reader, test)),
     )
   )
 }
@@ -251,7 +257,7 @@ pub fn Schema.check3<A: Owned, B: Owned, C: Owned>(
     rulebook.check(
       sentence,
       [a.untyped(), b.untyped(), c.untyped()],
-      checks.passes3(_, a.reader, b.reader, c.reader, test),
+      :three(checks.passes3(_, _, _, a.reader, b.reader, c.reader, test)),
     )
   )
 }
@@ -269,7 +275,7 @@ pub fn Schema.check4<A: Owned, B: Owned, C: Owned, D: Owned>(
     rulebook.check(
       sentence,
       [a.untyped(), b.untyped(), c.untyped(), d.untyped()],
-      checks.passes4(_, a.reader, b.reader, c.reader, d.reader, test),
+      :four(checks.passes4(_, _, _, _, a.reader, b.reader, c.reader, d.reader, test)),
     )
   )
 }
@@ -327,13 +333,21 @@ pub fn Schema.environment(self, variables: [(Text, Text)]) -> Source {
 pub fn Schema.load(self, ranked: [Source]) -> Values fails LoadError {
   spec declarations = @catalog.declarations
 
-  claim fails == any declaration in declarations { rules.has_problem(declaration, ranked) }
+  claim fails
+    == ((any declaration in declarations { rules.has_problem(declaration, ranked) })
+      or any rule in @catalog.rules { rules.is_broken(rule, declarations, ranked) })
   claim if succeeds { identical(result.catalog, @catalog) }
   claim if succeeds {
     rules.are_right_readings(result.readings, declarations, ranked)
   }
 
-  claim if fails LoadError(error) { rules.are_all_problems(error.problems, declarations, ranked) }
+  claim if succeeds {
+    every at, reading in result.readings {
+      reading.written() == rules.decided_text(declarations[at], ranked)
+    }
+  }
+
+  claim if fails LoadError(error) { rules.is_full_report(error.problems, @catalog, ranked) }
   claim if succeeds {
     rules.are_all_warnings(result.warnings, declarations, ranked)
   }
@@ -381,6 +395,7 @@ spec fn Schema.has_added(self, before: Schema, position: Size) -> Bool {
   position == before.catalog.declarations.size
     and @catalog.declarations.size == position + 1
     and identical(@catalog.declarations[..position], before.catalog.declarations[..])
+    and identical(@catalog.rules, before.catalog.rules)
 }
 
 spec fn is_as_declared<T: Owned>(
@@ -401,7 +416,21 @@ internal spec fn Schema.current_scope(self) -> Scope { @scope }
 
 internal spec fn Schema.declarations(self) -> [Declaration] { @catalog.declarations }
 
+internal spec fn Schema.all_rules(self) -> [Rule] { @catalog.rules }
+
+// Whether the schema is as `before` was, but for one more rule at the end.
+internal spec fn Schema.has_added_rule(self, before: Schema) -> Bool {
+  identical(self, Schema { ..before, catalog: @catalog })
+    and identical(@catalog.declarations, before.catalog.declarations)
+    and @catalog.rules.size == before.catalog.rules.size + 1
+    and identical(@catalog.rules[..before.catalog.rules.size], before.catalog.rules[..])
+}
+
 internal spec fn Values.all_readings(self) -> [Reading] { @readings }
+
+internal spec fn Values.text_of<T: Owned>(self, setting: Setting<T>) -> Str? {
+  (try @readings.get(setting.position)).written()
+}
 
 // Whether a setting is one of this schema's.
 internal spec fn Schema.declares<T: Owned>(self, setting: Setting<T>) -> Bool {

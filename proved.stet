@@ -5,7 +5,7 @@ import ./core/naming
 import ./core/rules
 import ./core/summary
 import ./kinds { Kind }
-import ./knobs { Schema, Setting, Source, Values }
+import ./knobs { AnySetting, Refusal, Schema, Setting, Source, Values }
 
 // Some other setting, which a program may declare at any time.
 pub data Other { group: Text?, key: Text, default: Text?, is_optional: Bool, aliases: List<Text> }
@@ -227,4 +227,240 @@ pub fn summary_keeps_secrets(
     other_sources,
   )
   ones.summary() == others.summary()
+}
+
+pub type Form = check | check2 | check3 | check4 | required_when | exactly_one | at_most_one
+
+// Declaring a rule adds it after the others, and changes nothing else. A refusal changes nothing.
+pub fn rule_is_only_added(
+  edit schema: Schema,
+  form: Form,
+  text: Str,
+  settings: (Setting<Text?>, Setting<Int>, Setting<Text>, Setting<Int?>),
+  tests: Tests,
+  untyped: [AnySetting],
+) fails Refusal {
+  claim if succeeds { schema.has_added_rule(old schema) } else { identical(schema, old schema) }
+
+  (a, b, c, d) = settings
+  match form {
+    :check => schema.check(text, a, tests.one)
+    :check2 => schema.check2(text, a, b, tests.two)
+    :check3 => schema.check3(text, a, b, c, tests.three)
+    :check4 => schema.check4(text, a, b, c, d, tests.four)
+    :required_when => schema.required_when(a, b, text)
+    :exactly_one => schema.exactly_one(untyped)
+    :at_most_one => schema.at_most_one(untyped)
+  }
+}
+
+// Any tests that a program might write.
+pub data Tests {
+  one: fn(Text?) -> Bool,
+  two: fn(Text?, Int) -> Bool,
+  three: fn(Text?, Int, Text) -> Bool,
+  four: fn(Text?, Int, Text, Int?) -> Bool,
+}
+
+// Each of the next functions adds a rule to a schema that loads. The schema then loads just if the
+// rule holds of the values that `get` returned.
+
+pub fn check_is_judged(
+  edit schema: Schema,
+  sentence: Str,
+  a: Setting<Text?>,
+  tests: Tests,
+  sources: [Source],
+) -> Bool fails nothing {
+  claim result
+
+  before = copy schema
+  values = schema.load(sources) catch _ { return true }
+  schema.check(sentence, a, tests.one) catch _ { return true }
+  still_loads(schema, before, sources) == (values.has(a) and tests.one(values.get(a)))
+}
+
+pub fn check2_is_judged(
+  edit schema: Schema,
+  sentence: Str,
+  a: Setting<Text?>,
+  b: Setting<Int>,
+  tests: Tests,
+  sources: [Source],
+) -> Bool fails nothing {
+  claim result
+
+  before = copy schema
+  values = schema.load(sources) catch _ { return true }
+  schema.check2(sentence, a, b, tests.two) catch _ { return true }
+  still_loads(schema, before, sources)
+    == (values.has(a) and values.has(b) and tests.two(values.get(a), values.get(b)))
+}
+
+pub fn check3_is_judged(
+  edit schema: Schema,
+  sentence: Str,
+  a: Setting<Text?>,
+  b: Setting<Int>,
+  c: Setting<Text>,
+  tests: Tests,
+  sources: [Source],
+) -> Bool fails nothing {
+  claim result
+
+  before = copy schema
+  values = schema.load(sources) catch _ { return true }
+  schema.check3(sentence, a, b, c, tests.three) catch _ { return true }
+  spec rule = schema.all_rules()[before.all_rules().size]
+  prove rules.text_at(0, rule, schema.declarations(), sources) == values.text_of(a)
+  prove rules.text_at(1, rule, schema.declarations(), sources) == values.text_of(b)
+  prove rules.text_at(2, rule, schema.declarations(), sources) == values.text_of(c)
+  still_loads(schema, before, sources)
+    == (values.has(a)
+      and values.has(b)
+      and values.has(c)
+      and tests.three(values.get(a), values.get(b), values.get(c)))
+}
+
+pub fn check4_is_judged(
+  edit schema: Schema,
+  sentence: Str,
+  a: Setting<Text?>,
+  b: Setting<Int>,
+  c: Setting<Text>,
+  d: Setting<Int?>,
+  tests: Tests,
+  sources: [Source],
+) -> Bool fails nothing {
+  claim result
+
+  before = copy schema
+  values = schema.load(sources) catch _ { return true }
+  schema.check4(sentence, a, b, c, d, tests.four) catch _ { return true }
+  spec rule = schema.all_rules()[before.all_rules().size]
+  prove rules.text_at(0, rule, schema.declarations(), sources) == values.text_of(a)
+  prove rules.text_at(1, rule, schema.declarations(), sources) == values.text_of(b)
+  prove rules.text_at(2, rule, schema.declarations(), sources) == values.text_of(c)
+  prove rules.text_at(3, rule, schema.declarations(), sources) == values.text_of(d)
+  still_loads(schema, before, sources)
+    == (values.has(a)
+      and values.has(b)
+      and values.has(c)
+      and values.has(d)
+      and tests.four(values.get(a), values.get(b), values.get(c), values.get(d)))
+}
+
+pub fn required_when_is_judged(
+  keys: (Text, Text),
+  required_kind: Kind<Text>,
+  trigger_kind: Kind<Int>,
+  default: Str?,
+  value: Str,
+  sources: [Source],
+) -> Bool fails nothing {
+  claim result
+
+  var schema = Schema.new()
+  required = schema.add_optional(keys.0, required_kind, "") catch _ { return true }
+  trigger = schema.add(keys.1, trigger_kind, "", default) catch _ { return true }
+  before = copy schema
+  values = schema.load(sources) catch _ { return true }
+  schema.required_when(required, trigger, value) catch _ {
+    return trigger_kind.parse(value) is none
+  }
+
+  spec rule = schema.all_rules()[0]
+  prove rules.text_at(0, rule, schema.declarations(), sources) == values.text_of(required)
+  prove rules.text_at(1, rule, schema.declarations(), sources) == values.text_of(trigger)
+  is_set = values.get(required) is not none
+  prove is_set == (values.text_of(required) is not none)
+  prove values.text_of(trigger) is not none
+  still_loads(schema, before, sources)
+    == (is_set or trigger_kind.parse(value) != values.get(trigger))
+}
+
+pub fn one_of_is_judged(
+  edit schema: Schema,
+  settings: [AnySetting],
+  is_exact: Bool,
+  sources: [Source],
+) -> Bool? fails nothing {
+  spec set = settings.count(setting => rules.is_set(setting, (old schema).declarations(), sources))
+
+  claim if result is some(loads) {
+    loads == if is_exact { set == 1 } else { set <= 1 }
+  }
+
+  before = copy schema
+  _ = schema.load(sources) catch _ { return none }
+  if is_exact {
+    schema.exactly_one(settings) catch _ { return none }
+  } else {
+    schema.at_most_one(settings) catch _ { return none }
+  }
+
+  spec declarations = before.declarations()
+  prove every setting in settings {
+    rules.has_text(setting, declarations, sources) == rules.is_set(setting, declarations, sources)
+  } by {
+    rules.optional_has_text_if_set(setting, declarations, sources)
+  }
+
+  still_loads(schema, before, sources)
+}
+
+fn still_loads(schema: Schema, before: Schema, sources: [Source]) -> Bool {
+  spec declarations = before.declarations()
+
+  proved require schema.has_added_rule(before)
+  proved require every declaration in declarations { not rules.has_problem(declaration, sources) }
+  proved require every rule in before.all_rules() {
+    not rules.is_broken(rule, declarations, sources)
+  }
+
+  claim result == rules.is_met(schema.all_rules()[before.all_rules().size], declarations, sources)
+
+  _ = schema.load(sources) catch _ { return false }
+  true
+}
+
+// Schemas that differ only in their rules give the same values, summary and warnings, if both load.
+pub fn rules_change_no_value(
+  one: Schema,
+  other: Schema,
+  setting: Setting<Text?>,
+  sources: [Source],
+) -> Bool fails nothing {
+  proved require identical(one.declarations(), other.declarations()) and one.declares(setting)
+  claim result
+
+  ones = one.load(sources) catch _ { return true }
+  others = other.load(sources) catch _ { return true }
+  proof summary.text_ignores_secrets(
+    one.declarations(),
+    ones.all_readings(),
+    sources,
+    other.declarations(),
+    others.all_readings(),
+    sources,
+  )
+  ones.get(setting) == others.get(setting)
+    and ones.summary() == others.summary()
+    and ones.warnings.all(warning => others.warnings.has(warning))
+}
+
+// A rule on a secret's value is always refused, so that value never gets into a sentence.
+pub fn required_when_keeps_secrets(
+  edit schema: Schema,
+  required: Setting<Text?>,
+  key: Str,
+  kind: Kind<Int>,
+  default: Str?,
+  value: Str,
+) -> Bool fails nothing {
+  claim result
+
+  secret = schema.add(key, kind, "", default, secret: true) catch _ { return true }
+  schema.required_when(required, secret, value) catch _ { return true }
+  false
 }

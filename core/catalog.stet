@@ -81,6 +81,23 @@ pub spec fn tells_only(refusal: Refusal, names: Names, expected: Text, catalog: 
   }
 }
 
+// Whether all that a rule's refusal holds is one of its settings' keys and what that expects, or a
+// sentence that the program wrote.
+pub spec fn tells_only_of_rule(refusal: Refusal, rule: Rule) -> Bool {
+  match refusal {
+    :foreign_setting(key)
+      | :repeated_setting(key)
+      | :not_optional(key)
+      | :secret_value(key) => any setting in rule.settings { key == setting.key }
+    :invalid_value(key, expected) => any setting in rule.settings {
+      key == setting.key and expected == setting.expected
+    }
+    :invalid_sentence(sentence) => rule.condition is :check(_) and sentence == rule.sentence
+    :too_few_settings => true
+    else => false
+  }
+}
+
 pub type Catalog {
   pub readonly declarations: List<Declaration> = [],
   pub readonly rules: List<Rule> = [],
@@ -97,9 +114,14 @@ pub type Catalog {
   }
 
   claim every declaration in @declarations { declaration.has_valid_default() }
+  claim every rule in @rules { is_within(rule, @declarations) }
+
+pub spec fn is_within(rule: Rule, declarations: [Declaration]) -> Bool {
+  every setting in rule.settings { setting.position < declarations.size }
+}
 
 pub fn Catalog.new() -> Catalog {
-  claim result.declarations.is_empty()
+  claim result.declarations.is_empty() and result.rules.is_empty()
 
   Catalog {}
 }
@@ -121,12 +143,18 @@ pub fn Catalog.has(self, position: Size, key: Str, expected: Str) -> Bool {
     and declaration.expected == expected
 }
 
+// `setting` has to be one that `has` accepts.
+pub fn Catalog.declaration_of(self, setting: AnySetting) -> read Declaration {
+  @declarations.get(setting.position) else panic("a rule's settings have been declared")
+}
+
 // Returns the new declaration's position. A refusal changes nothing.
 pub fn Catalog.add(edit self, take declaration: Declaration) -> Size fails Refusal {
   claim succeeds == (declaration.has_valid_default() and (old self).has_room_for(declaration.names))
   claim if succeeds {
     result == old @declarations.size
       and identical(@declarations, old @declarations + [old declaration])
+      and identical(@rules, old @rules)
   } else {
     identical(self, old self)
   }
@@ -161,8 +189,22 @@ fn assign(edit positions: Map<Text, Size>, keys: [Text], position: Size) {
 
 // A refusal changes nothing.
 pub fn Catalog.add_rule(edit self, take rule: Rule) fails Refusal {
+  claim succeeds == (old self).allows(rule)
+  claim if succeeds {
+    identical(@declarations, old @declarations) and identical(@rules, old @rules + [old rule])
+  } else {
+    identical(self, old self)
+  }
+
+  claim if fails Refusal(refusal) { tells_only_of_rule(refusal, rule) }
+
   var named = Set<Size>()
-  for setting in rule.settings {
+  for at, setting in rule.settings {
+    invariant @has_each_once(rule.settings[..at])
+    invariant every position: Size {
+      named.has(position) == any done in rule.settings[..at] { done.position == position }
+    }
+
     if not @has(setting.position, setting.key, setting.expected) {
       fail :foreign_setting(setting.key)
     }
@@ -188,12 +230,12 @@ pub fn Catalog.add_rule(edit self, take rule: Rule) fails Refusal {
 
 // A setting's type doesn't settle this, since a custom kind's values may themselves be optional.
 fn Catalog.ensure_optional(self, setting: AnySetting) fails Refusal {
-  if @declarations[setting.position].if_absent is not :optional { fail :not_optional(setting.key) }
+  if @declaration_of(setting).if_absent is not :optional { fail :not_optional(setting.key) }
 }
 
 // Secrecy comes first, so that a refusal doesn't even tell whether a secret's value is valid.
 fn Catalog.ensure_may_state(self, setting: AnySetting, value: Str) fails Refusal {
-  declaration = @declarations[setting.position]
+  declaration = @declaration_of(setting)
   if declaration.is_secret { fail :secret_value(setting.key) }
   if not declaration.accepts(value) { fail :invalid_value(setting.key, declaration.expected) }
 }
@@ -216,4 +258,30 @@ pub spec fn Catalog.has_room_for(self, names: Names) -> Bool {
       is_valid_key(key) and every other in @declarations { not other.names.has(key) }
     }
   }
+}
+
+// Whether there's no reason to refuse a rule.
+pub spec fn Catalog.allows(self, rule: Rule) -> Bool {
+  @has_each_once(rule.settings) and match rule.condition {
+    :check(_) => is_valid_sentence(rule.sentence)
+    :required_when(value, _) => @is_optional(rule.settings[0])
+      and @declarations.get(rule.settings[1].position) is some(trigger)
+      and not trigger.is_secret
+      and trigger.accepts(value)
+    :exactly_one | :at_most_one => rule.settings.size >= 2
+      and every setting in rule.settings { @is_optional(setting) }
+  }
+}
+
+spec fn Catalog.has_each_once(self, settings: [AnySetting]) -> Bool {
+  every at, setting in settings {
+    @declarations.get(setting.position) is some(declaration)
+      and declaration.names.key == setting.key
+      and declaration.expected == setting.expected
+      and every earlier in 0..at { settings[earlier].position != setting.position }
+  }
+}
+
+spec fn Catalog.is_optional(self, setting: AnySetting) -> Bool {
+  @declarations.get(setting.position) is some(declaration) and declaration.if_absent is :optional
 }

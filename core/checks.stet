@@ -7,41 +7,43 @@
 // Makes a setting's value from the text that decided it, which is none if it was left unset.
 pub type Reader<T> = fn(Str?) -> T?
 
-pub fn passes<A: Owned>(written: [Text?], a: Reader<A>, test: fn(A) -> Bool) -> Bool {
-  [first] = written else panic("a check has a text for each setting")
+pub fn passes<A: Owned>(first: Str?, a: Reader<A>, test: fn(A) -> Bool) -> Bool {
   test(a(first) else return false)
 }
 
 pub fn passes2<A: Owned, B: Owned>(
-  written: [Text?],
+  first: Str?,
+  second: Str?,
   a: Reader<A>,
   b: Reader<B>,
   test: fn(A, B) -> Bool,
 ) -> Bool {
-  [first, second] = written else panic("a check has a text for each setting")
   test(a(first) else return false, b(second) else return false)
 }
 
 pub fn passes3<A: Owned, B: Owned, C: Owned>(
-  written: [Text?],
+  first: Str?,
+  second: Str?,
+  third: Str?,
   a: Reader<A>,
   b: Reader<B>,
   c: Reader<C>,
   test: fn(A, B, C) -> Bool,
 ) -> Bool {
-  [first, second, third] = written else panic("a check has a text for each setting")
   test(a(first) else return false, b(second) else return false, c(third) else return false)
 }
 
 pub fn passes4<A: Owned, B: Owned, C: Owned, D: Owned>(
-  written: [Text?],
+  first: Str?,
+  second: Str?,
+  third: Str?,
+  fourth: Str?,
   a: Reader<A>,
   b: Reader<B>,
   c: Reader<C>,
   d: Reader<D>,
   test: fn(A, B, C, D) -> Bool,
 ) -> Bool {
-  [first, second, third, fourth] = written else panic("a check has a text for each setting")
   test(
     a(first) else return false,
     b(second) else return false,

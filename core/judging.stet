@@ -1,32 +1,103 @@
-// Judges the declared rules, once every setting has been decided.
+// Judges the declared rules, once every setting has been decided. Only the claims use `sources`.
+//
+// The claims here are conditional, and have no `proved require`. With one, an importer's release
+// has to prove them again, and it can't if one of its own tests might panic.
 
-import ./catalog { Catalog }
+import ./catalog { Catalog, is_within }
 import ./loading { Decision, Reading }
 import ./reports { Problem }
 import ./rulebook { Rule }
+import ./rules
+import ./sources { Source }
 import ./summary
 
 // Returns a problem for each broken rule, in the order that they were declared.
-pub fn broken_rules(catalog: Catalog, decisions: [Decision]) -> List<Problem> {
-  require decisions.size == catalog.declarations.size
+pub fn broken_rules(
+  catalog: Catalog,
+  decisions: [Decision],
+  sources: ProofOnly<[Source]>,
+) -> List<Problem> {
+  spec declarations = catalog.declarations
+  spec are_right = rules.are_right_decisions(decisions, declarations, sources)
 
-  catalog.rules.filter_map(rule => problem_with(rule, catalog, decisions))
+  claim if are_right {
+    rules.are_all_broken_rules(result, catalog.rules, declarations, sources)
+  }
+
+  var problems = List<Problem>()
+  for at, rule in catalog.rules {
+    invariant if are_right {
+      rules.are_all_broken_rules(problems, catalog.rules[..at], declarations, sources)
+    }
+
+    if problem_with(rule, catalog, decisions, sources) is some(problem) { problems.push(problem) }
+  }
+
+  problems
 }
 
-fn problem_with(rule: Rule, catalog: Catalog, decisions: [Decision]) -> Problem? {
+fn problem_with(
+  rule: Rule,
+  catalog: Catalog,
+  decisions: [Decision],
+  sources: ProofOnly<[Source]>,
+) -> Problem? {
+  spec declarations = catalog.declarations
+  spec are_right =
+    is_within(rule, declarations) and rules.are_right_decisions(decisions, declarations, sources)
+
+  claim if are_right {
+    (result is not none) == rules.is_broken(rule, declarations, sources)
+  }
+
+  claim if are_right and result is some(problem) {
+    rules.describes(problem, rule, declarations, sources)
+  }
+
   readings = try readings_for(rule, decisions)
-  if rule.holds(readings.map(reading => reading.written())) { return none }
+  written = readings.map(reading => reading.written())
+  prove if are_right { rules.can_be_judged(rule, declarations, sources) }
+  prove if are_right {
+    every at, text in written { text == rules.text_at(at, rule, declarations, sources) }
+  }
+
+  prove if are_right {
+    written.count(text => text is not none)
+      == rule.settings.count(setting => rules.has_text(setting, declarations, sources))
+  }
+
+  if rule.holds(written) { return none }
 
   // The summary's lines leave secrets out.
-  declarations = rule.settings.map(setting => catalog.declarations[setting.position])
-  :broken_rule(rule.sentence, rulebook.keys(rule.settings), summary.lines(declarations, readings))
+  lines = List.filled_by(
+    rule.settings.size,
+    at => summary.line(catalog.declaration_of(rule.settings[at]), readings[at]),
+  )
+  prove if are_right {
+    every at, setting in rule.settings {
+      rules.is_right(:read(readings[at]), declarations[setting.position], sources)
+        and lines[at] == summary.line(declarations[setting.position], readings[at])
+    }
+  }
+
+  :broken_rule(rule.sentence, rulebook.keys(rule.settings), lines)
 }
 
 // Returns none if one of the rule's settings has a problem of its own.
 fn readings_for(rule: Rule, decisions: [Decision]) -> List<Reading>? {
+  // An importer's release proves guards from this, so it has to stay short and stand by itself.
+  claim if result is some(found) { found.size == rule.settings.size }
+
+  claim (result is none)
+    == any setting in rule.settings { decisions.get(setting.position) is some(:refused(_)) }
+  claim if result is some(found) {
+    every at, setting in rule.settings { decisions.get(setting.position) == some(:read(found[at])) }
+  }
+
   var readings = List<Reading>()
   for setting in rule.settings {
-    :read(reading) = decisions[setting.position] else return none
+    decision = decisions.get(setting.position) else panic("a rule's settings have been decided")
+    :read(reading) = decision else return none
     readings.push(reading)
   }
 

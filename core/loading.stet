@@ -42,16 +42,22 @@ pub fn load(catalog: Catalog, sources: [Source]) -> Loaded fails LoadError {
   // An importer's release proves a guard from this, so it has to stay short and stand by itself.
   claim if succeeds { result.readings.size == catalog.declarations.size }
 
-  claim fails == any declaration in declarations { rules.has_problem(declaration, sources) }
+  claim fails
+    == ((any declaration in declarations { rules.has_problem(declaration, sources) })
+      or any rule in catalog.rules { rules.is_broken(rule, declarations, sources) })
   claim if succeeds {
     rules.are_right_readings(result.readings, declarations, sources)
   }
 
+  claim if succeeds {
+    every at, reading in result.readings {
+      reading.written() == rules.decided_text(declarations[at], sources)
+    }
+  }
+
   claim if succeeds { all_suit(result.readings, declarations) }
 
-  claim if fails LoadError(error) {
-    rules.are_all_problems(error.problems, declarations, sources)
-  }
+  claim if fails LoadError(error) { rules.is_full_report(error.problems, catalog, sources) }
 
   claim if succeeds {
     rules.are_all_warnings(result.warnings, declarations, sources)
@@ -61,8 +67,8 @@ pub fn load(catalog: Catalog, sources: [Source]) -> Loaded fails LoadError {
     rules.are_all_warnings(error.warnings, declarations, sources)
   }
 
-  decisions = catalog.declarations.map(declaration => decide(declaration, sources))
-  broken_rules = judging.broken_rules(catalog, decisions)
+  decisions = decide_all(catalog, sources)
+  broken_rules = judging.broken_rules(catalog, decisions, proof_only(sources))
 
   var readings = List<Reading>(), problems = List<Problem>()
   for at, decision in take decisions {
@@ -75,7 +81,10 @@ pub fn load(catalog: Catalog, sources: [Source]) -> Loaded fails LoadError {
     }
 
     invariant if problems.is_empty() {
-      every done, reading in readings { reading.suits(declarations[done]) }
+      every done, reading in readings {
+        reading.suits(declarations[done])
+          and reading.written() == rules.decided_text(declarations[done], sources)
+      }
     }
 
     match take decision {
@@ -92,12 +101,39 @@ pub fn load(catalog: Catalog, sources: [Source]) -> Loaded fails LoadError {
 
 pub type Decision = read(Reading) | refused(Problem)
 
+fn decide_all(catalog: Catalog, sources: [Source]) -> List<Decision> {
+  spec declarations = catalog.declarations
+
+  claim result.size == catalog.declarations.size
+  claim rules.are_right_decisions(result, declarations, sources)
+  claim every at, decision in result {
+    if decision is :read(reading) { reading.suits(declarations[at]) }
+  }
+
+  var decisions = List<Decision>()
+  decisions.reserve(catalog.declarations.size)
+  for at, declaration in catalog.declarations {
+    invariant decisions.size == at
+    invariant rules.are_right_decisions(decisions, declarations[..at], sources)
+    invariant every done, decision in decisions {
+      if decision is :read(reading) { reading.suits(declarations[done]) }
+    }
+
+    decisions.push(decide(declaration, sources))
+  }
+
+  decisions
+}
+
 fn decide(declaration: Declaration, sources: [Source]) -> Decision {
   proved require declaration.has_valid_default()
 
   claim rules.is_right(result, declaration, sources)
   claim (result is :refused(_)) == rules.has_problem(declaration, sources)
   claim if result is :read(reading) { reading.suits(declaration) }
+  claim if result is :read(reading) {
+    reading.written() == rules.decided_text(declaration, sources)
+  }
 
   claim if result is :refused(:malformed(_, _, _, some(_))) { not declaration.is_secret }
 

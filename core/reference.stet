@@ -21,18 +21,21 @@ pub fn text(catalog: Catalog) -> Text {
     }
   }
 
-  rule_lines = rule_lines_by_position(catalog.rules, catalog.declarations.size)
-  entries = List.filled_by(rule_lines.size, at => entry(catalog.declarations[at], rule_lines[at]))
+  rule_lines = rule_lines_by_position(catalog.rules)
+  entries = List.filled_by(
+    catalog.declarations.size,
+    at => entry(catalog.declarations[at], rule_lines.get(at) else []),
+  )
   proof listing.joining_keeps(entries, "\n\n")
   entries.join("\n\n")
 }
 
-// Returns the lines that end each of `count` settings' entries.
-fn rule_lines_by_position(all: [Rule], count: Size) -> List<List<Text>> {
-  var lines = List.filled(count, List<Text>())
+// Returns the lines that end the entry of each setting that's in a rule.
+fn rule_lines_by_position(all: [Rule]) -> Map<Size, List<Text>> {
+  var lines = Map<Size, List<Text>>()
   for rule in all {
     line = rule_line(rule)
-    for setting in rule.settings { lines[setting.position].push(line) }
+    for setting in rule.settings { lines.get_or_insert(setting.position, []).push(line) }
   }
 
   lines
@@ -109,8 +112,9 @@ pub proof fn text_ignores_secrets(one: Catalog, other: Catalog) {
 
   claim text(one) == text(other)
 
-  rule_lines = rule_lines_by_position(one.rules, one.declarations.size)
+  rule_lines = rule_lines_by_position(one.rules)
   prove every at, declaration in one.declarations {
-    entry(declaration, rule_lines[at]) == entry(other.declarations[at], rule_lines[at])
+    entry(declaration, rule_lines.get(at) else [])
+      == entry(other.declarations[at], rule_lines.get(at) else [])
   }
 }

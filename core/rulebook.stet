@@ -5,8 +5,8 @@ import ./quoting { quote }
 // Stands for one declared setting, whatever its type is.
 pub type AnySetting {
   pub readonly key: Text,
-  pub readonly position: Size,
-  pub readonly expected: Text,
+  internal readonly position: Size,
+  internal readonly expected: Text,
 }
 
 pub fn any_setting(key: Str, position: Size, expected: Str) -> AnySetting {
@@ -14,17 +14,41 @@ pub fn any_setting(key: Str, position: Size, expected: Str) -> AnySetting {
 }
 
 // The sentence is public, so it must never be made from a secret's value.
-pub data Rule { sentence: Text, settings: List<AnySetting>, condition: Condition }
+pub type Rule {
+  pub readonly sentence: Text,
+  pub readonly settings: List<AnySetting>,
+  pub readonly condition: Condition,
+} where condition.can_read(settings.size)
 
 pub type Condition =
-  | check(passes: fn([Text?]) -> Bool)
+  | check(Test)
   // The first setting is required unless the second is unset, or differs from `value`.
   | required_when(value: Text, differs: fn(Str) -> Bool)
   | exactly_one
   | at_most_one
 
-pub fn check(sentence: Str, settings: [AnySetting], take passes: fn([Text?]) -> Bool) -> Rule {
-  Rule { sentence, settings, condition: :check(passes) }
+// A check's test, which is given the text of each of its settings.
+pub type Test =
+  | one(fn(Str?) -> Bool)
+  | two(fn(Str?, Str?) -> Bool)
+  | three(fn(Str?, Str?, Str?) -> Bool)
+  | four(fn(Str?, Str?, Str?, Str?) -> Bool)
+
+// Returns whether it has a place for just this many settings.
+pub fn Condition.can_read(self, count: Size) -> Bool {
+  match self {
+    :check(:one(_)) => count == 1
+    :check(:two(_)) | :required_when(_, _) => count == 2
+    :check(:three(_)) => count == 3
+    :check(:four(_)) => count == 4
+    :exactly_one | :at_most_one => true
+  }
+}
+
+pub fn check(sentence: Str, settings: [AnySetting], take test: Test) -> Rule {
+  require Condition.check(test).can_read(settings.size)
+
+  Rule { sentence, settings, condition: :check(test) }
 }
 
 pub fn required_when(
@@ -53,11 +77,16 @@ pub fn at_most_one(settings: [AnySetting]) -> Rule {
 pub fn keys(settings: [AnySetting]) -> List<Text> { settings.map(setting => setting.key) }
 
 // `written` has the text that decided each of the rule's settings, or none if it was left unset.
-pub fn Rule.holds(self, written: [Text?]) -> Bool {
+pub fn Rule.holds(self, written: [Str?]) -> Bool {
+  require written.size == @settings.size
+
   match @condition {
-    :check(passes) => passes(written)
-    :required_when(_, differs) => match written {
-      [none, some(trigger)] => differs(trigger)
+    :check(:one(passes)) => passes(written[0])
+    :check(:two(passes)) => passes(written[0], written[1])
+    :check(:three(passes)) => passes(written[0], written[1], written[2])
+    :check(:four(passes)) => passes(written[0], written[1], written[2], written[3])
+    :required_when(_, differs) => match (written[0], written[1]) {
+      (none, some(trigger)) => differs(trigger)
       else => true
     }
     :exactly_one => written.count(text => text is not none) == 1

@@ -1,10 +1,12 @@
 // What SPEC.md says loading must do, in terms that the claims in loading.stet and knobs.stet use.
 // None of this is compiled.
 
-import ./catalog { Declaration }
+import ./catalog { Catalog, Declaration }
 import ./loading { Decision, Reading }
 import ./reports { Problem, Warning }
+import ./rulebook { AnySetting, Rule }
 import ./sources { Origin, Source, reads }
+import ./summary
 
 // There's a reading for each setting, and it's the right one.
 pub spec fn are_right_readings(
@@ -25,6 +27,136 @@ pub spec fn are_all_problems(
   broken = declarations.filter(declaration => has_problem(declaration, sources))
   problems.size == broken.size
     and every at, problem in problems { is_right(:refused(problem), broken[at], sources) }
+}
+
+// The settings' own problems come first. Then each broken rule is reported, once and in order.
+pub spec fn is_full_report(problems: [Problem], catalog: Catalog, sources: [Source]) -> Bool {
+  own = catalog.declarations.filter(declaration => has_problem(declaration, sources)).size
+  own <= problems.size
+    and are_all_problems(problems[..own], catalog.declarations, sources)
+    and are_all_broken_rules(problems[own..], catalog.rules, catalog.declarations, sources)
+}
+
+pub spec fn are_all_broken_rules(
+  problems: [Problem],
+  all: [Rule],
+  declarations: [Declaration],
+  sources: [Source],
+) -> Bool {
+  broken = all.filter(rule => is_broken(rule, declarations, sources))
+  problems.size == broken.size
+    and every at, problem in problems { describes(problem, broken[at], declarations, sources) }
+}
+
+// A rule is broken if none of its settings has a problem, and their decided texts don't meet it.
+pub spec fn is_broken(rule: Rule, declarations: [Declaration], sources: [Source]) -> Bool {
+  opaque
+
+  can_be_judged(rule, declarations, sources) and not is_met(rule, declarations, sources)
+}
+
+pub spec fn can_be_judged(rule: Rule, declarations: [Declaration], sources: [Source]) -> Bool {
+  every setting in rule.settings {
+    declarations.get(setting.position) is some(declaration)
+      and not has_problem(declaration, sources)
+  }
+}
+
+pub spec fn is_met(rule: Rule, declarations: [Declaration], sources: [Source]) -> Bool {
+  first = text_at(0, rule, declarations, sources)
+  second = text_at(1, rule, declarations, sources)
+  third = text_at(2, rule, declarations, sources)
+  fourth = text_at(3, rule, declarations, sources)
+  set = rule.settings.count(setting => has_text(setting, declarations, sources))
+  match rule.condition {
+    :check(:one(passes)) => passes(first)
+    :check(:two(passes)) => passes(first, second)
+    :check(:three(passes)) => passes(first, second, third)
+    :check(:four(passes)) => passes(first, second, third, fourth)
+    :required_when(_, differs) =>
+      first is not none or (if second is some(text) { differs(text) } else { true })
+    :exactly_one => set == 1
+    :at_most_one => set <= 1
+  }
+}
+
+pub spec fn has_text(setting: AnySetting, declarations: [Declaration], sources: [Source]) -> Bool {
+  declarations.get(setting.position) is some(declaration)
+    and decided_text(declaration, sources) is not none
+}
+
+// A setting is set if some source mentions it, by any of its names and with any value.
+pub spec fn is_set(setting: AnySetting, declarations: [Declaration], sources: [Source]) -> Bool {
+  declarations.get(setting.position) is some(declaration)
+    and any source in sources { mentions(source, declaration) }
+}
+
+// Rules count the settings that have a text, and for optional ones that's the same as being set.
+pub proof fn optional_has_text_if_set(
+  setting: AnySetting,
+  declarations: [Declaration],
+  sources: [Source],
+) {
+  require declarations.get(setting.position) is some(declaration)
+    and declaration.if_absent is :optional
+
+  claim has_text(setting, declarations, sources) == is_set(setting, declarations, sources)
+}
+
+pub spec fn text_at(at: Int, rule: Rule, declarations: [Declaration], sources: [Source]) -> Text? {
+  decided_text(try declarations.get((try rule.settings.get(at)).position), sources)
+}
+
+// What the deciding source gives a setting, or else its default.
+pub spec fn decided_text(declaration: Declaration, sources: [Source]) -> Text? {
+  opaque
+
+  if sources.find_where(source => mentions(source, declaration)) is some(rank) {
+    sources[rank].first_value(declaration.names)
+  } else if declaration.if_absent is :default(text) {
+    text
+  } else {
+    none
+  }
+}
+
+// A broken rule's problem has its sentence, its settings' keys and the summary's line for each. It
+// has nothing else, so it shows no more of a secret than the summary does.
+pub spec fn describes(
+  problem: Problem,
+  rule: Rule,
+  declarations: [Declaration],
+  sources: [Source],
+) -> Bool {
+  opaque
+
+  problem is :broken_rule(sentence, keys, lines)
+    and sentence == rule.sentence
+    and keys.size == rule.settings.size
+    and lines.size == rule.settings.size
+    and every at, setting in rule.settings {
+      keys[at] == setting.key
+        and declarations.get(setting.position) is some(declaration)
+        and any reading: Reading {
+          is_right(:read(reading), declaration, sources)
+            and lines[at] == summary.line(declaration, reading)
+        }
+    }
+}
+
+// Each setting has the right decision.
+pub spec fn are_right_decisions(
+  decisions: [Decision],
+  declarations: [Declaration],
+  sources: [Source],
+) -> Bool {
+  decisions.size == declarations.size and every at, decision in decisions {
+    is_right(decision, declarations[at], sources)
+      and (decision is :refused(_)) == has_problem(declarations[at], sources)
+      and (if decision is :read(reading) {
+        reading.written() == decided_text(declarations[at], sources)
+      })
+  }
 }
 
 // Every warning that's due is given, and no other.

@@ -98,6 +98,19 @@ pub spec fn Source.first_key(self, keys: [Text]) -> Text? {
   if keys.find_where(key => @has_key(key)) is some(at) { keys[at] } else { none }
 }
 
+// The first value that the source gives a setting, under any of its names.
+internal spec fn Source.first_value(self, names: Names) -> Text? {
+  claim if result is some(value) {
+    any key: Text { reads(self, names, key) and @says(key, value) }
+  } else {
+    every key: Text { not (reads(self, names, key) and @has_key(key)) }
+  }
+
+  entries = @values.entry_list()
+  at = try entries.find_where(entry => reads(self, names, entry.key))
+  try entries[at].value.first()
+}
+
 // Whether the source has just these variables and this prefix. It's excused from all warnings of
 // unknown keys only if there's no prefix.
 pub spec fn Source.is_environment(self, variables: [(Text, Text)], prefix: Str) -> Bool {

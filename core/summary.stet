@@ -12,7 +12,7 @@ pub fn text(declarations: [Declaration], readings: [Reading]) -> Text {
   lines(declarations, readings).join("\n")
 }
 
-pub fn lines(declarations: [Declaration], readings: [Reading]) -> List<Text> {
+fn lines(declarations: [Declaration], readings: [Reading]) -> List<Text> {
   require readings.size == declarations.size
 
   claim result.size == readings.size
@@ -22,7 +22,7 @@ pub fn lines(declarations: [Declaration], readings: [Reading]) -> List<Text> {
 }
 
 // Returns one line, with no line break.
-fn line(declaration: Declaration, reading: Reading) -> Text {
+pub fn line(declaration: Declaration, reading: Reading) -> Text {
   key = declaration.names.key
   match reading {
     :given(origin, value) =>
