@@ -312,6 +312,8 @@ pub fn check3_is_judged(
   values = schema.load(sources) catch _ { return true }
   schema.check3(sentence, a, b, c, tests.three) catch _ { return true }
   spec rule = schema.all_rules()[before.all_rules().size]
+
+  // The rule is judged on the same texts that `get` reads.
   prove rules.text_at(0, rule, schema.declarations(), sources) == values.text_of(a)
   prove rules.text_at(1, rule, schema.declarations(), sources) == values.text_of(b)
   prove rules.text_at(2, rule, schema.declarations(), sources) == values.text_of(c)
@@ -338,6 +340,8 @@ pub fn check4_is_judged(
   values = schema.load(sources) catch _ { return true }
   schema.check4(sentence, a, b, c, d, tests.four) catch _ { return true }
   spec rule = schema.all_rules()[before.all_rules().size]
+
+  // The rule is judged on the same texts that `get` reads.
   prove rules.text_at(0, rule, schema.declarations(), sources) == values.text_of(a)
   prove rules.text_at(1, rule, schema.declarations(), sources) == values.text_of(b)
   prove rules.text_at(2, rule, schema.declarations(), sources) == values.text_of(c)
