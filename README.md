@@ -59,6 +59,59 @@ demo/main.stet reads a real environment and a file, and has a custom type:
     SHOP_DB_PASSWORD=swordfish tmp/demo demo/shop.conf
     tmp/demo --help
 
+## Rules across settings
+
+A rule names settings that are already declared. Loading judges it on their decided values, defaults
+included, and reports it along with the other problems if it's broken.
+
+```stet
+import acme/knobs { Schema, Source }
+import acme/knobs/kinds
+
+fn fits_the_server(workers: Int, pool_size: Int) -> Bool { workers * pool_size <= 100 }
+
+fn main() {
+  var schema = Schema.new()
+  workers = schema.add("workers", kinds.integer(1, 64), "", default: "4")
+  pool_size = schema.add("pool_size", kinds.integer(1, 100), "", default: "10")
+  tls_on = schema.add("tls.on", kinds.boolean(), "", default: "false")
+  tls_key = schema.add_optional("tls.key", kinds.text(), "", secret: true)
+  token = schema.add_optional("token", kinds.text(), "", secret: true)
+  token_file = schema.add_optional("token_file", kinds.text(), "")
+
+  schema.check2("there can be at most 100 connections", workers, pool_size, fits_the_server)
+  schema.required_when(tls_key, tls_on, "true")
+  schema.exactly_one([token.untyped(), token_file.untyped()])  // Or at_most_one.
+
+  pairs: List<(Text, Text)> = [("workers", "20"), ("tls.on", "YES"), ("token", "hunter2")]
+  _ = schema.load([Source("file", pairs + [("token_file", "")])]) catch error {
+    Console.print("{error}")
+    for problem in error.problems {
+      if problem is :broken_rule(_, keys, _) { Console.print("Look at {keys.join(" and ")}.") }
+    }
+  }
+}
+```
+```text
+error: there can be at most 100 connections: workers = "20" (workers in "file"); pool_size = "10" (default)
+error: tls.key is required when tls.on is "true": tls.key isn't set; tls.on = "YES" (tls.on in "file")
+error: exactly one of token, token_file must be set: token = <secret> (token in "file"); token_file = "" (token_file in "file")
+Look at workers and pool_size.
+Look at tls.key and tls.on.
+Look at token and token_file.
+```
+
+- A setting is *set* if any source mentions it, by any of its names, even with an empty value.
+- A broken rule never falls back to a lower source or a default. Defaults alone may break one, to
+  force a choice.
+- If one of a rule's settings has a problem of its own, the rule is skipped and its test isn't run.
+- A rule may span groups. One that's declared inside a group holds separately for each prefix.
+- In the reference, each setting's entry ends with a `Rule:` line for each rule that names it.
+
+**Sentences are public.** They're printed in errors and in the reference, so don't put a secret in
+one. **A report reveals whether a secret passed a rule,** though never its value. If a check says that
+a PIN is even, everyone who sees the outcome learns whether it is.
+
 ## The calls
 
 | Call | What it does |
@@ -67,6 +120,9 @@ demo/main.stet reads a real environment and a file, and has a custom type:
 | `schema.add(key, kind, description, default, secret, aliases, moved_from)` | Returns a `Setting<T>`. With no `default` it's required. A default is text, as a source would write it. |
 | `schema.add_optional(key, kind, description, secret, aliases, moved_from)` | Returns a `Setting<T?>`, which is none if no source mentions it. |
 | `schema.group(prefix, declare, aliases)` | Puts what `declare` adds under `prefix.`, and returns what it returns. Groups nest, and one function can serve several prefixes. |
+| `schema.check(sentence, setting, test)` | Declares that `test` must return true for the setting's value. `check2`, `check3` and `check4` take that many settings, of any types. `test` is a named function, and may have arguments of its own, as in `is_below(_, limit)`. |
+| `schema.required_when(required, trigger, value)` | Declares that an optional setting must be set when `trigger` has that value, written as a source would write it. Typed values are compared, so their type needs `==`. An unset `trigger` matches nothing. |
+| `schema.exactly_one(settings)`, `schema.at_most_one(settings)` | Declares how many of two or more optional settings may be set. Pass each as `setting.untyped()`, so that their types can differ. |
 | `Source(name, pairs)` | Makes a source. |
 | `schema.environment(pairs)` | Makes a source that reads just old names and the variables that begin with the prefix. Only the latter can be flagged as unknown. With no prefix it reads any, and flags none. |
 | `schema.load(sources)` | Returns `Values`, or fails with a `LoadError` that has `problems` and `warnings`. |
@@ -76,7 +132,9 @@ demo/main.stet reads a real environment and a file, and has a custom type:
 
 `aliases` are old names within the same group, and `moved_from` are old keys in full. Declaring fails
 with a `Refusal` if a key, an alias or a variable is already taken, if a key is invalid, or if the
-default doesn't parse.
+default doesn't parse. A rule is refused if it names a setting twice or one that isn't this schema's,
+if its sentence is blank or has a control character, if it has too few settings or one that should
+be optional and isn't, or if its value doesn't parse or is a secret's.
 
 Catch a `LoadError` and print it, as the example does. If it passes out of `main` or goes into a log
 line, Stet cuts it to 1,000 bytes, and the later problems are lost. To log it, log each of its
@@ -113,7 +171,16 @@ calls are in proved.stet.
   it. The default is used only if no source mentions the setting. In an environment, a current name
   counts only if it has the prefix, but an old name always does.
 - **Problems.** `load` fails just when a required setting is missing, or a deciding source gives a
-  malformed value or two values. It then lists each such setting once, in order.
+  malformed value or two values, or a rule is broken. It then lists each such setting once, in
+  order, and after those each broken rule once, in order. A rule is listed only if none of its
+  settings has a problem.
+- **Rules.** Add a check to a schema that loads, and it still loads just if the test says yes to the
+  values that `get` returns. With "exactly one" or "at most one", it loads just if sources mention
+  that many of the settings. With "required when", it loads just if the setting is set or the typed
+  values differ, which is proved from `add` through to `get` for a schema of those two settings.
+- **Rules change nothing else.** Declaring a rule only adds it, and a refusal changes nothing. The
+  claims here about precedence, values, a setting's own problem and warnings hold whatever the rules
+  are.
 - **Values.** If `load` succeeds, `get` doesn't panic on a setting that the schema had declared. It
   returns what the kind makes of the deciding text, and a `text()` value is exactly as written.
 - **Warnings.** Every unknown key draws a warning, apart from an environment's as described above,
@@ -121,26 +188,30 @@ calls are in proved.stet.
   name.
 - **Secrets.** A problem doesn't hold a secret's value, and a refusal doesn't hold a default. The
   reference is the same whatever a secret's default is. The summary is the same whatever the
-  secrets' values and defaults are, and whatever is given for unknown keys.
+  secrets' values and defaults are, and whatever is given for unknown keys. A broken rule's problem
+  holds only its sentence, its settings' keys and their lines of the summary. A rule's refusal holds
+  only a key, a kind's wording or a check's sentence. "Required when" refuses any value of a secret.
 - **The reference.** It lists every key that can be read, whole, so "export" doesn't count for
   "port".
 
 Where the proofs stop:
 
-- Generic calls are proved for the value types and kinds that proved.stet, the demo and
-  test/large.stet use, which include `Int` and `Text`. The same code serves your own types. The
-  proofs take it that your parser returns, and doesn't panic.
+- Generic calls are proved for the value types and kinds that proved.stet, the demo and the
+  programs in test/ use, which include `Int` and `Text`. The same code serves your own types. The
+  proofs take it that your parsers and your checks' tests return, and don't panic.
 - They don't cover a group's function that replaces the whole schema that it's given.
-- Reports do show whether a secret was set and where, whether it was valid, and whether two of its
-  values differ.
-- The claims about secrets take keys and a kind's wording to be public. If your reader of a file
-  mistakes a secret for a key, a warning prints it. The demo's reader refuses two such cases.
+- Reports do show whether a secret was set and where, whether it was valid, whether two of its
+  values differ, and whether it passed a rule.
+- The claims about secrets take keys, sentences and a kind's wording to be public. If your reader of
+  a file mistakes a secret for a key, a warning prints it. The demo's reader refuses two such cases.
 
 These are only tested, by examples and mostly against a plain model too: what the kinds other than
-`text()` accept; which keys are valid; `group` at other depths, and that it adds no other names; the
-order of warnings; and the wording and layout of reports, including that the summary shows the right
-values, that the reference lists no other keys, that a secret choice's options are left out, and that
-outside text is escaped. Scripts run the example above in a project of its own, and check that
+`text()` accept; which keys and sentences are valid; that each form of rule is refused only for the
+reasons above; that a skipped rule's test isn't run; `group` at other depths, and that it adds no
+other names; the order of warnings; and the wording and layout of reports, including the rules'
+sentences and their lines in the reference, that the summary shows the right values, that the
+reference lists no other keys, that a secret choice's options are left out, and that outside text is
+escaped. Scripts run the examples above in a project of their own, time 20,000 rules, and check that
 printing a `Schema`, a `Source` or `Values` doesn't compile.
 
-That a setting belongs to the schema that was loaded is checked at run time, by `get`.
+That a setting belongs to the schema is checked at run time, by `get` and when a rule is declared.
