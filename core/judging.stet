@@ -1,7 +1,7 @@
 // Judges the declared rules, once every setting has been decided. Only the claims use `sources`.
 //
-// The claims here are conditional, and have no `proved require`. With one, an importer's release
-// has to prove them again, and it can't if one of its own tests might panic.
+// The claims here are conditional, and have no `proved require`. With one, every importer's release
+// would have to prove them again.
 
 import ./catalog { Catalog, is_within }
 import ./loading { Decision, Reading }

@@ -23,16 +23,16 @@ pub type Rule {
 pub type Condition =
   | check(Test)
   // The first setting is required unless the second is unset, or differs from `value`.
-  | required_when(value: Text, differs: fn(Str) -> Bool)
+  | required_when(value: Text, differs: fn(Str) -> Bool?)
   | exactly_one
   | at_most_one
 
 // A check's test, which is given the text of each of its settings.
 pub type Test =
-  | one(fn(Str?) -> Bool)
-  | two(fn(Str?, Str?) -> Bool)
-  | three(fn(Str?, Str?, Str?) -> Bool)
-  | four(fn(Str?, Str?, Str?, Str?) -> Bool)
+  | one(fn(Str?) -> Bool?)
+  | two(fn(Str?, Str?) -> Bool?)
+  | three(fn(Str?, Str?, Str?) -> Bool?)
+  | four(fn(Str?, Str?, Str?, Str?) -> Bool?)
 
 // Returns whether it has a place for just this many settings.
 pub fn Condition.can_read(self, count: Size) -> Bool {
@@ -55,7 +55,7 @@ pub fn required_when(
   required: AnySetting,
   trigger: AnySetting,
   value: Str,
-  take differs: fn(Str) -> Bool,
+  take differs: fn(Str) -> Bool?,
 ) -> Rule {
   Rule {
     sentence: "{required.key} is required when {trigger.key} is {quote(value)}",
@@ -77,16 +77,17 @@ pub fn at_most_one(settings: [AnySetting]) -> Rule {
 pub fn keys(settings: [AnySetting]) -> List<Text> { settings.map(setting => setting.key) }
 
 // `written` has the text that decided each of the rule's settings, or none if it was left unset.
+// A rule that needs a value that its setting can't read doesn't hold.
 pub fn Rule.holds(self, written: [Str?]) -> Bool {
   require written.size == @settings.size
 
   match @condition {
-    :check(:one(passes)) => passes(written[0])
-    :check(:two(passes)) => passes(written[0], written[1])
-    :check(:three(passes)) => passes(written[0], written[1], written[2])
-    :check(:four(passes)) => passes(written[0], written[1], written[2], written[3])
+    :check(:one(passes)) => passes(written[0]) == true
+    :check(:two(passes)) => passes(written[0], written[1]) == true
+    :check(:three(passes)) => passes(written[0], written[1], written[2]) == true
+    :check(:four(passes)) => passes(written[0], written[1], written[2], written[3]) == true
     :required_when(_, differs) => match (written[0], written[1]) {
-      (none, some(trigger)) => differs(trigger)
+      (none, some(trigger)) => differs(trigger) == true
       else => true
     }
     :exactly_one => written.count(text => text is not none) == 1

@@ -69,12 +69,12 @@ pub spec fn is_met(rule: Rule, declarations: [Declaration], sources: [Source]) -
   fourth = text_at(3, rule, declarations, sources)
   set = rule.settings.count(setting => has_text(setting, declarations, sources))
   match rule.condition {
-    :check(:one(passes)) => passes(first)
-    :check(:two(passes)) => passes(first, second)
-    :check(:three(passes)) => passes(first, second, third)
-    :check(:four(passes)) => passes(first, second, third, fourth)
+    :check(:one(passes)) => passes(first) == true
+    :check(:two(passes)) => passes(first, second) == true
+    :check(:three(passes)) => passes(first, second, third) == true
+    :check(:four(passes)) => passes(first, second, third, fourth) == true
     :required_when(_, differs) =>
-      first is not none or (if second is some(text) { differs(text) } else { true })
+      first is not none or (if second is some(text) { differs(text) == true } else { true })
     :exactly_one => set == 1
     :at_most_one => set <= 1
   }
