@@ -211,7 +211,8 @@ reasons above; that a skipped rule's test isn't run; `group` at other depths, an
 other names; the order of warnings; and the wording and layout of reports, including the rules'
 sentences and their lines in the reference, that the summary shows the right values, that the
 reference lists no other keys, that a secret choice's options are left out, and that outside text is
-escaped. Scripts run the examples above in a project of their own, time 20,000 rules, and check that
-printing a `Schema`, a `Source` or `Values` doesn't compile.
+escaped. Scripts run the examples above in a project of their own, release a program whose check
+might panic, time 20,000 rules, and check that printing a `Schema`, a `Source` or `Values` doesn't
+compile.
 
 That a setting belongs to the schema is checked at run time, by `get` and when a rule is declared.
