@@ -1,11 +1,15 @@
 # Notes
 
 ## Open questions
-- **What if a rule names another schema's setting that can't read what's loaded?** `has` asks for the
-  same key, position and wording of the kind, and that the setting can read the loaded value. When a
-  rule is declared there's no value yet, so only the first three are asked. If loading then needs a
-  value that the setting can't read, the rule counts as broken, since skipping it would let values
-  through unjudged.
+- **What if a setting that isn't secret follows a secret?** The ticket would print the secret in its
+  summary line and its problem, so rule 2 wins there. The text stays hidden wherever it's passed on
+  to, however long the chain is, but a value that a source gives the follower itself is shown. Its
+  options aren't listed if it's a choice, and "required when" can't give a value of it (rule 9).
+  Should it be a secret altogether, or be refused?
+- **What if a secret follows a setting that isn't one?** It's allowed, and reported as in
+  `pin = <secret> (same as port)`. The other's text is public and is still shown on the other's own
+  line, so a reader can work out the secret until a source gives it a value of its own. Should that
+  be refused?
 
 ## Rules that must always hold
 1. The highest-ranking source that mentions a setting decides it. If that value is malformed I get
@@ -22,6 +26,9 @@
 9. No rule puts a secret's value in an error, a refusal or the reference.
 10. Adding a rule never changes which source decides a setting, its value, its own problem, or the
     warnings.
+11. If loading succeeds, a following setting that no source mentions has what its own type makes of
+    the other's text.
+12. Following a setting never changes that setting's value or problem, or the warnings.
 
 ## Other rules
 - Keys are case-sensitive. A declared key can't have whitespace, a control character or an empty part
@@ -53,6 +60,12 @@
 - If a group's function fails, the settings and rules that it had already added stay declared.
 - A setting from another schema works with `has` and `get` only if it has the same key, position
   and wording of its kind, and can read what was loaded. Whenever `has` says yes, `get` has a value.
+- A rule or a following setting may name another schema's setting if it has the same key, position
+  and wording of its kind. A follower then follows this schema's own. If loading needs a value for a
+  rule and the named setting can't read it, the rule counts as broken.
+- A following setting takes the other's text exactly as it was written, with any spaces, and not the
+  other's parsed value. Declaring it doesn't try the other's default, since a source may replace that.
+- If a follower can't accept the text, those that follow it get none, even if they could accept it.
 - In "required when", a default matches as any other value does. Only an optional setting that no
   source mentions matches nothing. The sentence quotes the value as the program wrote it.
 - In a sentence, as in a key, a tab and a mark that changes the direction of text count as control
