@@ -154,6 +154,28 @@ pub fn Schema.add_optional<T: Owned>(
   }
 }
 
+// Declares a setting whose default is the text that decided an `other`, which can't be optional. It
+// reads that text by its own kind, so their types can differ.
+pub fn Schema.add_following<T: Owned, U: Owned>(
+  edit self,
+  key: Str,
+  kind: Kind<T>,
+  description: Str,
+  other: Setting<U>,
+  secret: Bool = false,
+  aliases: [Str] = [],
+  moved_from: [Str] = [],
+) -> Setting<T> fails Refusal {
+  if_absent: Absence = :same_as(other.untyped())
+  position = @declare(key, kind, description, if_absent, secret, aliases, moved_from)
+  Setting {
+    key: @scope.key(key),
+    position,
+    expected: kind.wording(secret),
+    reader: read_present(_, kind),
+  }
+}
+
 // Calls `declare`, and puts `prefix` and a dot before the key of each setting that it adds. Groups
 // can nest. `aliases` are the group's old names.
 //

@@ -33,13 +33,15 @@ pub fn Declaration.show(self, value: Str) -> Text {
 }
 
 // What happens when no source mentions a setting.
-pub type Absence = required | optional | default(Text)
+pub type Absence = required | optional | default(Text) | same_as(other: AnySetting)
 
 // Why a declaration was refused. It never holds a default or a rule's value, which may be a secret.
 pub type Refusal =
   | invalid_key(key: Text)
   | collision(key: Text, setting: Text, earlier_setting: Text)
   | invalid_default(setting: Text, expected: Text)
+  | follows_foreign(setting: Text, other: Text)
+  | follows_optional(setting: Text, other: Text)
   // The rest are for rules.
   | foreign_setting(setting: Text)
   | repeated_setting(setting: Text)
@@ -56,6 +58,9 @@ pub Refusal is Shown {
       :collision(key, setting, earlier) =>
         "{setting} can't have the key {key}, which is {earlier}'s"
       :invalid_default(setting, expected) => "the default of {setting} must be {expected}"
+      :follows_foreign(setting, other) =>
+        "{setting} can't follow {other}, which isn't this schema's"
+      :follows_optional(setting, other) => "{setting} can't follow {other}, which is optional"
       :foreign_setting(setting) => "a rule names {setting}, which isn't this schema's"
       :repeated_setting(setting) => "a rule names {setting} twice"
       :invalid_sentence(sentence) =>
@@ -145,7 +150,7 @@ pub fn Catalog.has(self, position: Size, key: Str, expected: Str) -> Bool {
 
 // `setting` has to be one that `has` accepts.
 pub fn Catalog.declaration_of(self, setting: AnySetting) -> read Declaration {
-  @declarations.get(setting.position) else panic("a rule's settings have been declared")
+  @declarations.get(setting.position) else panic("a setting that's named has been declared")
 }
 
 // Returns the new declaration's position. A refusal changes nothing.
@@ -172,11 +177,21 @@ pub fn Catalog.add(edit self, take declaration: Declaration) -> Size fails Refus
 
   if declaration.names.aliases.has(setting) { fail :collision(setting, setting, setting) }
   if not declaration.has_valid_default() { fail :invalid_default(setting, declaration.expected) }
+  if declaration.if_absent is :same_as(other) { @ensure_may_follow(setting, other) }
 
   position = @declarations.size
   assign(edit @positions, keys, position)
   @declarations.push(declaration)
   position
+}
+
+// Only an earlier setting can be followed, so there can't be a cycle.
+fn Catalog.ensure_may_follow(self, setting: Str, other: AnySetting) fails Refusal {
+  if not @has(other.position, other.key, other.expected) {
+    fail :follows_foreign(setting, other.key)
+  }
+
+  if @declaration_of(other).if_absent is :optional { fail :follows_optional(setting, other.key) }
 }
 
 fn assign(edit positions: Map<Text, Size>, keys: [Text], position: Size) {

@@ -83,13 +83,15 @@ fn problem_with(
   :broken_rule(rule.sentence, rulebook.keys(rule.settings), lines)
 }
 
-// Returns none if one of the rule's settings has a problem of its own.
+// Returns none if one of the rule's settings has no value, because of its own problem or another's.
 fn readings_for(rule: Rule, decisions: [Decision]) -> List<Reading>? {
   // An importer's release proves guards from this, so it has to stay short and stand by itself.
   claim if result is some(found) { found.size == rule.settings.size }
 
-  claim (result is none)
-    == any setting in rule.settings { decisions.get(setting.position) is some(:refused(_)) }
+  claim (result is none) == any setting in rule.settings {
+    decisions.get(setting.position) is some(:refused(_) | :skipped)
+  }
+
   claim if result is some(found) {
     every at, setting in rule.settings { decisions.get(setting.position) == some(:read(found[at])) }
   }

@@ -7,13 +7,21 @@ import ./rules
 import ./sources { Entry, Origin, Source }
 
 // The text that a setting's value is parsed from.
-pub type Reading = given(origin: Origin, text: Text) | default(text: Text) | unset
+pub type Reading =
+  | given(origin: Origin, text: Text)
+  | default(text: Text)
+  | same_as(other: Text, text: Text)
+  | unset
 
 pub fn Reading.written(self) -> Str? {
-  claim if self is :given(_, text) | :default(text) { result == text } else { result is none }
+  claim if self is :given(_, text) | :default(text) | :same_as(_, text) {
+    result == text
+  } else {
+    result is none
+  }
 
   match self {
-    :given(_, text) | :default(text) => text
+    :given(_, text) | :default(text) | :same_as(_, text) => text
     :unset => none
   }
 }
@@ -21,7 +29,7 @@ pub fn Reading.written(self) -> Str? {
 // Whether a reading is one that the setting's kind can make a value of.
 spec fn Reading.suits(self, declaration: Declaration) -> Bool {
   match self {
-    :given(_, text) | :default(text) => declaration.accepts(text)
+    :given(_, text) | :default(text) | :same_as(_, text) => declaration.accepts(text)
     :unset => declaration.if_absent is :optional
   }
 }
@@ -90,6 +98,7 @@ pub fn load(catalog: Catalog, sources: [Source]) -> Loaded fails LoadError {
     match take decision {
       :read(reading) => readings.push(reading)
       :refused(problem) => problems.push(problem)
+      :skipped => {}
     }
   }
 
@@ -99,7 +108,8 @@ pub fn load(catalog: Catalog, sources: [Source]) -> Loaded fails LoadError {
   Loaded { readings, warnings }
 }
 
-pub type Decision = read(Reading) | refused(Problem)
+// A setting is skipped if it needs another's text, and a problem has left that one with no value.
+pub type Decision = read(Reading) | refused(Problem) | skipped
 
 fn decide_all(catalog: Catalog, sources: [Source]) -> List<Decision> {
   spec declarations = catalog.declarations
@@ -119,13 +129,14 @@ fn decide_all(catalog: Catalog, sources: [Source]) -> List<Decision> {
       if decision is :read(reading) { reading.suits(declarations[done]) }
     }
 
-    decisions.push(decide(declaration, sources))
+    decisions.push(decide(declaration, decisions, sources))
   }
 
   decisions
 }
 
-fn decide(declaration: Declaration, sources: [Source]) -> Decision {
+// `earlier` has a decision for each setting that was declared before this one.
+fn decide(declaration: Declaration, earlier: [Decision], sources: [Source]) -> Decision {
   proved require declaration.has_valid_default()
 
   claim rules.is_right(result, declaration, sources)
@@ -146,7 +157,20 @@ fn decide(declaration: Declaration, sources: [Source]) -> Decision {
     :required => :refused(:missing(declaration.names.key, declaration.names.variable))
     :optional => :read(:unset)
     :default(text) => :read(:default(text))
+    :same_as(other) => {
+      decision = earlier.get(other.position) else panic("a followed setting has been decided")
+      follow(declaration, other.key, decision)
+    }
   }
+}
+
+// Judges the text that a setting takes from the `other`, which had this decision.
+fn follow(declaration: Declaration, other: Str, decision: Decision) -> Decision {
+  :read(reading) = decision else return :skipped
+  text = reading.written() else panic("a followed setting isn't optional")
+  if declaration.accepts(text) { return :read(:same_as(other, text)) }
+  shown = declaration.disclose(text)
+  :refused(:unsuitable(declaration.names.key, other, declaration.expected, shown))
 }
 
 // Judges what the deciding source says about a setting.

@@ -90,6 +90,7 @@ fn details(declaration: Declaration) -> Text {
     :required => "Required"
     :optional => "Optional"
     :default(value) => "Default: {declaration.show(value)}"
+    :same_as(other) => "Default: same as {other.key}"
   })
 
   if declaration.is_secret { lines.push("Secret: its value is left out of reports") }

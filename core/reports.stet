@@ -10,6 +10,8 @@ pub type Problem =
   // The value is none if the setting is secret.
   | malformed(setting: Text, origin: Origin, expected: Text, value: Text?)
   | conflict(setting: Text, first: Origin, second: Origin)
+  // The setting can't accept the text that it took from the one that it follows.
+  | unsuitable(setting: Text, other: Text, expected: Text, value: Text?)
   // Has the key of each of the rule's settings, and the summary's line for each.
   | broken_rule(sentence: Text, settings: List<Text>, lines: List<Text>)
 
@@ -35,6 +37,10 @@ pub Problem is Shown {
         "{first.key} has different values in {quote(first.source)}"
       :conflict(_, first, second) =>
         "{first.key} and {second.key} are one setting, but differ in {quote(first.source)}"
+      :unsuitable(setting, other, expected, none) =>
+        "{setting} (same as {other}) must be {expected} (its value is secret)"
+      :unsuitable(setting, other, expected, some(value)) =>
+        "{setting} (same as {other}) must be {expected}, but is {quote(value)}"
       :broken_rule(sentence, _, lines) => "{sentence}: {lines.join("; ")}"
     }
   }

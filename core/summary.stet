@@ -28,6 +28,7 @@ pub fn line(declaration: Declaration, reading: Reading) -> Text {
     :given(origin, value) =>
       "{key} = {declaration.show(value)} ({origin.key} in {quote(origin.source)})"
     :default(value) => "{key} = {declaration.show(value)} (default)"
+    :same_as(other, value) => "{key} = {declaration.show(value)} (same as {other})"
     :unset => "{key} isn't set"
   }
 }
