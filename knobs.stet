@@ -109,7 +109,7 @@ pub fn Schema.add<T: Owned>(
   Setting {
     key: @scope.key(key),
     position,
-    expected: kind.wording(secret),
+    expected: @catalog.declarations[position].expected,
     reader: read_present(_, kind),
   }
 }
@@ -149,13 +149,14 @@ pub fn Schema.add_optional<T: Owned>(
   Setting {
     key: @scope.key(key),
     position,
-    expected: kind.wording(secret),
+    expected: @catalog.declarations[position].expected,
     reader: read_optional(_, kind),
   }
 }
 
 // Declares a setting whose default is the text that decided an `other`, which can't be optional. It
-// reads that text by its own kind, so their types can differ.
+// reads that text by its own kind, so their types can differ. Text that it takes from a secret
+// stays out of reports, even if it isn't `secret` itself.
 pub fn Schema.add_following<T: Owned, U: Owned>(
   edit self,
   key: Str,
@@ -171,7 +172,7 @@ pub fn Schema.add_following<T: Owned, U: Owned>(
   Setting {
     key: @scope.key(key),
     position,
-    expected: kind.wording(secret),
+    expected: @catalog.declarations[position].expected,
     reader: read_present(_, kind),
   }
 }
@@ -207,13 +208,15 @@ fn Schema.declare<T: Owned>(
   aliases: [Str],
   moved_from: [Str],
 ) -> Size {
+  may_be_secret = is_secret or (if_absent is :same_as(other) and @catalog.may_pass_on_secret(other))
   @catalog.add(Declaration {
     names: @names(key, aliases, moved_from),
     description,
-    expected: kind.wording(is_secret),
+    expected: kind.wording(may_be_secret),
     accepts: accepts(_, kind),
     if_absent,
     is_secret,
+    may_be_secret,
   })
 }
 
@@ -303,7 +306,8 @@ pub fn Schema.check4<A: Owned, B: Owned, C: Owned, D: Owned>(
 }
 
 // Declares that sources must set an optional setting when `trigger` has the given value. That's
-// written as a source would write it, and reports show it, so `trigger` can't be a secret.
+// written as a source would write it, and reports show it, so `trigger` can't be a secret, or
+// follow one.
 pub fn Schema.required_when<A: Owned, B: Owned + Equal>(
   edit self,
   required: Setting<A?>,

@@ -10,18 +10,19 @@ import ./sources { Entry, Origin, Source }
 pub type Reading =
   | given(origin: Origin, text: Text)
   | default(text: Text)
-  | same_as(other: Text, text: Text)
+  // A secret's text stays secret, however many settings it has passed through.
+  | same_as(other: Text, text: Text, is_secret: Bool)
   | unset
 
 pub fn Reading.written(self) -> Str? {
-  claim if self is :given(_, text) | :default(text) | :same_as(_, text) {
+  claim if self is :given(_, text) | :default(text) | :same_as(_, text, _) {
     result == text
   } else {
     result is none
   }
 
   match self {
-    :given(_, text) | :default(text) | :same_as(_, text) => text
+    :given(_, text) | :default(text) | :same_as(_, text, _) => text
     :unset => none
   }
 }
@@ -29,7 +30,7 @@ pub fn Reading.written(self) -> Str? {
 // Whether a reading is one that the setting's kind can make a value of.
 spec fn Reading.suits(self, declaration: Declaration) -> Bool {
   match self {
-    :given(_, text) | :default(text) | :same_as(_, text) => declaration.accepts(text)
+    :given(_, text) | :default(text) | :same_as(_, text, _) => declaration.accepts(text)
     :unset => declaration.if_absent is :optional
   }
 }
@@ -129,14 +130,19 @@ fn decide_all(catalog: Catalog, sources: [Source]) -> List<Decision> {
       if decision is :read(reading) { reading.suits(declarations[done]) }
     }
 
-    decisions.push(decide(declaration, decisions, sources))
+    decisions.push(decide(declaration, catalog, decisions, sources))
   }
 
   decisions
 }
 
 // `earlier` has a decision for each setting that was declared before this one.
-fn decide(declaration: Declaration, earlier: [Decision], sources: [Source]) -> Decision {
+fn decide(
+  declaration: Declaration,
+  catalog: Catalog,
+  earlier: [Decision],
+  sources: [Source],
+) -> Decision {
   proved require declaration.has_valid_default()
 
   claim rules.is_right(result, declaration, sources)
@@ -159,18 +165,19 @@ fn decide(declaration: Declaration, earlier: [Decision], sources: [Source]) -> D
     :default(text) => :read(:default(text))
     :same_as(other) => {
       decision = earlier.get(other.position) else panic("a followed setting has been decided")
-      follow(declaration, other.key, decision)
+      follow(declaration, catalog.declaration_of(other), decision)
     }
   }
 }
 
 // Judges the text that a setting takes from the `other`, which had this decision.
-fn follow(declaration: Declaration, other: Str, decision: Decision) -> Decision {
+fn follow(declaration: Declaration, other: Declaration, decision: Decision) -> Decision {
   :read(reading) = decision else return :skipped
   text = reading.written() else panic("a followed setting isn't optional")
-  if declaration.accepts(text) { return :read(:same_as(other, text)) }
-  shown = declaration.disclose(text)
-  :refused(:unsuitable(declaration.names.key, other, declaration.expected, shown))
+  is_secret = declaration.is_secret or other.is_secret or reading is :same_as(_, _, true)
+  if declaration.accepts(text) { return :read(:same_as(other.names.key, text, is_secret)) }
+  shown: Text? = if is_secret { none } else { text }
+  :refused(:unsuitable(declaration.names.key, other.names.key, declaration.expected, shown))
 }
 
 // Judges what the deciding source says about a setting.

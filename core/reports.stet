@@ -10,7 +10,8 @@ pub type Problem =
   // The value is none if the setting is secret.
   | malformed(setting: Text, origin: Origin, expected: Text, value: Text?)
   | conflict(setting: Text, first: Origin, second: Origin)
-  // The setting can't accept the text that it took from the one that it follows.
+  // The setting can't accept the text that it took from the one that it follows. The value is
+  // none if that text is a secret's.
   | unsuitable(setting: Text, other: Text, expected: Text, value: Text?)
   // Has the key of each of the rule's settings, and the summary's line for each.
   | broken_rule(sentence: Text, settings: List<Text>, lines: List<Text>)

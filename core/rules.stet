@@ -241,7 +241,8 @@ pub spec fn follows_absence(decision: Decision, declaration: Declaration) -> Boo
       and variable == declaration.names.variable
     :optional => decision is :read(:unset)
     :default(text) => decision is :read(:default(used)) and used == text
-    :same_as(_) => decision is :read(:same_as(_, _)) | :refused(:unsuitable(_, _, _, _)) | :skipped
+    :same_as(_) =>
+      decision is :read(:same_as(_, _, _)) | :refused(:unsuitable(_, _, _, _)) | :skipped
   }
 }
 

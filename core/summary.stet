@@ -1,6 +1,6 @@
 // Says what each setting came to, and why.
 
-import ./catalog { Declaration }
+import ./catalog { Declaration, hidden }
 import ./loading { Reading }
 import ./quoting { quote }
 import ./rules
@@ -28,7 +28,8 @@ pub fn line(declaration: Declaration, reading: Reading) -> Text {
     :given(origin, value) =>
       "{key} = {declaration.show(value)} ({origin.key} in {quote(origin.source)})"
     :default(value) => "{key} = {declaration.show(value)} (default)"
-    :same_as(other, value) => "{key} = {declaration.show(value)} (same as {other})"
+    :same_as(other, _, true) => "{key} = {hidden} (same as {other})"
+    :same_as(other, value, false) => "{key} = {declaration.show(value)} (same as {other})"
     :unset => "{key} isn't set"
   }
 }

@@ -1,0 +1,98 @@
+// A secret's text stays out of reports, whichever settings it's passed on to.
+
+import knobs { Schema, Setting, Source }
+import knobs/kinds
+import ./helpers { error_text, load_error }
+
+// Only the first is declared as a secret.
+fn chain(default: Str = "hunter2") -> (Schema, Setting<Text>) {
+  var schema = Schema.new()
+  password = schema.add("password", kinds.text(), "", default: default, secret: true)
+  replica = schema.add_following("replica", kinds.text(), "", password)
+  backup = schema.add_following("backup", kinds.text(), "", replica)
+  (schema, backup)
+}
+
+test "a secret's text is hidden all along a chain" {
+  (schema, backup) = chain()
+  values = schema.load([Source("file", [("password", "swordfish")])])
+  expect values.get(backup) == "swordfish"
+  expect values.summary().lines() == [
+    `password = <secret> (password in "file")`,
+    `replica = <secret> (same as password)`,
+    `backup = <secret> (same as replica)`,
+  ]
+}
+
+test "a follower's own value is shown, and so is that value when it's passed on" {
+  expect chain().0.load([Source("file", [("replica", "guest")])]).summary().lines() == [
+    `password = <secret> (default)`,
+    `replica = "guest" (replica in "file")`,
+    `backup = "guest" (same as replica)`,
+  ]
+}
+
+test "a secret follower hides its text, and so do those that follow it" {
+  var schema = Schema.new()
+  user = schema.add("user", kinds.text(), "", default: "guest")
+  password = schema.add_following("password", kinds.text(), "", user, secret: true)
+  _ = schema.add_following("replica", kinds.text(), "", password)
+  expect schema.load([]).summary().lines() == [
+    `user = "guest" (default)`,
+    `password = <secret> (same as user)`,
+    `replica = <secret> (same as password)`,
+  ]
+}
+
+test "a secret's text that a follower refuses is in neither the error's text nor its data" {
+  (plain, backup) = chain()
+  var schema = plain
+  _ = schema.add_following("pin", kinds.integer(), "", backup)
+  expect load_error(schema, [])?.problems == [:unsuitable("pin", "backup", "an integer", none)]
+  expect error_text(schema, [])
+    == "error: pin (same as backup) must be an integer (its value is secret)"
+}
+
+fn never_passes(_text: Text) -> Bool { false }
+
+fn every_report(secret: Str) -> List<Text> {
+  (plain, backup) = chain(default: secret)
+  var schema = copy plain
+  schema.check("nothing will do", backup, never_passes)
+  _ = schema.add_following("never", kinds.choice<Text>([]), "", backup)
+  given = [Source("file", [("password", "{secret}!")])]
+  [
+    schema.reference(),
+    plain.load([]).summary(),
+    plain.load(given).summary(),
+    error_text(schema, []),
+    error_text(schema, given),
+  ]
+}
+
+test "no report depends on the text that's taken from a secret" (secret: Text) {
+  expect every_report(secret) == every_report("hunter2")
+}
+
+test "a follower doesn't list the options that a secret may be chosen from" {
+  (plain, backup) = chain()
+  var schema = plain
+  key = schema.add_following("key", kinds.choice<Text>(["hunter2", "hunter3"]), "", backup)
+  expect schema.load([]).get(key) == "hunter2"
+  expect not schema.reference().contains("hunter")
+  expect error_text(schema, [Source("file", [("key", "guess")])])
+    == `error: key in "file" must be one of the allowed values, but is "guess"`
+}
+
+test "a rule can't give a value of a setting that may take a secret's" {
+  (plain, backup) = chain()
+  var schema = plain
+  token = schema.add_optional("token", kinds.text(), "")
+  expect schema.required_when(token, backup, "hunter2") fails :secret_value("backup")
+}
+
+test "a secret isn't given away by following another schema's setting that looks like it" {
+  var schema = chain().0, other = Schema.new()
+  _ = schema.add_following("mirror", kinds.text(), "", other.add("password", kinds.text(), ""))
+  expect schema.load([]).summary().lines()[3] == "mirror = <secret> (same as password)"
+}
