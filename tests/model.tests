@@ -32,11 +32,21 @@ fn parse_answer(written: Str) -> Text? {
   if written.is_empty() or written.has('?') { none } else { written }
 }
 
+// A follower may accept less than the setting that it follows.
+fn strict_answer() -> Kind<Text> { kinds.custom("an answer", parse_strict_answer) }
+
+fn parse_strict_answer(written: Str) -> Text? {
+  if written == Value.two.written or written == Value.two.stand_in { return none }
+  parse_answer(written)
+}
+
 // The parts of a key.
 type Route = List<Name> where 1 <= it.size <= 3
 
 data Label { name: Name, aliases: List<Name> } where aliases.size <= 2
-type Absence = required | optional | default(Value)
+
+// A follower's number picks one of the settings before it.
+type Absence = required | optional | default(Value) | follows(other: u8, is_strict: Bool)
 
 // Its labels are those of its groups, outermost first, and then its own.
 data Draft { labels: List<Label>, moved_from: List<Route>, if_absent: Absence, is_secret: Bool }
@@ -74,6 +84,10 @@ fn Model.spellings(self, route: [Name]) -> List<Text> {
 
 fn Draft.route(self) -> List<Name> { @labels.map(label => label.name) }
 
+fn Draft.accepts(self, value: Value) -> Bool {
+  value.is_valid and not (value is :two and @if_absent is :follows(_, true))
+}
+
 // Returns each way to pick one name from every label, with the current one first, and then the
 // places that it was moved from.
 fn Draft.routes(self) -> List<List<Name>> {
@@ -107,6 +121,20 @@ fn Model.refuses(self, draft: Draft) -> Bool {
   draft.routes().count(route => route == draft.route()) > 1
     or (draft.if_absent is :default(value) and not value.is_valid)
     or @keys(draft).any(key => @owner(key) is not none)
+    or (draft.if_absent is :follows(other, _)
+      and (@drafts.is_empty() or pick(@drafts, other).if_absent is :optional))
+}
+
+// Returns the setting that a declared one directly follows.
+fn Model.followed(self, draft: Draft) -> Draft? {
+  :follows(other, _) = draft.if_absent else return none
+  pick(@drafts[..try @drafts.find(draft)], other)
+}
+
+// Returns a setting, the one that it follows, and so on.
+fn Model.chain(self, draft: Draft) -> List<Draft> {
+  other = @followed(draft) else return [draft]
+  [draft] + @chain(other)
 }
 
 // A source as the caller wrote it.
@@ -158,9 +186,18 @@ fn Model.fair_problems(self, draft: Draft, pages: [Page]) -> List<Problem> {
     problems.push(:missing(key, @variable(draft)))
   }
 
+  if mentions.is_empty()
+      and @followed(draft) is some(other)
+      and @value(other, pages) is some(value) {
+    shown: Text? = if @is_hidden(draft, pages) { none } else { value.written }
+    if not draft.accepts(value) {
+      problems.push(:unsuitable(key, key_of(other.route()), "an answer", shown))
+    }
+  }
+
   for (origin, value) in mentions {
     shown: Text? = if draft.is_secret { none } else { value.written }
-    if not value.is_valid { problems.push(:malformed(key, origin, "an answer", shown)) }
+    if not draft.accepts(value) { problems.push(:malformed(key, origin, "an answer", shown)) }
     for (other, other_value) in mentions {
       if other_value != value { problems.push(:conflict(key, origin, other)) }
     }
@@ -169,18 +206,42 @@ fn Model.fair_problems(self, draft: Draft, pages: [Page]) -> List<Problem> {
   problems
 }
 
-fn Model.value(self, draft: Draft, pages: [Page]) -> Text? {
-  if @mentions(draft, pages).first() is some((_, value)) { return value.written }
-  if draft.if_absent is :default(value) { value.written } else { none }
+// Returns none if the setting is unset, or a problem leaves it with no value.
+fn Model.value(self, draft: Draft, pages: [Page]) -> Value? {
+  if not @fair_problems(draft, pages).is_empty() { return none }
+  if @mentions(draft, pages).first() is some((_, value)) { return value }
+  if draft.if_absent is :default(value) { value } else { @value(try @followed(draft), pages) }
+}
+
+fn Model.written(self, draft: Draft, pages: [Page]) -> Text? { (try @value(draft, pages)).written }
+
+// Returns whether a problem, its own or another's, leaves a setting with no value.
+fn Model.has_failed(self, draft: Draft, pages: [Page]) -> Bool {
+  not @fair_problems(draft, pages).is_empty()
+    or (draft.if_absent is not :optional and @value(draft, pages) is none)
+}
+
+// Returns whether a setting's text is, or has been, a secret's.
+fn Model.is_hidden(self, draft: Draft, pages: [Page]) -> Bool {
+  for link in @chain(draft) {
+    if link.is_secret { return true }
+    if not @mentions(link, pages).is_empty() { break }
+  }
+
+  false
 }
 
 // There are several if the deciding source uses several of the setting's keys.
 fn Model.fair_summary_lines(self, draft: Draft, pages: [Page]) -> List<Text> {
   key = key_of(draft.route())
-  value = @value(draft, pages) else return ["{key} isn't set"]
-  shown = if draft.is_secret { "<secret>" } else { "\"{value}\"" }
+  value = @written(draft, pages) else return ["{key} isn't set"]
+  shown = if @is_hidden(draft, pages) { "<secret>" } else { "\"{value}\"" }
   mentions = @mentions(draft, pages)
-  if mentions.is_empty() { return ["{key} = {shown} (default)"] }
+  if mentions.is_empty() {
+    other = @followed(draft) else return ["{key} = {shown} (default)"]
+    return ["{key} = {shown} (same as {key_of(other.route())})"]
+  }
+
   mentions.map(((origin, _)) => "{key} = {shown} ({origin.key} in \"{origin.source}\")")
 }
 
@@ -216,8 +277,9 @@ fn Model.refuses_rule(self, rule: RuleDraft) -> Bool {
   named = @named(rule)
   Set.of(@named_keys(rule)).size < named.size or match rule {
     :check(_, _) => false
-    :required_when(_, _, value) =>
-      named[0].if_absent is not :optional or named[1].is_secret or not value.is_valid
+    :required_when(_, _, value) => named[0].if_absent is not :optional
+      or @chain(named[1]).any(link => link.is_secret)
+      or not named[1].accepts(value)
     :one_of(_, _) => named.size < 2 or named.any(draft => draft.if_absent is not :optional)
   }
 }
@@ -245,11 +307,11 @@ fn passes(first: Text?, second: Text?) -> Bool {
 // Returns whether a rule can be judged, and doesn't hold.
 fn Model.breaks(self, rule: RuleDraft, pages: [Page]) -> Bool {
   named = @named(rule)
-  if named.any(draft => not @fair_problems(draft, pages).is_empty()) { return false }
+  if named.any(draft => @has_failed(draft, pages)) { return false }
   set = named.map(draft => not @mentions(draft, pages).is_empty())
   match rule {
-    :check(_, _) => not passes(@value(named[0], pages), @value(named[1], pages))
-    :required_when(_, _, value) => @value(named[1], pages) == value.written and not set[0]
+    :check(_, _) => not passes(@written(named[0], pages), @written(named[1], pages))
+    :required_when(_, _, value) => @value(named[1], pages) == value and not set[0]
     :one_of(_, is_exact) => set.count(is_set => is_set) > 1 or (is_exact and not set.has(true))
   }
 }
@@ -273,14 +335,20 @@ fn Model.rule_lines(self, draft: Draft) -> List<Text> {
 
 type Handle = always(Setting<Text>) | maybe(Setting<Text?>)
 
-fn declare(edit schema: Schema, draft: Draft, depth: Size = 0, disguise: Bool = false) -> Handle {
+fn declare(
+  edit schema: Schema,
+  draft: Draft,
+  earlier: [Handle],
+  depth: Size = 0,
+  disguise: Bool = false,
+) -> Handle {
   label = draft.labels[depth]
   name = label.name.in_key
   aliases = label.aliases.map(alias => alias.in_key)
   if depth + 1 < draft.labels.size {
     return schema.group(
       name,
-      (edit group) => declare(edit group, draft, depth + 1, disguise),
+      (edit group) => declare(edit group, draft, earlier, depth + 1, disguise),
       aliases,
     )
   }
@@ -290,6 +358,16 @@ fn declare(edit schema: Schema, draft: Draft, depth: Size = 0, disguise: Bool = 
   default: Str? = match draft.if_absent {
     :optional =>
       return :maybe(schema.add_optional(name, answer(), "", draft.is_secret, aliases, moved_from))
+    :follows(other, is_strict) => {
+      if earlier.is_empty() { fail WouldNotCompile {} }
+      kind = if is_strict { strict_answer() } else { answer() }
+      return :always(match pick(earlier, other) {
+        :always(setting) =>
+          schema.add_following(name, kind, "", setting, draft.is_secret, aliases, moved_from)
+        :maybe(setting) =>
+          schema.add_following(name, kind, "", setting, draft.is_secret, aliases, moved_from)
+      })
+    }
     :required => none
     :default(value) => if disguise and draft.is_secret { value.stand_in } else { value.written }
   }
@@ -335,7 +413,7 @@ fn declare_all(
 ) -> (Model, Schema, List<Handle>) {
   var model = Model { prefix }, schema = Schema.new(prefix.text), handles = List<Handle>()
   for draft in drafts {
-    handle = declare(edit schema, draft) catch _ {
+    handle = declare(edit schema, draft, handles) catch _ {
       expect model.refuses(draft)
       continue
     }
@@ -369,9 +447,10 @@ fn sources_of(schema: Schema, pages: [Page], is_disguised: fn(Text) -> Bool) -> 
   })
 }
 
-// One problem hides every value, so this leaves out the settings that have one.
+// One problem hides every value, so this leaves out the settings that one leaves with none. A
+// follower's number may then pick another setting.
 fn Model.sound_drafts(self, pages: [Page]) -> List<Draft> {
-  @drafts.filter(draft => @fair_problems(draft, pages).is_empty())
+  @drafts.filter(draft => not @has_failed(draft, pages))
 }
 
 fn expect_same_load(prefix: Prefix, drafts: [Draft], rules: [RuleDraft], pages: [Page]) {
@@ -403,7 +482,7 @@ fn expect_same_load(prefix: Prefix, drafts: [Draft], rules: [RuleDraft], pages: 
       :maybe(setting) => (setting.key, values.get(setting))
     }
 
-    expect key == key_of(draft.route()) and value == model.value(draft, pages)
+    expect key == key_of(draft.route()) and value == model.written(draft, pages)
     expect model.fair_summary_lines(draft, pages).has(lines[at])
   }
 }
@@ -443,6 +522,38 @@ test "its rules agree with a plain model" (
   expect_same_load(prefix, sound.drafts, sound.rules, pages)
   held = sound.rules.filter(rule => not sound.breaks(rule, pages))
   expect_same_load(prefix, sound.drafts, held, pages)
+}
+
+// Drafts seldom make a long chain, so in these each setting follows the one before it.
+data Link { is_secret: Bool, is_strict: Bool }
+
+fn chain_of(default: Value, links: [Link; 4]) -> List<Draft> {
+  List.filled_by(4, at => Draft {
+    labels: [Label { name: Name.all[at], aliases: [] }],
+    moved_from: [[:e, Name.all[at]]],
+    if_absent: match default {
+      _ if at > 0 => :follows(u8(at - 1), links[at].is_strict)
+      _ if default.is_valid => :default(default)
+      else => :required
+    },
+    is_secret: links[at].is_secret,
+  })
+}
+
+test "a chain of followers agrees with a plain model, and keeps its secrets" (
+  default: Value,
+  links: [Link; 4],
+  rules: List<RuleDraft>,
+  sheets: List<Sheet>,
+) {
+  drafts = chain_of(default, links)
+  model = declare_all(:shop, drafts, rules).0
+  pages = model.pages(sheets)
+  expect_same_load(:shop, drafts, [], pages)
+  expect_same_load(:shop, drafts, rules, pages)
+  for tried in [model, Model { ..model, rules: [] }] {
+    expect reports(tried, pages, disguise: true) == reports(tried, pages, disguise: false)
+  }
 }
 
 test "rules only add their lines to the reference" (
@@ -486,8 +597,11 @@ fn listed(lines: [Str]) -> Set<Text> {
 // Returns all that the package prints. To `disguise` is to change each secret's values and default,
 // and the value of each unknown key.
 fn reports(model: Model, pages: [Page], disguise: Bool) -> List<Text> {
-  var schema = Schema.new(model.prefix.text)
-  handles = model.drafts.map(draft => declare(edit schema, draft, disguise: disguise))
+  var schema = Schema.new(model.prefix.text), handles = List<Handle>()
+  for draft in model.drafts {
+    handles.push(declare(edit schema, draft, handles, disguise: disguise))
+  }
+
   for rule in model.rules { declare_rule(edit schema, rule, handles) }
   sources = sources_of(schema, pages, key => disguise and (model.owner(key)?.is_secret else true))
   values = schema.load(sources) catch _ { return [schema.reference(), error_text(schema, sources)] }
@@ -497,7 +611,7 @@ fn reports(model: Model, pages: [Page], disguise: Bool) -> List<Text> {
 test "no report depends on a secret" (prefix: Prefix, drafts: List<Draft>, sheets: List<Sheet>) {
   model = declare_all(prefix, drafts).0
   pages = model.pages(sheets)
-  sound = Model { prefix, drafts: model.sound_drafts(pages) }
+  sound = declare_all(prefix, model.sound_drafts(pages)).0
   expect reports(model, pages, disguise: true) == reports(model, pages, disguise: false)
   expect reports(sound, pages, disguise: true) == reports(sound, pages, disguise: false)
 }
