@@ -28,13 +28,14 @@ pub type LoadError = reports.LoadError
 
 // A program's declared settings, and the rules across them.
 pub type Schema { catalog: Catalog, scope: Scope, variable_prefix: Text? }
-  // No call leaves the schema inside a group, even if it fails. Proofs can't read the typed rules'
-  // methods in a program that doesn't call them, so proved.stet claims both of these for those.
-  claim every method except [check, check2, check3, check4, required_when] {
+  // No call leaves the schema inside a group, even if it fails. Proofs can't read `add_following`
+  // or the typed rules' methods in a program that doesn't call them, so proved.stet claims both of
+  // these for those.
+  claim every method except [add_following, check, check2, check3, check4, required_when] {
     identical(@scope, old @scope)
   }
 
-  claim every method except [group, check, check2, check3, check4, required_when] {
+  claim every method except [group, add_following, check, check2, check3, check4, required_when] {
     @variable_prefix == old @variable_prefix
   }
 
@@ -91,7 +92,7 @@ pub fn Schema.add<T: Owned>(
   claim if succeeds { @has_added(old self, result.position) and @declares(result) }
   claim if succeeds {
     @catalog.declarations.get(result.position) is some(added)
-      and is_as_declared(added, names, kind, description, secret)
+      and is_as_declared(added, names, kind, description, secret, secret)
       and (if default is some(text) {
         added.if_absent is :default(kept) and kept == text
       } else {
@@ -134,7 +135,7 @@ pub fn Schema.add_optional<T: Owned>(
   claim if succeeds { @has_added(old self, result.position) and @declares(result) }
   claim if succeeds {
     @catalog.declarations.get(result.position) is some(added)
-      and is_as_declared(added, names, kind, description, secret)
+      and is_as_declared(added, names, kind, description, secret, secret)
       and added.if_absent is :optional
   }
 
@@ -221,7 +222,7 @@ fn Schema.declare<T: Owned>(
 }
 
 // Returns all that a setting would be called if it were declared now.
-fn Schema.names(self, key: Str, aliases: [Str], moved_from: [Str]) -> Names {
+internal fn Schema.names(self, key: Str, aliases: [Str], moved_from: [Str]) -> Names {
   claim result.key == @scope.key(key)
   claim result.has_variable(@variable_prefix)
   claim every name: Text {
@@ -360,7 +361,7 @@ pub fn Schema.load(self, ranked: [Source]) -> Values fails LoadError {
   spec declarations = @catalog.declarations
 
   claim fails
-    == ((any declaration in declarations { rules.has_problem(declaration, ranked) })
+    == ((any declaration in declarations { rules.has_problem(declaration, declarations, ranked) })
       or any rule in @catalog.rules { rules.is_broken(rule, declarations, ranked) })
   claim if succeeds { identical(result.catalog, @catalog) }
   claim if succeeds {
@@ -369,10 +370,11 @@ pub fn Schema.load(self, ranked: [Source]) -> Values fails LoadError {
 
   claim if succeeds {
     every at, reading in result.readings {
-      reading.written() == rules.decided_text(declarations[at], ranked)
+      reading.written() == rules.decided_text(declarations[at], declarations, ranked)
     }
   }
 
+  claim if succeeds { rules.followers_agree(result.readings, declarations, ranked) }
   claim if fails LoadError(error) { rules.is_full_report(error.problems, @catalog, ranked) }
   claim if succeeds {
     rules.are_all_warnings(result.warnings, declarations, ranked)
@@ -424,21 +426,37 @@ spec fn Schema.has_added(self, before: Schema, position: Size) -> Bool {
     and identical(@catalog.rules, before.catalog.rules)
 }
 
-spec fn is_as_declared<T: Owned>(
+internal spec fn is_as_declared<T: Owned>(
   declaration: Declaration,
   names: Names,
   kind: Kind<T>,
   description: Str,
   is_secret: Bool,
+  may_be_secret: Bool,
 ) -> Bool {
   declaration.names == names
     and declaration.is_secret == is_secret
+    and declaration.may_be_secret == may_be_secret
     and declaration.description == description
-    and declaration.expected == kind.wording(is_secret)
+    and declaration.expected == kind.wording(may_be_secret)
     and every text: Text { declaration.accepts(text) == (kind.parse(text) is not none) }
 }
 
 internal spec fn Schema.current_scope(self) -> Scope { @scope }
+
+internal spec fn Schema.current_catalog(self) -> Catalog { @catalog }
+
+// Whether the schema is as `before` was, but for `setting` at the end.
+internal spec fn Schema.has_added_setting<T: Owned>(
+  self,
+  before: Schema,
+  setting: Setting<T>,
+) -> Bool {
+  identical(self, Schema { ..before, catalog: @catalog }) and @has_added(before, setting.position)
+}
+
+// What a setting's value is if this text decides it.
+internal spec fn Setting.value_of(self, text: Text) -> T? { @reader(some(text)) }
 
 internal spec fn Schema.declarations(self) -> [Declaration] { @catalog.declarations }
 

@@ -1,11 +1,12 @@
 // Rules that take several calls, stated on functions that make them as a user would. This file is
 // only here for its proofs, and the package's users can't import it.
 
+import ./core/catalog
 import ./core/naming
 import ./core/rules
 import ./core/summary
 import ./kinds { Kind }
-import ./knobs { AnySetting, Refusal, Schema, Setting, Source, Values }
+import ./knobs { AnySetting, Refusal, Schema, Setting, Source, Values, Warning }
 
 // Some other setting, which a program may declare at any time.
 pub data Other { group: Text?, key: Text, default: Text?, is_optional: Bool, aliases: List<Text> }
@@ -417,7 +418,14 @@ fn still_loads(schema: Schema, before: Schema, sources: [Source]) -> Bool {
   spec declarations = before.declarations()
 
   proved require schema.has_added_rule(before)
-  proved require every declaration in declarations { not rules.has_problem(declaration, sources) }
+  proved require every declaration in declarations {
+    not rules.has_problem(declaration, declarations, sources)
+  }
+
+  proved require every declaration in declarations {
+    not rules.is_skipped(declaration, declarations, sources)
+  }
+
   proved require every rule in before.all_rules() {
     not rules.is_broken(rule, declarations, sources)
   }
@@ -466,5 +474,141 @@ pub fn required_when_keeps_secrets(
 
   secret = schema.add(key, kind, "", default, secret: true) catch _ { return true }
   schema.required_when(required, secret, value) catch _ { return true }
+  false
+}
+
+// `add_following` keeps what it's given, and adds nothing else. It refuses only for the setting's
+// names, or if the other is optional or isn't this schema's, and a refusal changes nothing.
+pub fn follower_is_only_added(
+  edit schema: Schema,
+  key: Str,
+  kind: Kind<Int>,
+  description: Str,
+  other: Setting<Text>,
+  secret: Bool,
+  aliases: [Str],
+  moved_from: [Str],
+) -> Setting<Int> fails Refusal {
+  spec before = (old schema).current_catalog()
+  spec names = (old schema).names(key, aliases, moved_from)
+  spec may_be_secret = secret or before.may_pass_on_secret(other.untyped())
+
+  claim succeeds == (before.has_room_for(names) and before.can_be_followed(other.untyped()))
+  claim if fails Refusal(refusal) {
+    identical(schema, old schema)
+      and (catalog.tells_only(refusal, names, kind.wording(may_be_secret), before)
+        or catalog.tells_only_of_following(refusal, names, other.untyped()))
+  }
+
+  claim if succeeds {
+    schema.has_added_setting(old schema, result) and schema.declares(result)
+  }
+
+  claim if succeeds {
+    schema.declarations().last() is some(added)
+      and knobs.is_as_declared(added, names, kind, description, secret, may_be_secret)
+      and added.if_absent == :same_as(other.untyped())
+  }
+
+  claim if succeeds {
+    every text: Text { result.value_of(text) == kind.parse(text) }
+  }
+
+  schema.add_following(key, kind, description, other, secret, aliases, moved_from)
+}
+
+// If loading succeeds, a follower that no source mentions has what its own kind makes of the
+// other's text.
+pub fn follower_reads_the_same_text(
+  edit schema: Schema,
+  key: Str,
+  kind: Kind<Int>,
+  other: Setting<Text>,
+  secret: Bool,
+  sources: [Source],
+) -> (Values, Setting<Int>, Int)? fails nothing {
+  claim if result is some((values, follower, value))
+      and not rules.is_set(follower.untyped(), schema.declarations(), sources) {
+    values.text_of(other) is some(text) and kind.parse(text) == value
+  }
+
+  follower = schema.add_following(key, kind, "", other, secret) catch _ { return none }
+  values = schema.load(sources) catch _ { return none }
+  value = values.get(follower)
+  (values, follower, value)
+}
+
+// Declaring a follower changes no earlier setting's text or problem.
+pub fn follower_changes_no_other(
+  edit schema: Schema,
+  key: Str,
+  kind: Kind<Int>,
+  other: Setting<Text>,
+  secret: Bool,
+  aliases: [Str],
+  moved_from: [Str],
+  sources: [Source],
+) fails nothing {
+  spec before = (old schema).declarations()
+
+  claim every declaration in before {
+    rules.fares_the_same(declaration, before, schema.declarations(), sources)
+  }
+
+  spec earlier = schema.declarations()
+  _ = schema.add_following(key, kind, "", other, secret, aliases, moved_from) catch _ { return }
+  proof rules.later_settings_change_nothing(earlier, schema.declarations(), sources)
+}
+
+// The warnings are the same whether a setting follows another or has a default of its own.
+pub fn following_changes_no_warning(
+  schema: Schema,
+  key: Str,
+  kind: Kind<Int>,
+  other: Setting<Text>,
+  default: Str?,
+  aliases: [Str],
+  moved_from: [Str],
+  sources: [Source],
+) -> (List<Warning>, List<Warning>)? fails nothing {
+  claim if result is some((ones, others)) {
+    every warning: Warning { ones.has(warning) == others.has(warning) }
+  }
+
+  var following = copy schema, plain = copy schema
+  _ = following.add_following(key, kind, "", other, false, aliases, moved_from) catch _ {
+    return none
+  }
+
+  _ = plain.add(key, kind, "", default, false, aliases, moved_from) catch _ { return none }
+  proof rules.warnings_go_by_names(following.declarations(), plain.declarations(), sources)
+  (warnings_of(following, sources), warnings_of(plain, sources))
+}
+
+fn warnings_of(schema: Schema, sources: [Source]) -> List<Warning> {
+  claim rules.are_all_warnings(result, schema.declarations(), sources)
+
+  values = schema.load(sources) catch error { return error.warnings }
+  values.warnings
+}
+
+// Nor does a secret's value get into a sentence by way of a follower, or a follower's follower.
+pub fn required_when_keeps_followed_secrets(
+  edit schema: Schema,
+  required: Setting<Text?>,
+  keys: (Text, Text, Text),
+  kind: Kind<Int>,
+  default: Str?,
+  value: Str,
+) -> Bool fails nothing {
+  claim result
+
+  secret = schema.add(keys.0, kinds.text(), "", default, secret: true) catch _ { return true }
+  first = schema.add_following(keys.1, kind, "", secret) catch _ { return true }
+  second = schema.add_following(keys.2, kind, "", first) catch _ { return true }
+  schema.required_when(required, first, value) catch _ {
+    schema.required_when(required, second, value) catch _ { return true }
+  }
+
   false
 }

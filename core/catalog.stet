@@ -92,6 +92,13 @@ pub spec fn tells_only(refusal: Refusal, names: Names, expected: Text, catalog: 
   }
 }
 
+// Whether a refusal is for following `other`, and holds just the two keys.
+pub spec fn tells_only_of_following(refusal: Refusal, names: Names, other: AnySetting) -> Bool {
+  refusal is :follows_foreign(setting, key) | :follows_optional(setting, key)
+    and setting == names.key
+    and key == other.key
+}
+
 // Whether all that a rule's refusal holds is one of its settings' keys and what that expects, or a
 // sentence that the program wrote.
 pub spec fn tells_only_of_rule(refusal: Refusal, rule: Rule) -> Bool {
@@ -126,6 +133,18 @@ pub type Catalog {
 
   claim every declaration in @declarations { declaration.has_valid_default() }
   claim every rule in @rules { is_within(rule, @declarations) }
+  claim follow_earlier_ones(@declarations)
+
+// Whether each follower names a setting that comes before it, and isn't optional.
+pub spec fn follow_earlier_ones(declarations: [Declaration]) -> Bool {
+  every at, declaration in declarations {
+    if declaration.if_absent is :same_as(other) {
+      other.position < at
+        and declarations[other.position].names.key == other.key
+        and declarations[other.position].if_absent is not :optional
+    }
+  }
+}
 
 pub spec fn is_within(rule: Rule, declarations: [Declaration]) -> Bool {
   every setting in rule.settings { setting.position < declarations.size }
@@ -166,7 +185,10 @@ pub fn Catalog.may_pass_on_secret(self, other: AnySetting) -> Bool {
 
 // Returns the new declaration's position. A refusal changes nothing.
 pub fn Catalog.add(edit self, take declaration: Declaration) -> Size fails Refusal {
-  claim succeeds == (declaration.has_valid_default() and (old self).has_room_for(declaration.names))
+  claim succeeds
+    == (declaration.has_valid_default()
+      and (old self).has_room_for(declaration.names)
+      and (if declaration.if_absent is :same_as(other) { (old self).can_be_followed(other) }))
   claim if succeeds {
     result == old @declarations.size
       and identical(@declarations, old @declarations + [old declaration])
@@ -177,6 +199,8 @@ pub fn Catalog.add(edit self, take declaration: Declaration) -> Size fails Refus
 
   claim if fails Refusal(refusal) {
     tells_only(refusal, declaration.names, declaration.expected, self)
+      or (declaration.if_absent is :same_as(other)
+        and tells_only_of_following(refusal, declaration.names, other))
   }
 
   setting = declaration.names.key
@@ -284,6 +308,13 @@ pub spec fn Catalog.has_room_for(self, names: Names) -> Bool {
       is_valid_key(key) and every other in @declarations { not other.names.has(key) }
     }
   }
+}
+
+pub spec fn Catalog.can_be_followed(self, other: AnySetting) -> Bool {
+  @declarations.get(other.position) is some(declaration)
+    and declaration.names.key == other.key
+    and declaration.expected == other.expected
+    and declaration.if_absent is not :optional
 }
 
 // Whether there's no reason to refuse a rule.

@@ -75,8 +75,14 @@ fn problem_with(
   )
   prove if are_right {
     every at, setting in rule.settings {
-      rules.is_right(:read(readings[at]), declarations[setting.position], sources)
+      rules.is_right(:read(readings[at]), declarations[setting.position], declarations, sources)
         and lines[at] == summary.line(declarations[setting.position], readings[at])
+    }
+  }
+
+  prove if are_right {
+    every at, setting in rule.settings {
+      rules.is_summary_line(lines[at], declarations[setting.position], declarations, sources)
     }
   }
 

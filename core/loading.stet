@@ -52,7 +52,7 @@ pub fn load(catalog: Catalog, sources: [Source]) -> Loaded fails LoadError {
   claim if succeeds { result.readings.size == catalog.declarations.size }
 
   claim fails
-    == ((any declaration in declarations { rules.has_problem(declaration, sources) })
+    == ((any declaration in declarations { rules.has_problem(declaration, declarations, sources) })
       or any rule in catalog.rules { rules.is_broken(rule, declarations, sources) })
   claim if succeeds {
     rules.are_right_readings(result.readings, declarations, sources)
@@ -60,11 +60,14 @@ pub fn load(catalog: Catalog, sources: [Source]) -> Loaded fails LoadError {
 
   claim if succeeds {
     every at, reading in result.readings {
-      reading.written() == rules.decided_text(declarations[at], sources)
+      reading.written() == rules.decided_text(declarations[at], declarations, sources)
     }
   }
 
   claim if succeeds { all_suit(result.readings, declarations) }
+  claim if succeeds {
+    rules.followers_agree(result.readings, declarations, sources)
+  }
 
   claim if fails LoadError(error) { rules.is_full_report(error.problems, catalog, sources) }
 
@@ -79,21 +82,17 @@ pub fn load(catalog: Catalog, sources: [Source]) -> Loaded fails LoadError {
   decisions = decide_all(catalog, sources)
   broken_rules = judging.broken_rules(catalog, decisions, proof_only(sources))
 
+  spec decided = decisions
   var readings = List<Reading>(), problems = List<Problem>()
   for at, decision in take decisions {
     // That first claim rests on this alone.
-    invariant readings.size + problems.size == at
-
-    invariant rules.are_all_problems(problems, declarations[..at], sources)
     invariant if problems.is_empty() {
-      rules.are_right_readings(readings, declarations[..at], sources)
+      readings.size == at and every done in 0..at { decided[done] is :read(_) }
     }
 
+    invariant rules.are_all_problems(problems, declarations[..at], declarations, sources)
     invariant if problems.is_empty() {
-      every done, reading in readings {
-        reading.suits(declarations[done])
-          and reading.written() == rules.decided_text(declarations[done], sources)
-      }
+      every done, reading in readings { decided[done] == :read(reading) }
     }
 
     match take decision {
@@ -106,6 +105,11 @@ pub fn load(catalog: Catalog, sources: [Source]) -> Loaded fails LoadError {
   problems.append(broken_rules)
   warnings = all_warnings(catalog, sources)
   if not problems.is_empty() { fail LoadError { problems, warnings } }
+  prove every at, reading in readings {
+    rules.is_right_decision(:read(reading), declarations[at], declarations, sources)
+  }
+
+  proof rules.followers_have_the_same_text(readings, declarations, sources)
   Loaded { readings, warnings }
 }
 
@@ -116,6 +120,12 @@ fn decide_all(catalog: Catalog, sources: [Source]) -> List<Decision> {
   spec declarations = catalog.declarations
 
   claim result.size == catalog.declarations.size
+  claim every at, decision in result {
+    if decision is :skipped {
+      any before in 0..at { result[before] is not :read(_) }
+    }
+  }
+
   claim rules.are_right_decisions(result, declarations, sources)
   claim every at, decision in result {
     if decision is :read(reading) { reading.suits(declarations[at]) }
@@ -125,12 +135,23 @@ fn decide_all(catalog: Catalog, sources: [Source]) -> List<Decision> {
   decisions.reserve(catalog.declarations.size)
   for at, declaration in catalog.declarations {
     invariant decisions.size == at
-    invariant rules.are_right_decisions(decisions, declarations[..at], sources)
+    invariant every done, decision in decisions {
+      if decision is :skipped {
+        any before in 0..done { decisions[before] is not :read(_) }
+      }
+    }
+
+    invariant rules.are_right_so_far(decisions, declarations, sources)
+    invariant every done, decision in decisions {
+      rules.is_passed_on(decision, done, declarations, sources)
+    }
+
     invariant every done, decision in decisions {
       if decision is :read(reading) { reading.suits(declarations[done]) }
     }
 
     decisions.push(decide(declaration, catalog, decisions, sources))
+    proof rules.decision_is_passed_on(decisions[at], at, declarations, sources)
   }
 
   decisions
@@ -143,13 +164,35 @@ fn decide(
   earlier: [Decision],
   sources: [Source],
 ) -> Decision {
-  proved require declaration.has_valid_default()
+  spec declarations = catalog.declarations
+  spec is_ready = if declaration.if_absent is :same_as(other) {
+    catalog.declarations.get(other.position) is some(followed)
+      and followed.names.key == other.key
+      and earlier.get(other.position) is some(decision)
+      and rules.is_passed_on(decision, other.position, declarations, sources)
+  } else {
+    true
+  }
 
-  claim rules.is_right(result, declaration, sources)
-  claim (result is :refused(_)) == rules.has_problem(declaration, sources)
-  claim if result is :read(reading) { reading.suits(declaration) }
-  claim if result is :read(reading) {
-    reading.written() == rules.decided_text(declaration, sources)
+  claim if result is :skipped {
+    any before in 0..earlier.size { earlier[before] is not :read(_) }
+  }
+
+  claim if is_ready { rules.is_right(result, declaration, declarations, sources) }
+  claim if is_ready {
+    (result is :refused(_)) == rules.has_problem(declaration, declarations, sources)
+  }
+
+  claim if is_ready {
+    (result is :skipped) == rules.is_skipped(declaration, declarations, sources)
+  }
+
+  claim if result is :read(reading) and declaration.has_valid_default() {
+    reading.suits(declaration)
+  }
+
+  claim if is_ready and result is :read(reading) {
+    reading.written() == rules.decided_text(declaration, declarations, sources)
   }
 
   claim if result is :refused(:malformed(_, _, _, some(_))) { not declaration.is_secret }

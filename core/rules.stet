@@ -1,7 +1,7 @@
 // What SPEC.md says loading must do, in terms that the claims in loading.stet and knobs.stet use.
 // None of this is compiled.
 
-import ./catalog { Catalog, Declaration }
+import ./catalog { Catalog, Declaration, follow_earlier_ones }
 import ./loading { Decision, Reading }
 import ./reports { Problem, Warning }
 import ./rulebook { AnySetting, Rule }
@@ -14,27 +14,31 @@ pub spec fn are_right_readings(
   declarations: [Declaration],
   sources: [Source],
 ) -> Bool {
-  readings.size == declarations.size
-    and every at, reading in readings { is_right(:read(reading), declarations[at], sources) }
+  readings.size == declarations.size and every at, reading in readings {
+    is_right(:read(reading), declarations[at], declarations, sources)
+  }
 }
 
 // Each setting that has a problem is reported, truly, once and in order.
 pub spec fn are_all_problems(
   problems: [Problem],
+  among: [Declaration],
   declarations: [Declaration],
   sources: [Source],
 ) -> Bool {
-  broken = declarations.filter(declaration => has_problem(declaration, sources))
-  problems.size == broken.size
-    and every at, problem in problems { is_right(:refused(problem), broken[at], sources) }
+  broken = among.filter(declaration => has_problem(declaration, declarations, sources))
+  problems.size == broken.size and every at, problem in problems {
+    is_right(:refused(problem), broken[at], declarations, sources)
+  }
 }
 
 // The settings' own problems come first. Then each broken rule is reported, once and in order.
 pub spec fn is_full_report(problems: [Problem], catalog: Catalog, sources: [Source]) -> Bool {
-  own = catalog.declarations.filter(declaration => has_problem(declaration, sources)).size
+  declarations = catalog.declarations
+  own = declarations.filter(declaration => has_problem(declaration, declarations, sources)).size
   own <= problems.size
-    and are_all_problems(problems[..own], catalog.declarations, sources)
-    and are_all_broken_rules(problems[own..], catalog.rules, catalog.declarations, sources)
+    and are_all_problems(problems[..own], declarations, declarations, sources)
+    and are_all_broken_rules(problems[own..], catalog.rules, declarations, sources)
 }
 
 pub spec fn are_all_broken_rules(
@@ -48,7 +52,8 @@ pub spec fn are_all_broken_rules(
     and every at, problem in problems { describes(problem, broken[at], declarations, sources) }
 }
 
-// A rule is broken if none of its settings has a problem, and their decided texts don't meet it.
+// A rule is broken if none of its settings has a problem or is skipped, and their decided texts
+// don't meet it.
 pub spec fn is_broken(rule: Rule, declarations: [Declaration], sources: [Source]) -> Bool {
   opaque
 
@@ -58,7 +63,8 @@ pub spec fn is_broken(rule: Rule, declarations: [Declaration], sources: [Source]
 pub spec fn can_be_judged(rule: Rule, declarations: [Declaration], sources: [Source]) -> Bool {
   every setting in rule.settings {
     declarations.get(setting.position) is some(declaration)
-      and not has_problem(declaration, sources)
+      and not has_problem(declaration, declarations, sources)
+      and not is_skipped(declaration, declarations, sources)
   }
 }
 
@@ -82,7 +88,7 @@ pub spec fn is_met(rule: Rule, declarations: [Declaration], sources: [Source]) -
 
 pub spec fn has_text(setting: AnySetting, declarations: [Declaration], sources: [Source]) -> Bool {
   declarations.get(setting.position) is some(declaration)
-    and decided_text(declaration, sources) is not none
+    and decided_text(declaration, declarations, sources) is not none
 }
 
 // A setting is set if some source mentions it, by any of its names and with any value.
@@ -104,19 +110,168 @@ pub proof fn optional_has_text_if_set(
 }
 
 pub spec fn text_at(at: Int, rule: Rule, declarations: [Declaration], sources: [Source]) -> Text? {
-  decided_text(try declarations.get((try rule.settings.get(at)).position), sources)
+  decided_text(try declarations.get((try rule.settings.get(at)).position), declarations, sources)
 }
 
-// What the deciding source gives a setting, or else its default.
-pub spec fn decided_text(declaration: Declaration, sources: [Source]) -> Text? {
+// What the deciding source gives a setting, or else its default or the text that it follows.
+pub spec fn decided_text(
+  declaration: Declaration,
+  declarations: [Declaration],
+  sources: [Source],
+) -> Text? {
   opaque
 
   if sources.find_where(source => mentions(source, declaration)) is some(rank) {
     sources[rank].first_value(declaration.names)
   } else if declaration.if_absent is :default(text) {
     text
+  } else if declaration.if_absent is :same_as(other) {
+    valid_text(other.position, declarations, sources)
   } else {
     none
+  }
+}
+
+// The text that the setting at `position` passes on to its followers. It has none unless it has a
+// value itself.
+pub spec fn valid_text(position: Size, declarations: [Declaration], sources: [Source]) -> Text? {
+  opaque
+
+  decreases position
+
+  claim if result is some(text) { text.size <= Size.max_items() }
+
+  declaration = try declarations.get(position)
+  if sources.find_where(source => mentions(source, declaration)) is some(rank) {
+    return if_accepted(only_value(sources[rank], declaration), declaration)
+  }
+
+  match declaration.if_absent {
+    :default(text) => text
+    :same_as(other) if other.position < position =>
+      if_accepted(valid_text(other.position, declarations, sources), declaration)
+    else => none
+  }
+}
+
+spec fn if_accepted(text: Text?, declaration: Declaration) -> Text? {
+  if declaration.accepts(try text) { text } else { none }
+}
+
+// The value that a source gives a setting, unless it gives several.
+spec fn only_value(source: Source, declaration: Declaration) -> Text? {
+  opaque
+
+  claim if result is some(text) { text.size <= Size.max_items() }
+  claim every text: Text {
+    (result == text) == (mentions(source, declaration) and gives_only(source, declaration, text))
+  }
+
+  text = try source.first_value(declaration.names)
+  if gives_only(source, declaration, text) { text } else { none }
+}
+
+// Whether the setting at `position` is a secret, or takes its text from one by any number of steps.
+pub spec fn has_secret_text(
+  position: Size,
+  declarations: [Declaration],
+  sources: [Source],
+) -> Bool {
+  opaque
+
+  decreases position
+
+  declaration = declarations.get(position) else return false
+  declaration.is_secret
+    or (not is_mentioned(declaration, sources)
+      and declaration.if_absent is :same_as(other)
+      and other.position < position
+      and has_secret_text(other.position, declarations, sources))
+}
+
+// A setting is skipped if it needs the text of another that has no value.
+pub spec fn is_skipped(
+  declaration: Declaration,
+  declarations: [Declaration],
+  sources: [Source],
+) -> Bool {
+  opaque
+
+  not is_mentioned(declaration, sources)
+    and declaration.if_absent is :same_as(other)
+    and valid_text(other.position, declarations, sources) is none
+}
+
+pub spec fn is_mentioned(declaration: Declaration, sources: [Source]) -> Bool {
+  any source in sources { mentions(source, declaration) }
+}
+
+// Each follower that no source mentions has just the text of the setting that it follows.
+pub spec fn followers_agree(
+  readings: [Reading],
+  declarations: [Declaration],
+  sources: [Source],
+) -> Bool {
+  readings.size == declarations.size and every at, declaration in declarations {
+    if declaration.if_absent is :same_as(other) and not is_mentioned(declaration, sources) {
+      other.position < at and readings[at].written() == readings[other.position].written()
+    }
+  }
+}
+
+// Whether a decision has the text that its setting passes on, and tells whether that's a secret's.
+pub spec fn is_passed_on(
+  decision: Decision,
+  position: Size,
+  declarations: [Declaration],
+  sources: [Source],
+) -> Bool {
+  :read(reading) = decision else return valid_text(position, declarations, sources) is none
+  declarations.get(position) is some(declaration)
+    and valid_text(position, declarations, sources) == reading.written()
+    and has_secret_text(position, declarations, sources)
+      == (declaration.is_secret or reading is :same_as(_, _, true))
+}
+
+pub proof fn decision_is_passed_on(
+  decision: Decision,
+  position: Size,
+  declarations: [Declaration],
+  sources: [Source],
+) {
+  require position < declarations.size
+  require if declarations[position].if_absent is :same_as(other) { other.position < position }
+  require is_right_decision(decision, declarations[position], declarations, sources)
+
+  claim is_passed_on(decision, position, declarations, sources)
+
+  unfold is_right(decision, declarations[position], declarations, sources)
+  unfold valid_text(position, declarations, sources)
+  unfold has_secret_text(position, declarations, sources)
+  unfold has_problem(declarations[position], declarations, sources)
+  unfold is_skipped(declarations[position], declarations, sources)
+  unfold decided_text(declarations[position], declarations, sources)
+  if sources.find_where(source => mentions(source, declarations[position])) is some(rank) {
+    prove follows_source(decision, declarations[position], sources[rank])
+  }
+}
+
+pub proof fn followers_have_the_same_text(
+  readings: [Reading],
+  declarations: [Declaration],
+  sources: [Source],
+) {
+  require readings.size == declarations.size, follow_earlier_ones(declarations)
+  require every at, reading in readings {
+    is_right_decision(:read(reading), declarations[at], declarations, sources)
+  }
+
+  claim followers_agree(readings, declarations, sources)
+
+  prove every at in 0..readings.size {
+    readings[at].written() == valid_text(at, declarations, sources)
+  } by {
+    decision_is_passed_on(:read(readings[at]), at, declarations, sources)
   }
 }
 
@@ -137,11 +292,22 @@ pub spec fn describes(
     and every at, setting in rule.settings {
       keys[at] == setting.key
         and declarations.get(setting.position) is some(declaration)
-        and any reading: Reading {
-          is_right(:read(reading), declaration, sources)
-            and lines[at] == summary.line(declaration, reading)
-        }
+        and is_summary_line(lines[at], declaration, declarations, sources)
     }
+}
+
+pub spec fn is_summary_line(
+  line: Text,
+  declaration: Declaration,
+  declarations: [Declaration],
+  sources: [Source],
+) -> Bool {
+  opaque
+
+  any reading: Reading {
+    is_right(:read(reading), declaration, declarations, sources)
+      and line == summary.line(declaration, reading)
+  }
 }
 
 // Each setting has the right decision.
@@ -150,13 +316,31 @@ pub spec fn are_right_decisions(
   declarations: [Declaration],
   sources: [Source],
 ) -> Bool {
-  decisions.size == declarations.size and every at, decision in decisions {
-    is_right(decision, declarations[at], sources)
-      and (decision is :refused(_)) == has_problem(declarations[at], sources)
-      and (if decision is :read(reading) {
-        reading.written() == decided_text(declarations[at], sources)
-      })
+  decisions.size == declarations.size and are_right_so_far(decisions, declarations, sources)
+}
+
+pub spec fn are_right_so_far(
+  decisions: [Decision],
+  declarations: [Declaration],
+  sources: [Source],
+) -> Bool {
+  decisions.size <= declarations.size and every at, decision in decisions {
+    is_right_decision(decision, declarations[at], declarations, sources)
   }
+}
+
+pub spec fn is_right_decision(
+  decision: Decision,
+  declaration: Declaration,
+  declarations: [Declaration],
+  sources: [Source],
+) -> Bool {
+  is_right(decision, declaration, declarations, sources)
+    and (decision is :refused(_)) == has_problem(declaration, declarations, sources)
+    and (decision is :skipped) == is_skipped(declaration, declarations, sources)
+    and (if decision is :read(reading) {
+      reading.written() == decided_text(declaration, declarations, sources)
+    })
 }
 
 // Every warning that's due is given, and no other.
@@ -190,14 +374,21 @@ pub spec fn is_due(warning: Warning, declarations: [Declaration], source: Source
 }
 
 // A setting has a problem if it's required and no source mentions it, or if the source that decides
-// it gives a malformed value, or two values.
-pub spec fn has_problem(declaration: Declaration, sources: [Source]) -> Bool {
+// it gives a malformed value, or two values, or if it can't accept the text that it follows.
+pub spec fn has_problem(
+  declaration: Declaration,
+  declarations: [Declaration],
+  sources: [Source],
+) -> Bool {
   opaque
 
   if sources.find_where(source => mentions(source, declaration)) is some(rank) {
     not any text: Text {
       gives_only(sources[rank], declaration, text) and declaration.accepts(text)
     }
+  } else if declaration.if_absent is :same_as(other) {
+    valid_text(other.position, declarations, sources) is some(text)
+      and not declaration.accepts(text)
   } else {
     declaration.if_absent is :required
   }
@@ -213,9 +404,16 @@ pub spec fn gives_only(source: Source, declaration: Declaration, text: Text) -> 
 
 // The highest-ranking source that mentions a setting decides it. Its default counts only if none
 // do.
-pub spec fn is_right(decision: Decision, declaration: Declaration, sources: [Source]) -> Bool {
+pub spec fn is_right(
+  decision: Decision,
+  declaration: Declaration,
+  declarations: [Declaration],
+  sources: [Source],
+) -> Bool {
+  opaque
+
   if every source in sources { not mentions(source, declaration) } {
-    follows_absence(decision, declaration)
+    follows_absence(decision, declaration, declarations, sources)
   } else {
     every rank, source in sources {
       if mentions(source, declaration)
@@ -234,15 +432,48 @@ pub spec fn mentions(source: Source, declaration: Declaration) -> Bool {
   }
 }
 
-pub spec fn follows_absence(decision: Decision, declaration: Declaration) -> Bool {
+pub spec fn follows_absence(
+  decision: Decision,
+  declaration: Declaration,
+  declarations: [Declaration],
+  sources: [Source],
+) -> Bool {
   match declaration.if_absent {
     :required => decision is :refused(:missing(setting, variable))
       and setting == declaration.names.key
       and variable == declaration.names.variable
     :optional => decision is :read(:unset)
     :default(text) => decision is :read(:default(used)) and used == text
-    :same_as(_) =>
-      decision is :read(:same_as(_, _, _)) | :refused(:unsuitable(_, _, _, _)) | :skipped
+    :same_as(other) => follows_text(
+      decision,
+      declaration,
+      other.key,
+      valid_text(other.position, declarations, sources),
+      declaration.is_secret or has_secret_text(other.position, declarations, sources),
+    )
+  }
+}
+
+// A follower judges the other's text by its own kind, and its problem doesn't hold a secret's.
+pub spec fn follows_text(
+  decision: Decision,
+  declaration: Declaration,
+  other: Text,
+  taken: Text?,
+  is_secret: Bool,
+) -> Bool {
+  text = taken else return decision is :skipped
+  if declaration.accepts(text) {
+    decision is :read(:same_as(named, used, is_hidden))
+      and named == other
+      and used == text
+      and is_hidden == is_secret
+  } else {
+    decision is :refused(:unsuitable(setting, named, expected, shown))
+      and setting == declaration.names.key
+      and named == other
+      and expected == declaration.expected
+      and (if is_secret { shown is none } else { shown == text })
   }
 }
 
@@ -300,6 +531,131 @@ pub spec fn agree_on(declaration: Declaration, ones: [Source], others: [Source])
           one.says(key, value) == others[rank].says(key, value)
         }
       }
+    }
+  }
+}
+
+pub proof fn mentions_ignore_secrets(
+  one: Declaration,
+  one_sources: [Source],
+  other: Declaration,
+  other_sources: [Source],
+) {
+  require look_alike(one, other), agree_on(one, one_sources, other_sources)
+
+  claim every rank, source in one_sources {
+    mentions(source, one) == mentions(other_sources[rank], other)
+  }
+}
+
+// Secrets' values have no say in whether a setting's text is a secret's, or else in what it is.
+pub proof fn public_text_ignores_secrets(
+  position: Size,
+  ones: [Declaration],
+  one_sources: [Source],
+  others: [Declaration],
+  other_sources: [Source],
+) {
+  require all_look_alike(ones, others)
+  require every declaration in ones { agree_on(declaration, one_sources, other_sources) }
+  decreases position
+
+  claim has_secret_text(position, ones, one_sources)
+    == has_secret_text(position, others, other_sources)
+  claim has_secret_text(position, ones, one_sources)
+    or valid_text(position, ones, one_sources) == valid_text(position, others, other_sources)
+
+  unfold has_secret_text(position, ones, one_sources)
+  unfold has_secret_text(position, others, other_sources)
+  unfold valid_text(position, ones, one_sources)
+  unfold valid_text(position, others, other_sources)
+  if position < ones.size {
+    one = ones[position]
+    other = others[position]
+    prove look_alike(one, other) and agree_on(one, one_sources, other_sources)
+    mentions_ignore_secrets(one, one_sources, other, other_sources)
+    prove is_mentioned(one, one_sources) == is_mentioned(other, other_sources)
+    prove one_sources.find_where(source => mentions(source, one))
+      == other_sources.find_where(source => mentions(source, other))
+    if one_sources.find_where(source => mentions(source, one)) is some(rank) {
+      prove every text: Text {
+        one.is_secret
+          or gives_only(one_sources[rank], one, text)
+            == gives_only(other_sources[rank], other, text)
+      }
+
+      prove one.is_secret
+        or only_value(one_sources[rank], one) == only_value(other_sources[rank], other)
+    }
+
+    if one.if_absent is :same_as(followed) and followed.position < position {
+      public_text_ignores_secrets(followed.position, ones, one_sources, others, other_sources)
+    }
+  }
+}
+
+// Whether a setting has the same text, or the same problem, in two schemas.
+pub spec fn fares_the_same(
+  declaration: Declaration,
+  ones: [Declaration],
+  others: [Declaration],
+  sources: [Source],
+) -> Bool {
+  has_problem(declaration, ones, sources) == has_problem(declaration, others, sources)
+    and is_skipped(declaration, ones, sources) == is_skipped(declaration, others, sources)
+    and decided_text(declaration, ones, sources) == decided_text(declaration, others, sources)
+    and every decision: Decision {
+      is_right(decision, declaration, ones, sources)
+        == is_right(decision, declaration, others, sources)
+    }
+}
+
+pub proof fn later_settings_change_nothing(
+  earlier: [Declaration],
+  all: [Declaration],
+  sources: [Source],
+) {
+  require earlier.size <= all.size,
+    identical(all[..earlier.size], earlier),
+    follow_earlier_ones(earlier)
+
+  claim every declaration in earlier { fares_the_same(declaration, earlier, all, sources) }
+
+  prove every at in 0..earlier.size { fares_the_same(earlier[at], earlier, all, sources) } by {
+    if earlier[at].if_absent is :same_as(other) {
+      later_settings_change_no_text(other.position, earlier, all, sources)
+    }
+  }
+}
+
+proof fn later_settings_change_no_text(
+  position: Size,
+  earlier: [Declaration],
+  all: [Declaration],
+  sources: [Source],
+) {
+  require position < earlier.size <= all.size, identical(all[..earlier.size], earlier)
+  decreases position
+
+  claim valid_text(position, earlier, sources) == valid_text(position, all, sources)
+  claim has_secret_text(position, earlier, sources) == has_secret_text(position, all, sources)
+
+  unfold valid_text(position, earlier, sources)
+  unfold valid_text(position, all, sources)
+  unfold has_secret_text(position, earlier, sources)
+  unfold has_secret_text(position, all, sources)
+  prove identical(all[position], earlier[position])
+  if earlier[position].if_absent is :same_as(other) and other.position < position {
+    later_settings_change_no_text(other.position, earlier, all, sources)
+  }
+}
+
+pub proof fn warnings_go_by_names(ones: [Declaration], others: [Declaration], sources: [Source]) {
+  require ones.size == others.size, every at, one in ones { one.names == others[at].names }
+
+  claim every warning: Warning {
+    every source in sources {
+      is_due(warning, ones, source) == is_due(warning, others, source)
     }
   }
 }

@@ -46,30 +46,41 @@ pub proof fn ignores_secrets(declaration: Declaration, origin: Origin, one: Text
   claim line(with_one, :default(one)) == line(with_other, :default(other))
 }
 
-// Nor does a secret's value have a say in which source or key the line names.
+// Nor does a secret's value have a say in which source or key the line names, or in a follower's
+// line.
 proof fn line_ignores_secrets(
-  one: Declaration,
+  at: Size,
+  ones: [Declaration],
   one_reading: Reading,
   one_sources: [Source],
-  other: Declaration,
+  others: [Declaration],
   other_reading: Reading,
   other_sources: [Source],
 ) {
-  require rules.look_alike(one, other), rules.agree_on(one, one_sources, other_sources)
-  require rules.is_right(:read(one_reading), one, one_sources)
-  require rules.is_right(:read(other_reading), other, other_sources)
+  require at < ones.size, rules.all_look_alike(ones, others)
+  require every declaration in ones { rules.agree_on(declaration, one_sources, other_sources) }
+  require rules.is_right(:read(one_reading), ones[at], ones, one_sources)
+  require rules.is_right(:read(other_reading), others[at], others, other_sources)
 
-  claim line(one, one_reading) == line(other, other_reading)
+  claim line(ones[at], one_reading) == line(others[at], other_reading)
 
-  prove every rank, source in one_sources {
-    rules.mentions(source, one) == rules.mentions(other_sources[rank], other)
-  }
-
+  unfold rules.is_right(:read(one_reading), ones[at], ones, one_sources)
+  unfold rules.is_right(:read(other_reading), others[at], others, other_sources)
+  one = ones[at]
+  other = others[at]
+  prove rules.look_alike(one, other) and rules.agree_on(one, one_sources, other_sources)
+  rules.mentions_ignore_secrets(one, one_sources, other, other_sources)
   if one_sources.find_where(source => rules.mentions(source, one)) is some(rank) {
     prove rules.follows_source(:read(one_reading), one, one_sources[rank])
     prove rules.follows_source(:read(other_reading), other, other_sources[rank])
     prove one_sources[rank].first_key(one_sources[rank].keys_for(one.names))
       == other_sources[rank].first_key(other_sources[rank].keys_for(other.names))
+  } else {
+    prove rules.follows_absence(:read(one_reading), one, ones, one_sources)
+    prove rules.follows_absence(:read(other_reading), other, others, other_sources)
+    if one.if_absent is :same_as(followed) {
+      rules.public_text_ignores_secrets(followed.position, ones, one_sources, others, other_sources)
+    }
   }
 }
 
@@ -92,10 +103,11 @@ pub proof fn text_ignores_secrets(
   other_lines = lines(others, other_readings)
   prove every at in 0..ones.size { one_lines[at] == other_lines[at] } by {
     line_ignores_secrets(
-      ones[at],
+      at,
+      ones,
       one_readings[at],
       one_sources,
-      others[at],
+      others,
       other_readings[at],
       other_sources,
     )

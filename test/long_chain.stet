@@ -18,10 +18,12 @@ fn main() {
     last = schema.add_following("link{n}", kinds.integer(), "", last)
   }
 
+  spare = schema.add_optional("spare", kinds.integer(), "")
   ensure(schema.reference().count("Default: same as ") == count, "the reference")
 
   values = schema.load([])
   ensure(values.get(last) == 1234, "the value from the start of the chain")
+  ensure(values.get(spare) is none, "the setting after the chain")
   ensure(values.summary().count("<secret> (same as ") == count, "the hidden values")
 
   halved = schema.load([Source("file", [("link{count / 2}", "7")])])
