@@ -112,6 +112,54 @@ Look at token and token_file.
 one. **A report reveals whether a secret passed a rule,** though never its value. If a check says that
 a PIN is even, everyone who sees the outcome learns whether it is.
 
+## A default that follows another setting
+
+In place of a default's text, a setting can name another that's already declared, in any group. If no
+source mentions it, it takes the text that decided the other, and reads that by its own kind.
+
+```stet
+import acme/knobs { Schema, Source }
+import acme/knobs/kinds
+
+fn main() {
+  var schema = Schema.new()
+  workers = schema.add("workers", kinds.integer(1, 256), "", default: "4")
+  host = schema.add("db.host", kinds.text(), "", default: "localhost")
+  password = schema.add("db.password", kinds.text(), "", default: "hunter2", secret: true)
+  pool = schema.add_following("db.pool", kinds.integer(1, 100), "", workers)
+  _ = schema.add_following("replica.host", kinds.text(), "", host)
+  _ = schema.add_following("replica.password", kinds.text(), "", password, secret: true)
+
+  values = schema.load([Source("file", [("workers", "8"), ("db.host", "db2")])])
+  Console.print(values.summary())
+  Console.print("The pool has {values.get(pool)} connections.")
+
+  _ = schema.load([Source("file", [("workers", "200")])]) catch error { Console.print("{error}") }
+}
+```
+```text
+workers = "8" (workers in "file")
+db.host = "db2" (db.host in "file")
+db.password = <secret> (default)
+db.pool = "8" (same as workers)
+replica.host = "db2" (same as db.host)
+replica.password = <secret> (same as db.password)
+The pool has 8 connections.
+error: db.pool (same as workers) must be an integer from 1 to 100, but is "200"
+```
+
+- A follower's own value wins, even from a lower source. Followers can be followed in turn.
+- Rules judge its value as they do a default. Its entry in the reference says
+  `Default: same as db.host`.
+- If it needs the other's text, and a problem has left the other with no value, it adds no problem of
+  its own, and rules that name it are skipped.
+
+**Text that's taken from a secret stays hidden,** however many settings it passes through. So a
+setting that follows a secret doesn't list a choice's options, and can't be the trigger of a
+"required when". Declare it `secret` too, or a value that a source gives it directly is shown.
+**A secret that follows a public setting can be read off that setting's line,** until a source gives
+it a value of its own.
+
 ## The calls
 
 | Call | What it does |
@@ -119,6 +167,7 @@ a PIN is even, everyone who sees the outcome learns whether it is.
 | `Schema.new(variable_prefix)` | Starts a schema. With the prefix `SHOP_`, `db.host` can also be written `SHOP_DB_HOST`. With none, there are only the keys. |
 | `schema.add(key, kind, description, default, secret, aliases, moved_from)` | Returns a `Setting<T>`. With no `default` it's required. A default is text, as a source would write it. |
 | `schema.add_optional(key, kind, description, secret, aliases, moved_from)` | Returns a `Setting<T?>`, which is none if no source mentions it. |
+| `schema.add_following(key, kind, description, other, secret, aliases, moved_from)` | Returns a `Setting<T>` whose default is the text that decided the setting `other`, of any type. |
 | `schema.group(prefix, declare, aliases)` | Puts what `declare` adds under `prefix.`, and returns what it returns. Groups nest, and one function can serve several prefixes. |
 | `schema.check(sentence, setting, test)` | Declares that `test` must return true for the setting's value. `check2`, `check3` and `check4` take that many settings, of any types. `test` is a named function, and may have arguments of its own, as in `is_below(_, limit)`. |
 | `schema.required_when(required, trigger, value)` | Declares that an optional setting must be set when `trigger` has that value, written as a source would write it. Typed values are compared, so their type needs `==`. An unset `trigger` matches nothing. |
@@ -131,10 +180,11 @@ a PIN is even, everyone who sees the outcome learns whether it is.
 | `schema.reference()` | The reference text. |
 
 `aliases` are old names within the same group, and `moved_from` are old keys in full. Declaring fails
-with a `Refusal` if a key, an alias or a variable is already taken, if a key is invalid, or if the
-default doesn't parse. A rule is refused if it names a setting twice or one that isn't this schema's,
-if its sentence is blank or has a control character, if it has too few settings or one that should
-be optional and isn't, or if its value doesn't parse or is a secret's.
+with a `Refusal` if a key, an alias or a variable is already taken, if a key is invalid, if the
+default doesn't parse, or if the setting to follow is optional or isn't this schema's. A rule is
+refused if it names a setting twice or one that isn't this schema's, if its sentence is blank or has
+a control character, if it has too few settings or one that should be optional and isn't, or if its
+value doesn't parse or may be a secret's.
 
 Catch a `LoadError` and print it, as the example does. If it passes out of `main` or goes into a log
 line, Stet cuts it to 1,000 bytes, and the later problems are lost. To log it, log each of its
@@ -160,9 +210,9 @@ choice's options aren't listed, so name them in its description if they may be k
 These are proved of the calls above. The claims are in knobs.stet and core/, and those about several
 calls are in proved.stet.
 
-- **Declaring.** `add` and `add_optional` keep the kind, description, default and `secret` flag that
-  you give them. They refuse only for the reasons above, and a refusal changes nothing. No key
-  belongs to two settings.
+- **Declaring.** `add`, `add_optional` and `add_following` keep the kind, description, default or
+  followed setting, and `secret` flag that you give them. They refuse only for the reasons above, and
+  a refusal changes nothing. No key belongs to two settings.
 - **Names.** A setting's keys are just these: its name or an alias, under any current or old prefix
   of its group; its `moved_from` keys; and the variable of each. A group's prefixes are made from
   the enclosing group's in the same way. Two groups deep, it's proved from `group` through to `get`
@@ -170,10 +220,14 @@ calls are in proved.stet.
 - **Precedence.** The highest-ranking source that mentions a setting, by any of its names, decides
   it. The default is used only if no source mentions the setting. In an environment, a current name
   counts only if it has the prefix, but an old name always does.
+- **Following.** If `load` succeeds, a follower that no source mentions has what its own kind makes
+  of the other's text. Declaring one changes no earlier setting's text or problem, and the warnings
+  are those that there would be if it had a default instead.
 - **Problems.** `load` fails just when a required setting is missing, or a deciding source gives a
-  malformed value or two values, or a rule is broken. It then lists each such setting once, in
-  order, and after those each broken rule once, in order. A rule is listed only if none of its
-  settings has a problem.
+  malformed value or two values, or a follower can't accept the text that it takes, or a rule is
+  broken. It then lists each such setting once, in order, and after those each broken rule once, in
+  order. A rule is listed only if none of its settings has a problem, or is a follower that a problem
+  has left with no text.
 - **Rules.** Add a check to a schema that loads, and it still loads just if the test says yes to the
   values that `get` returns. With "exactly one" or "at most one", it loads just if sources mention
   that many of the settings. With "required when", it loads just if the setting is set or the typed
@@ -186,11 +240,12 @@ calls are in proved.stet.
 - **Warnings.** Every unknown key draws a warning, apart from an environment's as described above,
   and so does every alias that's used. No other key does. A warning holds only keys and a source's
   name.
-- **Secrets.** A problem doesn't hold a secret's value, and a refusal doesn't hold a default. The
-  reference is the same whatever a secret's default is. The summary is the same whatever the
-  secrets' values and defaults are, and whatever is given for unknown keys. A broken rule's problem
-  holds only its sentence, its settings' keys and their lines of the summary. A rule's refusal holds
-  only a key, a kind's wording or a check's sentence. "Required when" refuses any value of a secret.
+- **Secrets.** A problem doesn't hold a secret's value, even by way of followers, and a refusal
+  doesn't hold a default. The reference is the same whatever a secret's default is. The summary is
+  the same whatever the secrets' values and defaults are, and whatever is given for unknown keys. A
+  broken rule's problem holds only its sentence, its settings' keys and their lines of the summary.
+  A rule's refusal holds only a key, a kind's wording or a check's sentence. "Required when" refuses
+  any value of a secret, or of a setting that follows one, which is proved for one and two steps.
 - **The reference.** It lists every key that can be read, whole, so "export" doesn't count for
   "port".
 
@@ -202,17 +257,19 @@ Where the proofs stop:
 - They don't cover a group's function that replaces the whole schema that it's given.
 - Reports do show whether a secret was set and where, whether it was valid, whether two of its
   values differ, and whether it passed a rule.
-- The claims about secrets take keys, sentences and a kind's wording to be public. If your reader of
-  a file mistakes a secret for a key, a warning prints it. The demo's reader refuses two such cases.
+- The claims about secrets take keys, sentences, a kind's wording and which setting follows which to
+  be public, and so is the value of a public setting that a secret follows. If your reader of a file
+  mistakes a secret for a key, a warning prints it. The demo's reader refuses two such cases.
 
 These are only tested, by examples and mostly against a plain model too: what the kinds other than
 `text()` accept; which keys and sentences are valid; that each form of rule is refused only for the
 reasons above; that a skipped rule's test isn't run; `group` at other depths, and that it adds no
 other names; the order of warnings; and the wording and layout of reports, including the rules'
 sentences and their lines in the reference, that the summary shows the right values, that the
-reference lists no other keys, that a secret choice's options are left out, and that outside text is
-escaped. Scripts run the examples above in a project of their own, release a program whose check
-might panic, time 20,000 rules, and check that printing a `Schema`, a `Source` or `Values` doesn't
-compile.
+reference lists no other keys, that a secret choice's options are left out, also by its followers,
+and that outside text is escaped. Scripts run the examples above in a project of their own, release
+a program whose check might panic, time 20,000 rules and a chain of 100,000 followers, and check
+that printing a `Schema`, a `Source` or `Values` doesn't compile.
 
-That a setting belongs to the schema is checked at run time, by `get` and when a rule is declared.
+That a setting belongs to the schema is checked at run time, by `get` and when a rule or a follower
+is declared.

@@ -19,7 +19,7 @@ mkdir src
 block stet 1 >src/main.stet
 stet add "$package" acme/knobs
 
-for example in 1 2; do
+for example in 1 2 3; do
   block stet $example >src/main.stet
   block text $example >expected
   test -s expected
