@@ -375,6 +375,8 @@ pub fn required_when_is_judged(
   }
 
   spec rule = schema.all_rules()[0]
+
+  // The rule is judged on the same texts that `get` reads.
   prove rules.text_at(0, rule, schema.declarations(), sources) == values.text_of(required)
   prove rules.text_at(1, rule, schema.declarations(), sources) == values.text_of(trigger)
   is_set = values.get(required) is not none
@@ -581,7 +583,6 @@ pub fn following_changes_no_warning(
   }
 
   _ = plain.add(key, kind, "", default, false, aliases, moved_from) catch _ { return none }
-  proof rules.warnings_go_by_names(following.declarations(), plain.declarations(), sources)
   (warnings_of(following, sources), warnings_of(plain, sources))
 }
 

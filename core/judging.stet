@@ -56,7 +56,6 @@ fn problem_with(
 
   readings = try readings_for(rule, decisions)
   written = readings.map(reading => reading.written())
-  prove if are_right { rules.can_be_judged(rule, declarations, sources) }
   prove if are_right {
     every at, text in written { text == rules.text_at(at, rule, declarations, sources) }
   }

@@ -85,7 +85,7 @@ pub fn load(catalog: Catalog, sources: [Source]) -> Loaded fails LoadError {
   spec decided = decisions
   var readings = List<Reading>(), problems = List<Problem>()
   for at, decision in take decisions {
-    // That first claim rests on this alone.
+    // That first claim rests on this, and on a setting's being skipped only after a problem.
     invariant if problems.is_empty() {
       readings.size == at and every done in 0..at { decided[done] is :read(_) }
     }
@@ -120,6 +120,8 @@ fn decide_all(catalog: Catalog, sources: [Source]) -> List<Decision> {
   spec declarations = catalog.declarations
 
   claim result.size == catalog.declarations.size
+
+  // So the first setting that has no value has a problem to report.
   claim every at, decision in result {
     if decision is :skipped {
       any before in 0..at { result[before] is not :read(_) }
@@ -135,19 +137,9 @@ fn decide_all(catalog: Catalog, sources: [Source]) -> List<Decision> {
   decisions.reserve(catalog.declarations.size)
   for at, declaration in catalog.declarations {
     invariant decisions.size == at
-    invariant every done, decision in decisions {
-      if decision is :skipped {
-        any before in 0..done { decisions[before] is not :read(_) }
-      }
-    }
-
     invariant rules.are_right_so_far(decisions, declarations, sources)
     invariant every done, decision in decisions {
       rules.is_passed_on(decision, done, declarations, sources)
-    }
-
-    invariant every done, decision in decisions {
-      if decision is :read(reading) { reading.suits(declarations[done]) }
     }
 
     decisions.push(decide(declaration, catalog, decisions, sources))

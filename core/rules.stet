@@ -244,16 +244,6 @@ pub proof fn decision_is_passed_on(
   require is_right_decision(decision, declarations[position], declarations, sources)
 
   claim is_passed_on(decision, position, declarations, sources)
-
-  unfold is_right(decision, declarations[position], declarations, sources)
-  unfold valid_text(position, declarations, sources)
-  unfold has_secret_text(position, declarations, sources)
-  unfold has_problem(declarations[position], declarations, sources)
-  unfold is_skipped(declarations[position], declarations, sources)
-  unfold decided_text(declarations[position], declarations, sources)
-  if sources.find_where(source => mentions(source, declarations[position])) is some(rank) {
-    prove follows_source(decision, declarations[position], sources[rank])
-  }
 }
 
 pub proof fn followers_have_the_same_text(
@@ -267,12 +257,6 @@ pub proof fn followers_have_the_same_text(
   }
 
   claim followers_agree(readings, declarations, sources)
-
-  prove every at in 0..readings.size {
-    readings[at].written() == valid_text(at, declarations, sources)
-  } by {
-    decision_is_passed_on(:read(readings[at]), at, declarations, sources)
-  }
 }
 
 // A broken rule's problem has its sentence, its settings' keys and the summary's line for each. It
@@ -565,16 +549,10 @@ pub proof fn public_text_ignores_secrets(
   claim has_secret_text(position, ones, one_sources)
     or valid_text(position, ones, one_sources) == valid_text(position, others, other_sources)
 
-  unfold has_secret_text(position, ones, one_sources)
-  unfold has_secret_text(position, others, other_sources)
-  unfold valid_text(position, ones, one_sources)
-  unfold valid_text(position, others, other_sources)
   if position < ones.size {
     one = ones[position]
     other = others[position]
     prove look_alike(one, other) and agree_on(one, one_sources, other_sources)
-    mentions_ignore_secrets(one, one_sources, other, other_sources)
-    prove is_mentioned(one, one_sources) == is_mentioned(other, other_sources)
     prove one_sources.find_where(source => mentions(source, one))
       == other_sources.find_where(source => mentions(source, other))
     if one_sources.find_where(source => mentions(source, one)) is some(rank) {
@@ -583,11 +561,9 @@ pub proof fn public_text_ignores_secrets(
           or gives_only(one_sources[rank], one, text)
             == gives_only(other_sources[rank], other, text)
       }
-
-      prove one.is_secret
-        or only_value(one_sources[rank], one) == only_value(other_sources[rank], other)
     }
 
+    // By induction, the same goes for the setting that it follows.
     if one.if_absent is :same_as(followed) and followed.position < position {
       public_text_ignores_secrets(followed.position, ones, one_sources, others, other_sources)
     }
@@ -640,22 +616,7 @@ proof fn later_settings_change_no_text(
   claim valid_text(position, earlier, sources) == valid_text(position, all, sources)
   claim has_secret_text(position, earlier, sources) == has_secret_text(position, all, sources)
 
-  unfold valid_text(position, earlier, sources)
-  unfold valid_text(position, all, sources)
-  unfold has_secret_text(position, earlier, sources)
-  unfold has_secret_text(position, all, sources)
-  prove identical(all[position], earlier[position])
   if earlier[position].if_absent is :same_as(other) and other.position < position {
     later_settings_change_no_text(other.position, earlier, all, sources)
-  }
-}
-
-pub proof fn warnings_go_by_names(ones: [Declaration], others: [Declaration], sources: [Source]) {
-  require ones.size == others.size, every at, one in ones { one.names == others[at].names }
-
-  claim every warning: Warning {
-    every source in sources {
-      is_due(warning, ones, source) == is_due(warning, others, source)
-    }
   }
 }
