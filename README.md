@@ -225,9 +225,9 @@ calls are in proved.stet.
   are those that there would be if it had a default instead.
 - **Problems.** `load` fails just when a required setting is missing, or a deciding source gives a
   malformed value or two values, or a follower can't accept the text that it takes, or a rule is
-  broken. It then lists each such setting once, in order, and after those each broken rule once, in
-  order. A rule is listed only if none of its settings has a problem, or is a follower that a problem
-  has left with no text.
+  broken. The error's `problems` then has each such setting once, in order, and after those each
+  broken rule once, in order. A rule is skipped if a problem has left any of its settings with no
+  value.
 - **Rules.** Add a check to a schema that loads, and it still loads just if the test says yes to the
   values that `get` returns. With "exactly one" or "at most one", it loads just if sources mention
   that many of the settings. With "required when", it loads just if the setting is set or the typed
@@ -240,12 +240,13 @@ calls are in proved.stet.
 - **Warnings.** Every unknown key draws a warning, apart from an environment's as described above,
   and so does every alias that's used. No other key does. A warning holds only keys and a source's
   name.
-- **Secrets.** A problem doesn't hold a secret's value, even by way of followers, and a refusal
+- **Secrets.** A problem doesn't hold a secret's value, even if a follower took it, and a refusal
   doesn't hold a default. The reference is the same whatever a secret's default is. The summary is
-  the same whatever the secrets' values and defaults are, and whatever is given for unknown keys. A
-  broken rule's problem holds only its sentence, its settings' keys and their lines of the summary.
-  A rule's refusal holds only a key, a kind's wording or a check's sentence. "Required when" refuses
-  any value of a secret, or of a setting that follows one, which is proved for one and two steps.
+  the same whatever the secrets' values and defaults are, and whatever is given for unknown keys.
+- **Secrets in rules.** A broken rule's problem holds only its sentence, its settings' keys and their
+  lines of the summary. A rule's refusal holds only a key, a kind's wording or a check's sentence.
+  "Required when" refuses a trigger that's a secret, a follower of one, or a follower of that
+  follower.
 - **The reference.** It lists every key that can be read, whole, so "export" doesn't count for
   "port".
 
@@ -257,19 +258,30 @@ Where the proofs stop:
 - They don't cover a group's function that replaces the whole schema that it's given.
 - Reports do show whether a secret was set and where, whether it was valid, whether two of its
   values differ, and whether it passed a rule.
-- The claims about secrets take keys, sentences, a kind's wording and which setting follows which to
-  be public, and so is the value of a public setting that a secret follows. If your reader of a file
-  mistakes a secret for a key, a warning prints it. The demo's reader refuses two such cases.
+- Keys, sentences, a kind's wording and which setting follows which are public.
+- Text is protected only if it's a secret's own value or default, or was taken from a secret. So a
+  public setting is shown even if a secret follows it. A follower that isn't declared `secret` is
+  shown once a source gives it a value.
+- If your reader of a file mistakes a secret for a key, or for part of a public setting's value, a
+  report prints it. The demo's reader refuses only some such lines.
+- A setting from another schema passes for this schema's if it has the same key, the same place in
+  the order of declaration and the same wording of its kind. Rules and followers can then name it,
+  and `get` reads it by the other schema's parser. This is checked at run time, so the compiler won't
+  catch a mix-up.
 
-These are only tested, by examples and mostly against a plain model too: what the kinds other than
-`text()` accept; which keys and sentences are valid; that each form of rule is refused only for the
-reasons above; that a skipped rule's test isn't run; `group` at other depths, and that it adds no
-other names; the order of warnings; and the wording and layout of reports, including the rules'
-sentences and their lines in the reference, that the summary shows the right values, that the
-reference lists no other keys, that a secret choice's options are left out, also by its followers,
-and that outside text is escaped. Scripts run the examples above in a project of their own, release
-a program whose check might panic, time 20,000 rules and a chain of 100,000 followers, and check
-that printing a `Schema`, a `Source` or `Values` doesn't compile.
+These are only tested, by examples and mostly against a plain model too:
 
-That a setting belongs to the schema is checked at run time, by `get` and when a rule or a follower
-is declared.
+- what the kinds other than `text()` accept, and which keys and sentences are valid
+- that each form of rule is refused only for the reasons above, and that a skipped rule's test isn't
+  run
+- `group` at other depths, and that it adds no other names
+- the order of warnings, and that a source has only one for each key
+- the wording and layout of reports, including the rules' sentences and their lines in the reference
+- that a printed error shows every problem and warning, that the summary shows the right values, and
+  that the reference lists no other keys
+- that a secret choice's options are left out, also by its followers, and that outside text is
+  escaped
+
+Scripts run the examples above in a project of their own, release a program whose check might panic,
+time 20,000 rules and a chain of 100,000 followers, and check that printing a `Schema`, a `Source` or
+`Values` doesn't compile.
