@@ -45,3 +45,75 @@ The worst is first.
    that multiplies two of them, a source's `987654321987` overflows. The value isn't printed.
 7. **A group's function that replaces its schema drops the earlier settings.** Their keys then draw
    warnings as unknown, and `has` says no to them. This is hard to do by accident.
+
+## 2027-01-06, a second look, where the review above didn't go
+
+**One bug found.** It's in importing the package, and I saw no wrong answer from loading.
+
+### Bug: another package that declares settings with this one can't be published
+
+Make a package with this as pool.stet, and add knobs to it as README.md says.
+
+```stet
+pub module
+
+import acme/knobs { Refusal, Schema, Setting }
+import acme/knobs/kinds
+
+pub fn declare(edit schema: Schema) -> Setting<Text> fails Refusal {
+  schema.add("proxy", kinds.text(), "")
+}
+```
+
+- **Input:** `stet publish SITE pool 1.0.0` there, or `stet add PATH/TO/pool acme/pool` in a program.
+- **Right answer:** both pass. SPEC.md asks for a package that others import, and a library that
+  declares its own settings, for a program to put in a group, is an ordinary use. The same file
+  publishes with knobs as it was at 7b1ad51, just before following settings were built.
+- **What happened:** publishing fails and writes nothing, with an error that the library's author
+  can't mend. `stet add` prints the same error, says `NOT READY`, and exits with 3.
+  ```text
+  deps/acme.knobs/knobs.stet:113:15: error: unproved: This index may be out of range, and
+  `must only panic explicitly` covers it. This is in package `acme/knobs`. Its author needs to fix it.
+  ```
+
+With `add_optional` in place of `add`, it fails at knobs.stet:153:15, and that too publishes at
+7b1ad51. The same goes for a library with an integer `add` and an optional text. One with just an
+integer `add` and an integer `add_following` still publishes, so a test needs more than one shape.
+Every program that I tried still released, even one that used a library that was `NOT READY`.
+
+### What else I tried
+
+- Known answers: 400,000 generated durations in mixed units and notations against exact fractions,
+  and 200,000 numbers against Python's. Each limit's wording read back as that limit.
+- Types: custom kinds whose values are optional, records, sets, ranged or `()`, in lists, followers
+  and rules. "Required when" with `-0.0` for `0`, `PT60S` for `1m`, and a set in another order.
+- Importers: releases with a claim or with `must only panic explicitly`; a copied schema; options and
+  a rule's value that are changed after declaring; and 200 tasks that load one schema.
+- Sources: the same one twice, and two with one name.
+- Size: 80,000 sources, repeats of a key, rules on one setting, refusals, loads or calls of `get` each
+  take under 2 s, as do a list of 800,000 items and numbers of 8 million digits. Only a source that
+  uses 80,000 old names of a single setting grew faster than its report, and took 10 s.
+- The demo: a link, a folder, a missing file, its own output piped in, a million lines, and variables
+  that are empty, 100 KB long, repeated or not UTF-8.
+
+### For the owner to decide
+
+These are beside the seven above. README.md or NOTES.md names the rule behind each of the first four,
+so none is counted as a bug. I saw each one happen. The worst is first.
+
+1. **Doing what a warning says can silently lose a value.** With the prefix `SHOP_`, declare
+   `DATABASE_URL` with the default `scratch` and the alias `DB_URL`. The variable `DB_URL=live` is
+   read, and warns `DB_URL in "environment" is deprecated; use DATABASE_URL (or SHOP_DATABASE_URL)`.
+   Rename it to `DATABASE_URL=live`, and loading gives `scratch`, with no warning. Should a warning
+   about an environment offer only the name that's read there?
+2. **Another program's variable can outrank the file.** If `proxy` has the alias `http_proxy`, the
+   system's variable decides it, and the summary prints it with any password that's in the URL. Setting
+   `SHOP_PROXY` to something else then fails as a conflict. With the prefix `""`, `USER=root` beats the
+   file's `user`, with no warning.
+3. **An environment that another schema made hides this one's variables.** If a schema with the prefix
+   `SHOP_` loads `lab.environment(…)`, made with `LAB_`, then `SHOP_PROXY` is neither read nor flagged.
+4. **A list of choices offers an option that can't be chosen.** With the options `a`, `b` and `a,b`,
+   the reference lists all three, and `a,b` loads as two items.
+5. **Publishing knobs itself passes, but is slow and warns a lot.** It took 37 minutes on four cores
+   that were shared for part of that time. It gave about 200 warnings of claims that importers can't
+   assume, and five of unproved guards, two of which are the bug's lines. The gate doesn't run it.
