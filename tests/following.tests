@@ -94,6 +94,15 @@ test "a follower reads the text as it was written, by its own kind" {
   expect values.get(on) and values.get(count) == 1 and values.get(label) == " 1 "
 }
 
+test "a public follower's text is shown, and escaped" {
+  var schema = Schema.new("SHOP_")
+  motd = schema.add("motd", kinds.text(), "")
+  _ = schema.add_following("banner", kinds.text(), "", motd)
+  expect not schema.reference().contains("Secret:")
+  expect schema.load(sources(schema, [], [("motd", "a\n\"b\"")])).summary().lines()
+    == [`motd = "a\n\"b\"" (motd in "shop.conf")`, `banner = "a\n\"b\"" (same as motd)`]
+}
+
 test "a default that a follower can't accept is its problem at loading, in its usual place" {
   var schema = Schema.new()
   name = schema.add("name", kinds.text(), "", default: "a\nb")

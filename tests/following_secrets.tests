@@ -1,6 +1,6 @@
 // A secret's text stays out of reports, whichever settings it's passed on to.
 
-import knobs { Schema, Setting, Source }
+import knobs { Origin, Schema, Setting, Source }
 import knobs/kinds
 import ./helpers { error_text, load_error }
 
@@ -24,12 +24,50 @@ test "a secret's text is hidden all along a chain" {
   ]
 }
 
-test "a follower's own value is shown, and so is that value when it's passed on" {
-  expect chain().0.load([Source("file", [("replica", "guest")])]).summary().lines() == [
-    `password = <secret> (default)`,
-    `replica = "guest" (replica in "file")`,
-    `backup = "guest" (same as replica)`,
+fn passwords(are_followers_declared_secret: Bool = false) -> (Schema, List<Setting<Text>>) {
+  secret = are_followers_declared_secret
+  var schema = Schema.new("SHOP_")
+  db = schema.add("db.password", kinds.text(), "", secret: true)
+  replica = schema.add_following("replica.password", kinds.text(), "", db, secret)
+  backup = schema.add_following("backup.password", kinds.text(), "", replica, secret)
+  (schema, [db, replica, backup])
+}
+
+test "a follower's own value is hidden, and so is that value when it's passed on" {
+  (schema, settings) = passwords()
+  values = schema.load([
+    schema.environment([("SHOP_DB_PASSWORD", "one"), ("SHOP_REPLICA_PASSWORD", "hunter2")]),
+  ])
+
+  expect settings.map(setting => values.get(setting)) == ["one", "hunter2", "hunter2"]
+  expect values.summary().lines() == [
+    `db.password = <secret> (SHOP_DB_PASSWORD in "environment")`,
+    `replica.password = <secret> (SHOP_REPLICA_PASSWORD in "environment")`,
+    `backup.password = <secret> (same as replica.password)`,
   ]
+}
+
+test "the reference calls a secret's followers secret, whether or not they're declared so" {
+  reference = passwords().0.reference()
+  expect reference == passwords(are_followers_declared_secret: true).0.reference()
+  expect reference.split_text("\n\n").last() == """
+    backup.password, SHOP_BACKUP_PASSWORD
+        Type: text
+        Default: same as replica.password
+        Secret: its value is left out of reports
+    """
+}
+
+test "a follower's own malformed value is in neither the error's text nor its data" {
+  var schema = Schema.new("SHOP_")
+  pin = schema.add("db.pin", kinds.integer(1, 100), "", secret: true)
+  _ = schema.add_following("replica.pin", kinds.integer(1, 100), "", pin)
+  sources = [Source("shop.conf", [("db.pin", "7"), ("replica.pin", "12x4")])]
+  origin = Origin { source: "shop.conf", key: "replica.pin" }
+  expect load_error(schema, sources)?.problems
+    == [:malformed("replica.pin", origin, "an integer from 1 to 100", none)]
+  expect error_text(schema, sources)
+    == `error: replica.pin in "shop.conf" must be an integer from 1 to 100 (its value is secret)`
 }
 
 test "a secret follower hides its text, and so do those that follow it" {
@@ -81,7 +119,7 @@ test "a follower doesn't list the options that a secret may be chosen from" {
   expect schema.load([]).get(key) == "hunter2"
   expect not schema.reference().contains("hunter")
   expect error_text(schema, [Source("file", [("key", "guess")])])
-    == `error: key in "file" must be one of the allowed values, but is "guess"`
+    == `error: key in "file" must be one of the allowed values (its value is secret)`
 }
 
 test "a rule can't give a value of a setting that may take a secret's" {
