@@ -134,6 +134,7 @@ pub type Catalog {
   claim every declaration in @declarations { declaration.has_valid_default() }
   claim every rule in @rules { is_within(rule, @declarations) }
   claim follow_earlier_ones(@declarations)
+  claim followers_keep_secrets(@declarations)
 
 // Whether each follower names a setting that comes before it, and isn't optional.
 pub spec fn follow_earlier_ones(declarations: [Declaration]) -> Bool {
@@ -142,6 +143,16 @@ pub spec fn follow_earlier_ones(declarations: [Declaration]) -> Bool {
       other.position < at
         and declarations[other.position].names.key == other.key
         and declarations[other.position].if_absent is not :optional
+    }
+  }
+}
+
+// Whether each setting that follows a secret is one too. That then holds all along a chain.
+pub spec fn followers_keep_secrets(declarations: [Declaration]) -> Bool {
+  every declaration in declarations {
+    if declaration.if_absent is :same_as(other) {
+      declarations.get(other.position) is some(followed)
+        and (declaration.is_secret or not followed.is_secret)
     }
   }
 }

@@ -137,6 +137,8 @@ fn Model.chain(self, draft: Draft) -> List<Draft> {
   [draft] + @chain(other)
 }
 
+fn Model.is_secret(self, draft: Draft) -> Bool { @chain(draft).any(link => link.is_secret) }
+
 // A source as the caller wrote it.
 data Page { name: Text, is_environment: Bool, lines: List<(Text, Value)> }
 
@@ -189,14 +191,14 @@ fn Model.fair_problems(self, draft: Draft, pages: [Page]) -> List<Problem> {
   if mentions.is_empty()
       and @followed(draft) is some(other)
       and @value(other, pages) is some(value) {
-    shown: Text? = if @is_hidden(draft, pages) { none } else { value.written }
+    shown: Text? = if @is_secret(draft) { none } else { value.written }
     if not draft.accepts(value) {
       problems.push(:unsuitable(key, key_of(other.route()), "an answer", shown))
     }
   }
 
   for (origin, value) in mentions {
-    shown: Text? = if draft.is_secret { none } else { value.written }
+    shown: Text? = if @is_secret(draft) { none } else { value.written }
     if not draft.accepts(value) { problems.push(:malformed(key, origin, "an answer", shown)) }
     for (other, other_value) in mentions {
       if other_value != value { problems.push(:conflict(key, origin, other)) }
@@ -221,21 +223,11 @@ fn Model.has_failed(self, draft: Draft, pages: [Page]) -> Bool {
     or (draft.if_absent is not :optional and @value(draft, pages) is none)
 }
 
-// Returns whether a setting's text is, or has been, a secret's.
-fn Model.is_hidden(self, draft: Draft, pages: [Page]) -> Bool {
-  for link in @chain(draft) {
-    if link.is_secret { return true }
-    if not @mentions(link, pages).is_empty() { break }
-  }
-
-  false
-}
-
 // There are several if the deciding source uses several of the setting's keys.
 fn Model.fair_summary_lines(self, draft: Draft, pages: [Page]) -> List<Text> {
   key = key_of(draft.route())
   value = @written(draft, pages) else return ["{key} isn't set"]
-  shown = if @is_hidden(draft, pages) { "<secret>" } else { "\"{value}\"" }
+  shown = if @is_secret(draft) { "<secret>" } else { "\"{value}\"" }
   mentions = @mentions(draft, pages)
   if mentions.is_empty() {
     other = @followed(draft) else return ["{key} = {shown} (default)"]
@@ -277,9 +269,8 @@ fn Model.refuses_rule(self, rule: RuleDraft) -> Bool {
   named = @named(rule)
   Set.of(@named_keys(rule)).size < named.size or match rule {
     :check(_, _) => false
-    :required_when(_, _, value) => named[0].if_absent is not :optional
-      or @chain(named[1]).any(link => link.is_secret)
-      or not named[1].accepts(value)
+    :required_when(_, _, value) =>
+      named[0].if_absent is not :optional or @is_secret(named[1]) or not named[1].accepts(value)
     :one_of(_, _) => named.size < 2 or named.any(draft => draft.if_absent is not :optional)
   }
 }
@@ -603,7 +594,10 @@ fn reports(model: Model, pages: [Page], disguise: Bool) -> List<Text> {
   }
 
   for rule in model.rules { declare_rule(edit schema, rule, handles) }
-  sources = sources_of(schema, pages, key => disguise and (model.owner(key)?.is_secret else true))
+  sources = sources_of(schema, pages, key => {
+    disguise and (if model.owner(key) is some(owner) { model.is_secret(owner) } else { true })
+  })
+
   values = schema.load(sources) catch _ { return [schema.reference(), error_text(schema, sources)] }
   values.warnings.map(warning => "{warning}") + [schema.reference(), values.summary()]
 }
