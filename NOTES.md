@@ -1,11 +1,6 @@
 # Notes
 
 ## Open questions
-- **What if a setting that isn't secret follows a secret?** The ticket would print the secret in its
-  summary line and its problem, so rule 2 wins there. The text stays hidden wherever it's passed on
-  to, however long the chain is, but a value that a source gives the follower itself is shown. Its
-  options aren't listed if it's a choice, and "required when" can't give a value of it (rule 9).
-  Should it be a secret altogether, or be refused?
 - **What if a secret follows a setting that isn't one?** It's allowed, and reported as in
   `pin = <secret> (same as port)`. The other's text is public and is still shown on the other's own
   line, so a reader can work out the secret until a source gives it a value of its own. Should that
@@ -29,6 +24,7 @@
 11. If loading succeeds, a following setting that no source mentions has what its own type makes of
     the other's text.
 12. Following a setting never changes that setting's value or problem, or the warnings.
+13. A setting that follows a secret is a secret in every way, whichever source gives it a value.
 
 ## Other rules
 - Keys are case-sensitive. A declared key can't have whitespace, a control character or an empty part

@@ -128,7 +128,7 @@ fn main() {
   password = schema.add("db.password", kinds.text(), "", default: "hunter2", secret: true)
   pool = schema.add_following("db.pool", kinds.integer(1, 100), "", workers)
   _ = schema.add_following("replica.host", kinds.text(), "", host)
-  _ = schema.add_following("replica.password", kinds.text(), "", password, secret: true)
+  _ = schema.add_following("replica.password", kinds.text(), "", password)
 
   values = schema.load([Source("file", [("workers", "8"), ("db.host", "db2")])])
   Console.print(values.summary())
@@ -154,9 +154,8 @@ error: db.pool (same as workers) must be an integer from 1 to 100, but is "200"
 - If it needs the other's text, and a problem has left the other with no value, it adds no problem of
   its own, and rules that name it are skipped.
 
-**Text that's taken from a secret stays hidden,** however many settings it passes through. So a
-setting that follows a secret doesn't list a choice's options, and can't be the trigger of a
-"required when". Declare it `secret` too, or a value that a source gives it directly is shown.
+**A setting that follows a secret is a secret,** directly or through others, just as if you had
+declared it so.
 **A secret that follows a public setting can be read off that setting's line,** until a source gives
 it a value of its own.
 
@@ -184,7 +183,7 @@ with a `Refusal` if a key, an alias or a variable is already taken, if a key is 
 default doesn't parse, or if the setting to follow is optional or isn't this schema's. A rule is
 refused if it names a setting twice or one that isn't this schema's, if its sentence is blank or has
 a control character, if it has too few settings or one that should be optional and isn't, or if its
-value doesn't parse or may be a secret's.
+value doesn't parse or is a secret's.
 
 Catch a `LoadError` and print it, as the example does. If it passes out of `main` or goes into a log
 line, Stet cuts it to 1,000 bytes, and the later problems are lost. To log it, log each of its
@@ -211,8 +210,9 @@ These are proved of the calls above. The claims are in knobs.stet and core/, and
 calls are in proved.stet.
 
 - **Declaring.** `add`, `add_optional` and `add_following` keep the kind, description, default or
-  followed setting, and `secret` flag that you give them. They refuse only for the reasons above, and
-  a refusal changes nothing. No key belongs to two settings.
+  followed setting, and `secret` flag that you give them, except that a secret's follower is always
+  secret. They refuse only for the reasons above, and a refusal changes nothing. No key belongs to
+  two settings.
 - **Names.** A setting's keys are just these: its name or an alias, under any current or old prefix
   of its group; its `moved_from` keys; and the variable of each. A group's prefixes are made from
   the enclosing group's in the same way. Two groups deep, it's proved from `group` through to `get`
@@ -259,9 +259,7 @@ Where the proofs stop:
 - Reports do show whether a secret was set and where, whether it was valid, whether two of its
   values differ, and whether it passed a rule.
 - Keys, sentences, a kind's wording and which setting follows which are public.
-- Text is protected only if it's a secret's own value or default, or was taken from a secret. So a
-  public setting is shown even if a secret follows it. A follower that isn't declared `secret` is
-  shown once a source gives it a value.
+- A public setting is shown even if a secret follows it.
 - If your reader of a file mistakes a secret for a key, or for part of a public setting's value, a
   report prints it. The demo's reader refuses only some such lines.
 - A setting from another schema passes for this schema's if it has the same key, the same place in

@@ -92,7 +92,7 @@ pub fn Schema.add<T: Owned>(
   claim if succeeds { @has_added(old self, result.position) and @declares(result) }
   claim if succeeds {
     @catalog.declarations.get(result.position) is some(added)
-      and is_as_declared(added, names, kind, description, secret, secret)
+      and is_as_declared(added, names, kind, description, secret)
       and (if default is some(text) {
         added.if_absent is :default(kept) and kept == text
       } else {
@@ -135,7 +135,7 @@ pub fn Schema.add_optional<T: Owned>(
   claim if succeeds { @has_added(old self, result.position) and @declares(result) }
   claim if succeeds {
     @catalog.declarations.get(result.position) is some(added)
-      and is_as_declared(added, names, kind, description, secret, secret)
+      and is_as_declared(added, names, kind, description, secret)
       and added.if_absent is :optional
   }
 
@@ -156,8 +156,8 @@ pub fn Schema.add_optional<T: Owned>(
 }
 
 // Declares a setting whose default is the text that decided an `other`, which can't be optional. It
-// reads that text by its own kind, so their types can differ. Text that it takes from a secret
-// stays out of reports, even if it isn't `secret` itself.
+// reads that text by its own kind, so their types can differ. If `other` is a secret then so is
+// this, whatever `secret` says.
 pub fn Schema.add_following<T: Owned, U: Owned>(
   edit self,
   key: Str,
@@ -205,19 +205,18 @@ fn Schema.declare<T: Owned>(
   kind: Kind<T>,
   description: Str,
   if_absent: Absence,
-  is_secret: Bool,
+  secret: Bool,
   aliases: [Str],
   moved_from: [Str],
 ) -> Size {
-  may_be_secret = is_secret or (if_absent is :same_as(other) and @catalog.may_pass_on_secret(other))
+  is_secret = secret or (if_absent is :same_as(other) and @catalog.has_secret(other))
   @catalog.add(Declaration {
     names: @names(key, aliases, moved_from),
     description,
-    expected: kind.wording(may_be_secret),
+    expected: kind.wording(is_secret),
     accepts: accepts(_, kind),
     if_absent,
     is_secret,
-    may_be_secret,
   })
 }
 
@@ -307,8 +306,7 @@ pub fn Schema.check4<A: Owned, B: Owned, C: Owned, D: Owned>(
 }
 
 // Declares that sources must set an optional setting when `trigger` has the given value. That's
-// written as a source would write it, and reports show it, so `trigger` can't be a secret, or
-// follow one.
+// written as a source would write it, and reports show it, so `trigger` can't be a secret.
 pub fn Schema.required_when<A: Owned, B: Owned + Equal>(
   edit self,
   required: Setting<A?>,
@@ -432,13 +430,11 @@ internal spec fn is_as_declared<T: Owned>(
   kind: Kind<T>,
   description: Str,
   is_secret: Bool,
-  may_be_secret: Bool,
 ) -> Bool {
   declaration.names == names
     and declaration.is_secret == is_secret
-    and declaration.may_be_secret == may_be_secret
     and declaration.description == description
-    and declaration.expected == kind.wording(may_be_secret)
+    and declaration.expected == kind.wording(is_secret)
     and every text: Text { declaration.accepts(text) == (kind.parse(text) is not none) }
 }
 

@@ -479,8 +479,9 @@ pub fn required_when_keeps_secrets(
   false
 }
 
-// `add_following` keeps what it's given, and adds nothing else. It refuses only for the setting's
-// names, or if the other is optional or isn't this schema's, and a refusal changes nothing.
+// `add_following` keeps what it's given, but makes a secret's follower secret, and adds nothing
+// else. It refuses only for the setting's names, or if the other is optional or isn't this
+// schema's, and a refusal changes nothing.
 pub fn follower_is_only_added(
   edit schema: Schema,
   key: Str,
@@ -493,12 +494,12 @@ pub fn follower_is_only_added(
 ) -> Setting<Int> fails Refusal {
   spec before = (old schema).current_catalog()
   spec names = (old schema).names(key, aliases, moved_from)
-  spec may_be_secret = secret or before.may_pass_on_secret(other.untyped())
+  spec is_secret = secret or before.has_secret(other.untyped())
 
   claim succeeds == (before.has_room_for(names) and before.can_be_followed(other.untyped()))
   claim if fails Refusal(refusal) {
     identical(schema, old schema)
-      and (catalog.tells_only(refusal, names, kind.wording(may_be_secret), before)
+      and (catalog.tells_only(refusal, names, kind.wording(is_secret), before)
         or catalog.tells_only_of_following(refusal, names, other.untyped()))
   }
 
@@ -508,7 +509,7 @@ pub fn follower_is_only_added(
 
   claim if succeeds {
     schema.declarations().last() is some(added)
-      and knobs.is_as_declared(added, names, kind, description, secret, may_be_secret)
+      and knobs.is_as_declared(added, names, kind, description, is_secret)
       and added.if_absent == :same_as(other.untyped())
   }
 

@@ -11,10 +11,8 @@ pub data Declaration {
   expected: Text,
   accepts: fn(Str) -> Bool,
   if_absent: Absence,
+  // Whether it was declared as a secret, or follows one.
   is_secret: Bool,
-  // Whether it's a secret, or may take a secret's text by following. No report can then spell out a
-  // value that it could have.
-  may_be_secret: Bool,
 }
 
 pub fn Declaration.has_valid_default(self) -> Bool {
@@ -32,11 +30,8 @@ pub fn Declaration.disclose(self, value: Str) -> Text? {
 
 // Returns one of this setting's values as a report prints it.
 pub fn Declaration.show(self, value: Str) -> Text {
-  if @disclose(value) is some(text) { quote(text) } else { hidden }
+  if @disclose(value) is some(text) { quote(text) } else { "<secret>" }
 }
-
-// What a report prints in place of a secret.
-pub const hidden = "<secret>"
 
 // What happens when no source mentions a setting.
 pub type Absence = required | optional | default(Text) | same_as(other: AnySetting)
@@ -189,13 +184,16 @@ pub fn Catalog.declaration_of(self, setting: AnySetting) -> read Declaration {
   @declarations.get(setting.position) else panic("a setting that's named has been declared")
 }
 
-// Returns whether a setting that follows `other` may be given a secret's text.
-pub fn Catalog.may_pass_on_secret(self, other: AnySetting) -> Bool {
-  @has(other.position, other.key, other.expected) and @declaration_of(other).may_be_secret
+// Returns whether the setting is one of the catalog's secrets, whatever it is in another schema.
+pub fn Catalog.has_secret(self, setting: AnySetting) -> Bool {
+  @has(setting.position, setting.key, setting.expected) and @declaration_of(setting).is_secret
 }
 
 // Returns the new declaration's position. A refusal changes nothing.
 pub fn Catalog.add(edit self, take declaration: Declaration) -> Size fails Refusal {
+  require declaration.is_secret
+    or not (declaration.if_absent is :same_as(other) and @has_secret(other))
+
   claim succeeds
     == (declaration.has_valid_default()
       and (old self).has_room_for(declaration.names)
@@ -297,7 +295,7 @@ fn Catalog.ensure_optional(self, setting: AnySetting) fails Refusal {
 // Secrecy comes first, so that a refusal doesn't even tell whether a secret's value is valid.
 fn Catalog.ensure_may_state(self, setting: AnySetting, value: Str) fails Refusal {
   declaration = @declaration_of(setting)
-  if declaration.may_be_secret { fail :secret_value(setting.key) }
+  if declaration.is_secret { fail :secret_value(setting.key) }
   if not declaration.accepts(value) { fail :invalid_value(setting.key, declaration.expected) }
 }
 
@@ -334,7 +332,7 @@ pub spec fn Catalog.allows(self, rule: Rule) -> Bool {
     :check(_) => is_valid_sentence(rule.sentence)
     :required_when(value, _) => @is_optional(rule.settings[0])
       and @declarations.get(rule.settings[1].position) is some(trigger)
-      and not trigger.may_be_secret
+      and not trigger.is_secret
       and trigger.accepts(value)
     :exactly_one | :at_most_one => rule.settings.size >= 2
       and every setting in rule.settings { @is_optional(setting) }

@@ -10,19 +10,18 @@ import ./sources { Entry, Origin, Source }
 pub type Reading =
   | given(origin: Origin, text: Text)
   | default(text: Text)
-  // A secret's text stays secret, however many settings it has passed through.
-  | same_as(other: Text, text: Text, is_secret: Bool)
+  | same_as(other: Text, text: Text)
   | unset
 
 pub fn Reading.written(self) -> Str? {
-  claim if self is :given(_, text) | :default(text) | :same_as(_, text, _) {
+  claim if self is :given(_, text) | :default(text) | :same_as(_, text) {
     result == text
   } else {
     result is none
   }
 
   match self {
-    :given(_, text) | :default(text) | :same_as(_, text, _) => text
+    :given(_, text) | :default(text) | :same_as(_, text) => text
     :unset => none
   }
 }
@@ -30,7 +29,7 @@ pub fn Reading.written(self) -> Str? {
 // Whether a reading is one that the setting's kind can make a value of.
 spec fn Reading.suits(self, declaration: Declaration) -> Bool {
   match self {
-    :given(_, text) | :default(text) | :same_as(_, text, _) => declaration.accepts(text)
+    :given(_, text) | :default(text) | :same_as(_, text) => declaration.accepts(text)
     :unset => declaration.if_absent is :optional
   }
 }
@@ -158,9 +157,7 @@ fn decide(
 ) -> Decision {
   spec declarations = catalog.declarations
   spec is_ready = if declaration.if_absent is :same_as(other) {
-    catalog.declarations.get(other.position) is some(followed)
-      and followed.names.key == other.key
-      and earlier.get(other.position) is some(decision)
+    earlier.get(other.position) is some(decision)
       and rules.is_passed_on(decision, other.position, declarations, sources)
   } else {
     true
@@ -187,7 +184,9 @@ fn decide(
     reading.written() == rules.decided_text(declaration, declarations, sources)
   }
 
-  claim if result is :refused(:malformed(_, _, _, some(_))) { not declaration.is_secret }
+  claim if result is :refused(:malformed(_, _, _, some(_)) | :unsuitable(_, _, _, some(_))) {
+    not declaration.is_secret
+  }
 
   for source in sources {
     entries = source.entries_for(source.keys_for(declaration.names))
@@ -200,19 +199,18 @@ fn decide(
     :default(text) => :read(:default(text))
     :same_as(other) => {
       decision = earlier.get(other.position) else panic("a followed setting has been decided")
-      follow(declaration, catalog.declaration_of(other), decision)
+      follow(declaration, other.key, decision)
     }
   }
 }
 
 // Judges the text that a setting takes from the `other`, which had this decision.
-fn follow(declaration: Declaration, other: Declaration, decision: Decision) -> Decision {
+fn follow(declaration: Declaration, other: Str, decision: Decision) -> Decision {
   :read(reading) = decision else return :skipped
   text = reading.written() else panic("a followed setting isn't optional")
-  is_secret = declaration.is_secret or other.is_secret or reading is :same_as(_, _, true)
-  if declaration.accepts(text) { return :read(:same_as(other.names.key, text, is_secret)) }
-  shown: Text? = if is_secret { none } else { text }
-  :refused(:unsuitable(declaration.names.key, other.names.key, declaration.expected, shown))
+  if declaration.accepts(text) { return :read(:same_as(other, text)) }
+  shown = declaration.disclose(text)
+  :refused(:unsuitable(declaration.names.key, other, declaration.expected, shown))
 }
 
 // Judges what the deciding source says about a setting.

@@ -1,7 +1,7 @@
 // What SPEC.md says loading must do, in terms that the claims in loading.stet and knobs.stet use.
 // None of this is compiled.
 
-import ./catalog { Catalog, Declaration, follow_earlier_ones }
+import ./catalog { Catalog, Declaration, follow_earlier_ones, followers_keep_secrets }
 import ./loading { Decision, Reading }
 import ./reports { Problem, Warning }
 import ./rulebook { AnySetting, Rule }
@@ -171,24 +171,6 @@ spec fn only_value(source: Source, declaration: Declaration) -> Text? {
   if gives_only(source, declaration, text) { text } else { none }
 }
 
-// Whether the setting at `position` is a secret, or takes its text from one by any number of steps.
-pub spec fn has_secret_text(
-  position: Size,
-  declarations: [Declaration],
-  sources: [Source],
-) -> Bool {
-  opaque
-
-  decreases position
-
-  declaration = declarations.get(position) else return false
-  declaration.is_secret
-    or (not is_mentioned(declaration, sources)
-      and declaration.if_absent is :same_as(other)
-      and other.position < position
-      and has_secret_text(other.position, declarations, sources))
-}
-
 // A setting is skipped if it needs the text of another that has no value.
 pub spec fn is_skipped(
   declaration: Declaration,
@@ -219,7 +201,7 @@ pub spec fn followers_agree(
   }
 }
 
-// Whether a decision has the text that its setting passes on, and tells whether that's a secret's.
+// Whether a decision has the text that its setting passes on.
 pub spec fn is_passed_on(
   decision: Decision,
   position: Size,
@@ -227,10 +209,7 @@ pub spec fn is_passed_on(
   sources: [Source],
 ) -> Bool {
   :read(reading) = decision else return valid_text(position, declarations, sources) is none
-  declarations.get(position) is some(declaration)
-    and valid_text(position, declarations, sources) == reading.written()
-    and has_secret_text(position, declarations, sources)
-      == (declaration.is_secret or reading is :same_as(_, _, true))
+  valid_text(position, declarations, sources) == reading.written()
 }
 
 pub proof fn decision_is_passed_on(
@@ -433,7 +412,6 @@ pub spec fn follows_absence(
       declaration,
       other.key,
       valid_text(other.position, declarations, sources),
-      declaration.is_secret or has_secret_text(other.position, declarations, sources),
     )
   }
 }
@@ -444,20 +422,16 @@ pub spec fn follows_text(
   declaration: Declaration,
   other: Text,
   taken: Text?,
-  is_secret: Bool,
 ) -> Bool {
   text = taken else return decision is :skipped
   if declaration.accepts(text) {
-    decision is :read(:same_as(named, used, is_hidden))
-      and named == other
-      and used == text
-      and is_hidden == is_secret
+    decision is :read(:same_as(named, used)) and named == other and used == text
   } else {
     decision is :refused(:unsuitable(setting, named, expected, shown))
       and setting == declaration.names.key
       and named == other
       and expected == declaration.expected
-      and (if is_secret { shown is none } else { shown == text })
+      and (if declaration.is_secret { shown is none } else { shown == text })
   }
 }
 
@@ -532,7 +506,7 @@ pub proof fn mentions_ignore_secrets(
   }
 }
 
-// Secrets' values have no say in whether a setting's text is a secret's, or else in what it is.
+// Secrets' values have no say in a public setting's text.
 pub proof fn public_text_ignores_secrets(
   position: Size,
   ones: [Declaration],
@@ -540,13 +514,11 @@ pub proof fn public_text_ignores_secrets(
   others: [Declaration],
   other_sources: [Source],
 ) {
-  require all_look_alike(ones, others)
+  require all_look_alike(ones, others), followers_keep_secrets(ones)
   require every declaration in ones { agree_on(declaration, one_sources, other_sources) }
   decreases position
 
-  claim has_secret_text(position, ones, one_sources)
-    == has_secret_text(position, others, other_sources)
-  claim has_secret_text(position, ones, one_sources)
+  claim (ones.get(position) is some(declaration) and declaration.is_secret)
     or valid_text(position, ones, one_sources) == valid_text(position, others, other_sources)
 
   if position < ones.size {
@@ -614,7 +586,6 @@ proof fn later_settings_change_no_text(
   decreases position
 
   claim valid_text(position, earlier, sources) == valid_text(position, all, sources)
-  claim has_secret_text(position, earlier, sources) == has_secret_text(position, all, sources)
 
   if earlier[position].if_absent is :same_as(other) and other.position < position {
     later_settings_change_no_text(other.position, earlier, all, sources)

@@ -1,6 +1,6 @@
 // Says what each setting came to, and why.
 
-import ./catalog { Declaration, hidden }
+import ./catalog { Declaration, followers_keep_secrets }
 import ./loading { Reading }
 import ./quoting { quote }
 import ./rules
@@ -28,8 +28,7 @@ pub fn line(declaration: Declaration, reading: Reading) -> Text {
     :given(origin, value) =>
       "{key} = {declaration.show(value)} ({origin.key} in {quote(origin.source)})"
     :default(value) => "{key} = {declaration.show(value)} (default)"
-    :same_as(other, _, true) => "{key} = {hidden} (same as {other})"
-    :same_as(other, value, false) => "{key} = {declaration.show(value)} (same as {other})"
+    :same_as(other, value) => "{key} = {declaration.show(value)} (same as {other})"
     :unset => "{key} isn't set"
   }
 }
@@ -57,7 +56,7 @@ proof fn line_ignores_secrets(
   other_reading: Reading,
   other_sources: [Source],
 ) {
-  require at < ones.size, rules.all_look_alike(ones, others)
+  require at < ones.size, rules.all_look_alike(ones, others), followers_keep_secrets(ones)
   require every declaration in ones { rules.agree_on(declaration, one_sources, other_sources) }
   require rules.is_right(:read(one_reading), ones[at], ones, one_sources)
   require rules.is_right(:read(other_reading), others[at], others, other_sources)
@@ -92,7 +91,7 @@ pub proof fn text_ignores_secrets(
   other_readings: [Reading],
   other_sources: [Source],
 ) {
-  require rules.all_look_alike(ones, others)
+  require rules.all_look_alike(ones, others), followers_keep_secrets(ones)
   require every one in ones { rules.agree_on(one, one_sources, other_sources) }
   require rules.are_right_readings(one_readings, ones, one_sources)
   require rules.are_right_readings(other_readings, others, other_sources)

@@ -28,7 +28,7 @@ fn main() {
 
   halved = schema.load([Source("file", [("link{count / 2}", "7")])])
   ensure(halved.get(last) == 7, "the value from the middle")
-  ensure(halved.summary().count(`"7"`) == count / 2, "the shown values")
+  ensure(halved.summary().count("<secret>") == count + 1, "the hidden values from the middle")
 
   _ = schema.load([Source("bad", [("pin", "x")])]) catch error {
     ensure(error.problems.size == 1, "one problem for one mistake")
