@@ -70,16 +70,37 @@ test "a follower's own malformed value is in neither the error's text nor its da
     == `error: replica.pin in "shop.conf" must be an integer from 1 to 100 (its value is secret)`
 }
 
-test "a secret follower hides its text, and so do those that follow it" {
-  var schema = Schema.new()
-  user = schema.add("user", kinds.text(), "", default: "guest")
-  password = schema.add_following("password", kinds.text(), "", user, secret: true)
-  _ = schema.add_following("replica", kinds.text(), "", password)
-  expect schema.load([]).summary().lines() == [
-    `user = "guest" (default)`,
-    `password = <secret> (same as user)`,
-    `replica = <secret> (same as password)`,
-  ]
+// Returns the refusal's text, or none if the secret was declared.
+fn refusal_of_secret(edit schema: Schema, key: Str, other: Setting<Text>) -> Text? {
+  _ = schema.add_following(key, kinds.text(), "", other, secret: true) catch refusal {
+    return "{refusal}"
+  }
+
+  none
+}
+
+test "a secret can't follow a public setting, whose value would give it away" {
+  var schema = Schema.new("SHOP_")
+  user = schema.add("admin.user", kinds.text(), "", default: "root")
+  before = schema.reference()
+  expect schema.group("admin", (edit admin) => refusal_of_secret(edit admin, "password", user))
+    == "admin.password is secret, so it can't follow admin.user, which isn't"
+  expect schema.reference() == before
+  expect schema.add("admin.password", kinds.text(), "", secret: true).key == "admin.password"
+}
+
+test "a secret can follow a setting that's secret only by following" {
+  (plain, settings) = passwords()
+  var schema = plain
+  expect refusal_of_secret(edit schema, "audit.password", settings[2]) is none
+}
+
+test "a secret can follow another schema's setting just if ours that looks like it is secret" {
+  is_ours_secret = each(false, true)
+  var schema = Schema.new(), other = Schema.new()
+  _ = schema.add("user", kinds.text(), "", secret: is_ours_secret)
+  twin = other.add("user", kinds.text(), "", secret: not is_ours_secret)
+  expect (refusal_of_secret(edit schema, "password", twin) is none) == is_ours_secret
 }
 
 test "a secret's text that a follower refuses is in neither the error's text nor its data" {
