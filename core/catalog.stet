@@ -142,12 +142,13 @@ pub spec fn follow_earlier_ones(declarations: [Declaration]) -> Bool {
   }
 }
 
-// Whether each setting that follows a secret is one too. That then holds all along a chain.
+// Whether a setting and the one that it follows are always both secret or both public. Reports say
+// that the two are the same, so showing either one would show the other.
 pub spec fn followers_keep_secrets(declarations: [Declaration]) -> Bool {
   every declaration in declarations {
     if declaration.if_absent is :same_as(other) {
       declarations.get(other.position) is some(followed)
-        and (declaration.is_secret or not followed.is_secret)
+        and declaration.is_secret == followed.is_secret
     }
   }
 }

@@ -122,7 +122,9 @@ fn Model.refuses(self, draft: Draft) -> Bool {
     or (draft.if_absent is :default(value) and not value.is_valid)
     or @keys(draft).any(key => @owner(key) is not none)
     or (draft.if_absent is :follows(other, _)
-      and (@drafts.is_empty() or pick(@drafts, other).if_absent is :optional))
+      and (@drafts.is_empty()
+        or pick(@drafts, other).if_absent is :optional
+        or (draft.is_secret and not @is_secret(pick(@drafts, other)))))
 }
 
 // Returns the setting that a declared one directly follows.
