@@ -1,11 +1,5 @@
 # Notes
 
-## Open questions
-- **What if a secret follows a setting that isn't one?** It's allowed, and reported as in
-  `pin = <secret> (same as port)`. The other's text is public and is still shown on the other's own
-  line, so a reader can work out the secret until a source gives it a value of its own. Should that
-  be refused?
-
 ## Rules that must always hold
 1. The highest-ranking source that mentions a setting decides it. If that value is malformed I get
    an error, and never a lower source's value or the default.
@@ -24,7 +18,8 @@
 11. If loading succeeds, a following setting that no source mentions has what its own type makes of
     the other's text.
 12. Following a setting never changes that setting's value or problem, or the warnings.
-13. A setting that follows a secret is a secret in every way, whichever source gives it a value.
+13. A setting and the one that it follows are both secret or both public, whichever source gives them
+    their values.
 
 ## Other rules
 - Keys are case-sensitive. A declared key can't have whitespace, a control character or an empty part

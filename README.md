@@ -156,8 +156,7 @@ error: db.pool (same as workers) must be an integer from 1 to 100, but is "200"
 
 **A setting that follows a secret is a secret,** directly or through others, just as if you had
 declared it so.
-**A secret that follows a public setting can be read off that setting's line,** until a source gives
-it a value of its own.
+**A secret can't follow a public setting,** since it could be read off that setting's line.
 
 ## The calls
 
@@ -180,10 +179,10 @@ it a value of its own.
 
 `aliases` are old names within the same group, and `moved_from` are old keys in full. Declaring fails
 with a `Refusal` if a key, an alias or a variable is already taken, if a key is invalid, if the
-default doesn't parse, or if the setting to follow is optional or isn't this schema's. A rule is
-refused if it names a setting twice or one that isn't this schema's, if its sentence is blank or has
-a control character, if it has too few settings or one that should be optional and isn't, or if its
-value doesn't parse or is a secret's.
+default doesn't parse, if the setting to follow is optional or isn't this schema's, or if a secret
+would follow a public setting. A rule is refused if it names a setting twice or one that isn't this
+schema's, if its sentence is blank or has a control character, if it has too few settings or one
+that should be optional and isn't, or if its value doesn't parse or is a secret's.
 
 Catch a `LoadError` and print it, as the example does. If it passes out of `main` or goes into a log
 line, Stet cuts it to 1,000 bytes, and the later problems are lost. To log it, log each of its
@@ -240,9 +239,10 @@ calls are in proved.stet.
 - **Warnings.** Every unknown key draws a warning, apart from an environment's as described above,
   and so does every alias that's used. No other key does. A warning holds only keys and a source's
   name.
-- **Secrets.** A problem doesn't hold a secret's value, even if a follower took it, and a refusal
-  doesn't hold a default. The reference is the same whatever a secret's default is. The summary is
-  the same whatever the secrets' values and defaults are, and whatever is given for unknown keys.
+- **Secrets.** A setting and the one that it follows are both secret or both public. A problem
+  doesn't hold a secret's value, and a refusal doesn't hold a default. The reference is the same
+  whatever a secret's default is. The summary is the same whatever the secrets' values and defaults
+  are, and whatever is given for unknown keys.
 - **Secrets in rules.** A broken rule's problem holds only its sentence, its settings' keys and their
   lines of the summary. A rule's refusal holds only a key, a kind's wording or a check's sentence.
   "Required when" refuses a trigger that's a secret, a follower of one, or a follower of that
@@ -259,7 +259,6 @@ Where the proofs stop:
 - Reports do show whether a secret was set and where, whether it was valid, whether two of its
   values differ, and whether it passed a rule.
 - Keys, sentences, a kind's wording and which setting follows which are public.
-- A public setting is shown even if a secret follows it.
 - If your reader of a file mistakes a secret for a key, or for part of a public setting's value, a
   report prints it. The demo's reader refuses only some such lines.
 - A setting from another schema passes for this schema's if it has the same key, the same place in

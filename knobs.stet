@@ -157,7 +157,7 @@ pub fn Schema.add_optional<T: Owned>(
 
 // Declares a setting whose default is the text that decided an `other`, which can't be optional. It
 // reads that text by its own kind, so their types can differ. If `other` is a secret then so is
-// this, whatever `secret` says.
+// this, whatever `secret` says. If it isn't, a secret is refused, since reports would give it away.
 pub fn Schema.add_following<T: Owned, U: Owned>(
   edit self,
   key: Str,

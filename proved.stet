@@ -481,7 +481,7 @@ pub fn required_when_keeps_secrets(
 
 // `add_following` keeps what it's given, but makes a secret's follower secret, and adds nothing
 // else. It refuses only for the setting's names, or if the other is optional or isn't this
-// schema's, and a refusal changes nothing.
+// schema's, or if a secret would follow a public setting. A refusal changes nothing.
 pub fn follower_is_only_added(
   edit schema: Schema,
   key: Str,
@@ -496,7 +496,7 @@ pub fn follower_is_only_added(
   spec names = (old schema).names(key, aliases, moved_from)
   spec is_secret = secret or before.has_secret(other.untyped())
 
-  claim succeeds == (before.has_room_for(names) and before.can_be_followed(other.untyped()))
+  claim succeeds == (before.has_room_for(names) and before.can_be_followed(other.untyped(), secret))
   claim if fails Refusal(refusal) {
     identical(schema, old schema)
       and (catalog.tells_only(refusal, names, kind.wording(is_secret), before)

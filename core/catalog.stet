@@ -43,6 +43,7 @@ pub type Refusal =
   | invalid_default(setting: Text, expected: Text)
   | follows_foreign(setting: Text, other: Text)
   | follows_optional(setting: Text, other: Text)
+  | follows_public(setting: Text, other: Text)
   // The rest are for rules.
   | foreign_setting(setting: Text)
   | repeated_setting(setting: Text)
@@ -62,6 +63,8 @@ pub Refusal is Shown {
       :follows_foreign(setting, other) =>
         "{setting} can't follow {other}, which isn't this schema's"
       :follows_optional(setting, other) => "{setting} can't follow {other}, which is optional"
+      :follows_public(setting, other) =>
+        "{setting} is secret, so it can't follow {other}, which isn't"
       :foreign_setting(setting) => "a rule names {setting}, which isn't this schema's"
       :repeated_setting(setting) => "a rule names {setting} twice"
       :invalid_sentence(sentence) =>
@@ -89,7 +92,9 @@ pub spec fn tells_only(refusal: Refusal, names: Names, expected: Text, catalog: 
 
 // Whether a refusal is for following `other`, and holds just the two keys.
 pub spec fn tells_only_of_following(refusal: Refusal, names: Names, other: AnySetting) -> Bool {
-  refusal is :follows_foreign(setting, key) | :follows_optional(setting, key)
+  refusal is :follows_foreign(setting, key)
+      | :follows_optional(setting, key)
+      | :follows_public(setting, key)
     and setting == names.key
     and key == other.key
 }
@@ -198,7 +203,10 @@ pub fn Catalog.add(edit self, take declaration: Declaration) -> Size fails Refus
   claim succeeds
     == (declaration.has_valid_default()
       and (old self).has_room_for(declaration.names)
-      and (if declaration.if_absent is :same_as(other) { (old self).can_be_followed(other) }))
+      and (if declaration.if_absent is :same_as(other) {
+        (old self).can_be_followed(other, declaration.is_secret)
+      }))
+
   claim if succeeds {
     result == old @declarations.size
       and identical(@declarations, old @declarations + [old declaration])
@@ -222,7 +230,9 @@ pub fn Catalog.add(edit self, take declaration: Declaration) -> Size fails Refus
 
   if declaration.names.aliases.has(setting) { fail :collision(setting, setting, setting) }
   if not declaration.has_valid_default() { fail :invalid_default(setting, declaration.expected) }
-  if declaration.if_absent is :same_as(other) { @ensure_may_follow(setting, other) }
+  if declaration.if_absent is :same_as(other) {
+    @ensure_may_follow(setting, declaration.is_secret, other)
+  }
 
   position = @declarations.size
   assign(edit @positions, keys, position)
@@ -231,12 +241,14 @@ pub fn Catalog.add(edit self, take declaration: Declaration) -> Size fails Refus
 }
 
 // Only an earlier setting can be followed, so there can't be a cycle.
-fn Catalog.ensure_may_follow(self, setting: Str, other: AnySetting) fails Refusal {
+fn Catalog.ensure_may_follow(self, setting: Str, is_secret: Bool, other: AnySetting) fails Refusal {
   if not @has(other.position, other.key, other.expected) {
     fail :follows_foreign(setting, other.key)
   }
 
-  if @declaration_of(other).if_absent is :optional { fail :follows_optional(setting, other.key) }
+  followed = @declaration_of(other)
+  if followed.if_absent is :optional { fail :follows_optional(setting, other.key) }
+  if is_secret and not followed.is_secret { fail :follows_public(setting, other.key) }
 }
 
 fn assign(edit positions: Map<Text, Size>, keys: [Text], position: Size) {
@@ -320,11 +332,12 @@ pub spec fn Catalog.has_room_for(self, names: Names) -> Bool {
   }
 }
 
-pub spec fn Catalog.can_be_followed(self, other: AnySetting) -> Bool {
+pub spec fn Catalog.can_be_followed(self, other: AnySetting, by_secret: Bool) -> Bool {
   @declarations.get(other.position) is some(declaration)
     and declaration.names.key == other.key
     and declaration.expected == other.expected
     and declaration.if_absent is not :optional
+    and (declaration.is_secret or not by_secret)
 }
 
 // Whether there's no reason to refuse a rule.
