@@ -20,6 +20,7 @@
 12. Following a setting never changes that setting's value or problem, or the warnings.
 13. A setting and the one that it follows are both secret or both public, whichever source gives them
     their values.
+14. I can publish a library that uses any of this package's calls and built-in kinds.
 
 ## Other rules
 - Keys are case-sensitive. A declared key can't have whitespace, a control character or an empty part

@@ -280,5 +280,5 @@ These are only tested, by examples and mostly against a plain model too:
   escaped
 
 Scripts run the examples above in a project of their own, release a program whose check might panic,
-time 20,000 rules and a chain of 100,000 followers, and check that printing a `Schema`, a `Source` or
-`Values` doesn't compile.
+publish libraries that use each call and kind, time 20,000 rules and a chain of 100,000 followers,
+and check that printing a `Schema`, a `Source` or `Values` doesn't compile.

@@ -106,13 +106,7 @@ pub fn Schema.add<T: Owned>(
   }
 
   if_absent: Absence = if default is some(text) { :default(text) } else { :required }
-  position = @declare(key, kind, description, if_absent, secret, aliases, moved_from)
-  Setting {
-    key: @scope.key(key),
-    position,
-    expected: @catalog.declarations[position].expected,
-    reader: read_present(_, kind),
-  }
+  @declare(key, kind, description, if_absent, secret, aliases, moved_from, read_present(_, kind))
 }
 
 // Declares a setting whose value is none if no source mentions it.
@@ -146,13 +140,7 @@ pub fn Schema.add_optional<T: Owned>(
     }
   }
 
-  position = @declare(key, kind, description, :optional, secret, aliases, moved_from)
-  Setting {
-    key: @scope.key(key),
-    position,
-    expected: @catalog.declarations[position].expected,
-    reader: read_optional(_, kind),
-  }
+  @declare(key, kind, description, :optional, secret, aliases, moved_from, read_optional(_, kind))
 }
 
 // Declares a setting whose default is the text that decided an `other`, which can't be optional. It
@@ -169,13 +157,7 @@ pub fn Schema.add_following<T: Owned, U: Owned>(
   moved_from: [Str] = [],
 ) -> Setting<T> fails Refusal {
   if_absent: Absence = :same_as(other.untyped())
-  position = @declare(key, kind, description, if_absent, secret, aliases, moved_from)
-  Setting {
-    key: @scope.key(key),
-    position,
-    expected: @catalog.declarations[position].expected,
-    reader: read_present(_, kind),
-  }
+  @declare(key, kind, description, if_absent, secret, aliases, moved_from, read_present(_, kind))
 }
 
 // Calls `declare`, and puts `prefix` and a dot before the key of each setting that it adds. Groups
@@ -199,7 +181,7 @@ pub fn Schema.group<R: Owned, E>(
   declared
 }
 
-fn Schema.declare<T: Owned>(
+fn Schema.declare<T: Owned, Value: Owned>(
   edit self,
   key: Str,
   kind: Kind<T>,
@@ -208,16 +190,20 @@ fn Schema.declare<T: Owned>(
   secret: Bool,
   aliases: [Str],
   moved_from: [Str],
-) -> Size {
+  take reader: fn(Str?) -> Value?,
+) -> Setting<Value> {
   is_secret = secret or (if_absent is :same_as(other) and @catalog.has_secret(other))
-  @catalog.add(Declaration {
+  expected = kind.wording(is_secret)
+  position = @catalog.add(Declaration {
     names: @names(key, aliases, moved_from),
     description,
-    expected: kind.wording(is_secret),
+    expected,
     accepts: accepts(_, kind),
     if_absent,
     is_secret,
   })
+
+  Setting { key: @scope.key(key), position, expected, reader }
 }
 
 // Returns all that a setting would be called if it were declared now.
@@ -381,6 +367,9 @@ pub fn Schema.load(self, ranked: [Source]) -> Values fails LoadError {
   claim if fails LoadError(error) { rules.are_all_warnings(error.warnings, declarations, ranked) }
 
   Loaded { readings, warnings } = loading.load(@catalog, ranked)
+
+  // Without this test, each importer would have to prove that it holds. See test/guards.sh.
+  if readings.size != @catalog.declarations.size { panic("each setting has been read") }
   Values { catalog: @catalog, readings, warnings }
 }
 

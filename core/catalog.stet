@@ -175,7 +175,7 @@ pub fn Catalog.owner(self, key: Str) -> read Declaration? {
     owner.names.has(key) and any declaration in @declarations { identical(declaration, owner) }
   }
 
-  @declarations[try @positions.get(key)]
+  @declarations.get(try @positions.get(key)) else panic("a key's setting has been declared")
 }
 
 // Returns whether a setting with this position, key and wording of its kind was declared.

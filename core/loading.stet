@@ -47,7 +47,6 @@ pub data Loaded { readings: List<Reading>, warnings: List<Warning> }
 pub fn load(catalog: Catalog, sources: [Source]) -> Loaded fails LoadError {
   spec declarations = catalog.declarations
 
-  // An importer's release proves a guard from this, so it has to stay short and stand by itself.
   claim if succeeds { result.readings.size == catalog.declarations.size }
 
   claim fails
