@@ -32,7 +32,44 @@ test "an old name is read from the environment, with a warning, though it lacks 
   values = schema.load([environment, Source("file", [("url", "scratch")])])
   expect values.get(url) == "live"
   expect values.warnings.map(warning => "{warning}")
-    == ["{name} in \"environment\" is deprecated; use url (or SHOP_URL)"]
+    == ["{name} in \"environment\" is deprecated; use SHOP_URL"]
+}
+
+test "a warning offers only names that are read in its source" {
+  var schema = Schema.new("SHOP_")
+  url = schema.add("DATABASE_URL", kinds.text(), "", default: "scratch", aliases: ["DB_URL"])
+  (source, warnings): (Source, List<Text>) = each(
+    (
+      schema.environment([("DB_URL", "live")]),
+      [`DB_URL in "environment" is deprecated; use SHOP_DATABASE_URL`],
+    ),
+    (
+      schema.environment([("SHOP_DB_URL", "live")]),
+      [`SHOP_DB_URL in "environment" is deprecated; use SHOP_DATABASE_URL`],
+    ),
+    (
+      Source("shop.conf", [("DB_URL", "live")]),
+      [`DB_URL in "shop.conf" is deprecated; use DATABASE_URL (or SHOP_DATABASE_URL)`],
+    ),
+    // Its name doesn't make a source an environment.
+    (
+      Source("environment", [("DB_URL", "live")]),
+      [`DB_URL in "environment" is deprecated; use DATABASE_URL (or SHOP_DATABASE_URL)`],
+    ),
+    (schema.environment([("SHOP_DATABASE_URL", "live")]), []),
+  )
+
+  values = schema.load([source])
+  expect values.get(url) == "live"
+  expect values.warnings.map(warning => "{warning}") == warnings
+  expect values.warnings.all(warning => warning is :deprecated_key(_, "DATABASE_URL", _))
+}
+
+test "with an empty prefix, an environment's warning offers both spellings" {
+  var schema = Schema.new("")
+  _ = schema.add("port", kinds.integer(), "", aliases: ["listen"])
+  expect schema.load([schema.environment([("LISTEN", "1")])]).warnings.map(warning => "{warning}")
+    == [`LISTEN in "environment" is deprecated; use port (or PORT)`]
 }
 
 test "with no prefix, declared variables are read and the rest are left alone" {
@@ -50,7 +87,7 @@ test "reports give both spellings, and an alias has a variable too" {
   _ = schema.add("port", kinds.integer(), "", aliases: ["listen"])
   expect error_text(schema, [schema.environment([("SHOP_LISTEN", "1")])]).lines() == [
     "error: name (or SHOP_NAME) is required, but isn't set",
-    `warning: SHOP_LISTEN in "environment" is deprecated; use port (or SHOP_PORT)`,
+    `warning: SHOP_LISTEN in "environment" is deprecated; use SHOP_PORT`,
   ]
 }
 
