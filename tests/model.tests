@@ -549,6 +549,57 @@ test "a chain of followers agrees with a plain model, and keeps its secrets" (
   }
 }
 
+// Returns each setting's value, or none if loading fails, and the warnings as they're printed.
+fn outcome(schema: Schema, handles: [Handle], pages: [Page]) -> (List<Text?>?, List<Text>) {
+  values = schema.load(sources_of(schema, pages, _ => false)) catch error {
+    return (none, error.warnings.map(warning => "{warning}"))
+  }
+
+  found = handles.map(handle => match handle {
+    :always(setting) => some(values.get(setting))
+    :maybe(setting) => values.get(setting)
+  })
+
+  (found, values.warnings.map(warning => "{warning}"))
+}
+
+// Reads a warning as a person would, and returns the old key and the names that it offers.
+fn advice_in(warning: Str) -> (Str, List<Str>)? {
+  advice = try warning.cut_text(" is deprecated; use ").1
+  (warning.cut(' ').0, advice.trim_suffix(")").split_text(" (or ").list())
+}
+
+fn expect_advice_works(prefix: Prefix, drafts: [Draft], pages: [Page]) {
+  (_, schema, handles) = declare_all(prefix, drafts)
+  values = outcome(schema, handles, pages).0
+  for rank, page in pages {
+    warnings = outcome(schema, handles, [page]).1
+    for warning in warnings {
+      (old_key, offered) = advice_in(warning) else continue
+      for name in offered {
+        var renamed = copy pages
+        for edit line in renamed[rank].lines {
+          if line.0 == old_key { line.0 = name }
+        }
+
+        expect outcome(schema, handles, renamed).0 == values
+        expect outcome(schema, handles, [renamed[rank]]).1
+          == warnings.filter(other => other != warning)
+      }
+    }
+  }
+}
+
+test "taking a warning's advice keeps the values, and ends just that warning" (
+  prefix: Prefix,
+  drafts: List<Draft>,
+  sheets: List<Sheet>,
+) {
+  model = declare_all(prefix, drafts).0
+  pages = model.pages(sheets)
+  expect_advice_works(prefix, model.sound_drafts(pages), pages)
+}
+
 test "rules only add their lines to the reference" (
   prefix: Prefix,
   simple: [Simple; 4],
