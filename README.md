@@ -174,7 +174,7 @@ declared it so.
 | `schema.environment(pairs)` | Makes a source that reads just old names and the variables that begin with the prefix. Only the latter can be flagged as unknown. With no prefix it reads any, and flags none. |
 | `schema.load(sources)` | Returns `Values`, or fails with a `LoadError` that has `problems` and `warnings`. |
 | `values.get(setting)` | Returns the typed value, parsing it on each call. It panics if the setting wasn't in the schema that was loaded, which `values.has(setting)` tests. |
-| `values.warnings`, `values.summary()` | The unknown and deprecated keys, and each value with its origin. |
+| `values.warnings`, `values.summary()` | The unknown and deprecated keys, and each value with its origin. A `:deprecated_key(origin, setting, replacements)` has the setting's key, and the names that its source can use instead. |
 | `schema.reference()` | The reference text. |
 
 `aliases` are old names within the same group, and `moved_from` are old keys in full. Declaring fails

@@ -253,11 +253,11 @@ fn warning_about(key: Str, source: Source, catalog: Catalog) -> Warning? {
     origin.source == source.name and origin.key == key
   }
 
-  claim if result is some(:deprecated_key(origin, setting, variable)) {
+  claim if result is some(:deprecated_key(origin, setting, replacements)) {
     origin.source == source.name and origin.key == key and any declaration in catalog.declarations {
       declaration.names.aliases.has(key)
         and setting == declaration.names.key
-        and variable == declaration.names.variable
+        and rules.are_offered(replacements, declaration, source)
     }
   }
 
@@ -266,5 +266,9 @@ fn warning_about(key: Str, source: Source, catalog: Catalog) -> Warning? {
     return if source.flags_unknown(key) { :unknown_key(origin) } else { none }
   }
 
-  if names.aliases.has(key) { :deprecated_key(origin, names.key, names.variable) } else { none }
+  if names.aliases.has(key) {
+    :deprecated_key(origin, names.key, source.replacements(names))
+  } else {
+    none
+  }
 }

@@ -19,7 +19,8 @@ pub type Problem =
 // A warning never holds a value, since a misspelt key may be a secret's.
 pub type Warning =
   | unknown_key(origin: Origin)
-  | deprecated_key(origin: Origin, setting: Text, variable: Text?)
+  // `setting` is the setting's key. The source can use any of the `replacements` for the old name.
+  | deprecated_key(origin: Origin, setting: Text, replacements: List<Text>)
 
 // Has a problem for each setting that has one, and then for each broken rule, in the order that
 // they were declared. It has the warnings too, since a misspelt key is often why a setting is
@@ -29,7 +30,8 @@ pub data LoadError { problems: List<Problem>, warnings: List<Warning> }
 pub Problem is Shown {
   fn text(self) -> Text {
     match self {
-      :missing(setting, variable) => "{either(setting, variable)} is required, but isn't set"
+      :missing(setting, none) => "{setting} is required, but isn't set"
+      :missing(setting, some(variable)) => "{setting} (or {variable}) is required, but isn't set"
       :malformed(_, origin, expected, none) =>
         "{origin.key} in {quote(origin.source)} must be {expected} (its value is secret)"
       :malformed(_, origin, expected, some(value)) =>
@@ -51,8 +53,8 @@ pub Warning is Shown {
   fn text(self) -> Text {
     match self {
       :unknown_key(origin) => "unknown key {quote(origin.key)} in {quote(origin.source)}"
-      :deprecated_key(origin, setting, variable) =>
-        "{origin.key} in {quote(origin.source)} is deprecated; use {either(setting, variable)}"
+      :deprecated_key(origin, _, replacements) =>
+        "{origin.key} in {quote(origin.source)} is deprecated; use {any_of(replacements)}"
     }
   }
 }
@@ -64,6 +66,6 @@ pub LoadError is Shown {
   }
 }
 
-fn either(key: Str, variable: Str?) -> Text {
-  if variable is some(name) { "{key} (or {name})" } else { key }
+fn any_of(names: [Text]) -> Text {
+  if names.size > 1 { "{names[0]} (or {names[1..].join(", ")})" } else { names.join("") }
 }

@@ -326,13 +326,25 @@ pub spec fn is_due(warning: Warning, declarations: [Declaration], source: Source
       and origin.key.starts_with(source.prefix)
       and not source.has_foreign_keys
       and every declaration in declarations { not declaration.names.has(origin.key) }
-    :deprecated_key(origin, setting, variable) => origin.source == source.name
+    :deprecated_key(origin, setting, replacements) => origin.source == source.name
       and source.has_key(origin.key)
       and any declaration in declarations {
         declaration.names.aliases.has(origin.key)
           and setting == declaration.names.key
-          and variable == declaration.names.variable
+          and are_offered(replacements, declaration, source)
       }
+  }
+}
+
+// A warning offers a setting's key and its variable, but just the variable if only keys with a
+// prefix are read.
+pub spec fn are_offered(replacements: [Text], declaration: Declaration, source: Source) -> Bool {
+  key = declaration.names.key
+  variable = declaration.names.variable else return replacements == [key]
+  if source.prefix.is_empty() {
+    replacements == [key, variable]
+  } else {
+    replacements == [variable]
   }
 }
 

@@ -41,6 +41,15 @@ internal fn Source.keys_for(self, names: Names) -> List<Text> {
   names.current().filter(key => key.starts_with(@prefix)) + names.aliases
 }
 
+// Returns the names to offer in place of one of a setting's old names.
+internal fn Source.replacements(self, names: Names) -> List<Text> {
+  if not @prefix.is_empty() and names.variable is some(variable) {
+    [variable]
+  } else {
+    names.current()
+  }
+}
+
 // Returns whether a key that no setting has should draw a warning.
 internal fn Source.flags_unknown(self, key: Str) -> Bool {
   key.starts_with(@prefix) and not @has_foreign_keys

@@ -239,13 +239,19 @@ fn Model.fair_summary_lines(self, draft: Draft, pages: [Page]) -> List<Text> {
   mentions.map(((origin, _)) => "{key} = {shown} ({origin.key} in \"{origin.source}\")")
 }
 
+fn Model.offered(self, draft: Draft, page: Page) -> List<Text> {
+  var names = @spellings(draft.route())
+  names.dedup()
+  if page.is_environment and @prefix is :shop { [names[1]] } else { names }
+}
+
 fn Model.warnings(self, page: Page) -> List<Warning> {
   var warnings = List<Warning>()
   for (key, _) in @visible(page) {
     origin = Origin { source: page.name, key }
     if @owner(key) is some(owner) {
       if not @is_old_name(key) { continue }
-      warnings.push_unique(:deprecated_key(origin, key_of(owner.route()), @variable(owner)))
+      warnings.push_unique(:deprecated_key(origin, key_of(owner.route()), @offered(owner, page)))
     } else if not page.is_environment or @prefix is :shop {
       warnings.push_unique(:unknown_key(origin))
     }
