@@ -109,3 +109,19 @@ test "a rename that leaves the variable as it was doesn't deprecate it" {
   values = schema.load([schema.environment([("DB_HOST", "a"), ("SHOP_DB_HOST", "a")])])
   expect values.get(host) == "a" and values.warnings == []
 }
+
+test "one environment serves two schemas, whichever made it" {
+  var shop = Schema.new("SHOP_"), lab = Schema.new("LAB_")
+  proxy = shop.add("proxy", kinds.text(), "", default: "none")
+  runs = lab.add("runs", kinds.integer(), "")
+  maker = each(shop, lab, Schema.new())
+  environment = maker.environment([("SHOP_PROXY", "p"), ("SHOP_PROXI", "q"), ("LAB_RUNS", "3")])
+
+  shop_values = shop.load([environment])
+  expect shop_values.get(proxy) == "p"
+  expect shop_values.warnings.map(warning => "{warning}")
+    == [`unknown key "SHOP_PROXI" in "environment"`]
+
+  lab_values = lab.load([environment])
+  expect lab_values.get(runs) == 3 and lab_values.warnings == []
+}
