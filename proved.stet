@@ -181,6 +181,17 @@ pub fn old_variable_is_read(
   values.get(setting) == written
 }
 
+// An environment is the same whichever schema makes it, so loading can't depend on that.
+pub fn any_schema_makes_the_same_environment(
+  one: Schema,
+  other: Schema,
+  variables: [(Text, Text)],
+) -> (Source, Source) {
+  claim identical(result.0, result.1)
+
+  (one.environment(variables), other.environment(variables))
+}
+
 // Declaring a secret with one default or another makes no difference to the reference.
 pub fn reference_keeps_secrets(
   schema: Schema,

@@ -55,7 +55,8 @@ data Draft { labels: List<Label>, moved_from: List<Route>, if_absent: Absence, i
 // A key that's made up seldom hits a setting, so most are picked from the declared ones.
 type Choice = current(draft: u8) | declared(draft: u8, name: u8) | made_up(Route, is_variable: Bool)
 
-data Sheet { is_environment: Bool, lines: List<(Choice, Value)> }
+// If it's an environment, the schema that makes it has the prefix `maker`.
+data Sheet { is_environment: Bool, maker: Prefix, lines: List<(Choice, Value)> }
 
 table Prefix | text: Str? {
   shop       | "X_"
@@ -142,12 +143,13 @@ fn Model.chain(self, draft: Draft) -> List<Draft> {
 fn Model.is_secret(self, draft: Draft) -> Bool { @chain(draft).any(link => link.is_secret) }
 
 // A source as the caller wrote it.
-data Page { name: Text, is_environment: Bool, lines: List<(Text, Value)> }
+data Page { name: Text, is_environment: Bool, maker: Prefix, lines: List<(Text, Value)> }
 
 fn Model.pages(self, sheets: [Sheet]) -> List<Page> {
   List.filled_by(sheets.size, rank => Page {
     name: if sheets[rank].is_environment { "environment" } else { "file {rank}" },
     is_environment: sheets[rank].is_environment,
+    maker: sheets[rank].maker,
     lines: sheets[rank].lines.map(((choice, value)) => (@chosen(choice), value)),
   })
 }
@@ -436,13 +438,17 @@ fn declare_all(
   (model, schema, handles)
 }
 
-fn sources_of(schema: Schema, pages: [Page], is_disguised: fn(Text) -> Bool) -> List<Source> {
+fn sources_of(pages: [Page], is_disguised: fn(Text) -> Bool) -> List<Source> {
   pages.map(page => {
     pairs = page.lines.map(((key, value)) => {
       (key, "{if is_disguised(key) { value.stand_in } else { value.written }}")
     })
 
-    if page.is_environment { schema.environment(pairs) } else { Source(page.name, pairs) }
+    if page.is_environment {
+      Schema.new(page.maker.text).environment(pairs)
+    } else {
+      Source(page.name, pairs)
+    }
   })
 }
 
@@ -454,7 +460,7 @@ fn Model.sound_drafts(self, pages: [Page]) -> List<Draft> {
 
 fn expect_same_load(prefix: Prefix, drafts: [Draft], rules: [RuleDraft], pages: [Page]) {
   (model, schema, handles) = declare_all(prefix, drafts, rules)
-  sources = sources_of(schema, pages, _ => false)
+  sources = sources_of(pages, _ => false)
   warnings = pages.flat_map(page => model.warnings(page))
   problems =
     model.drafts.map(draft => model.fair_problems(draft, pages)).filter(fair => not fair.is_empty())
@@ -557,7 +563,7 @@ test "a chain of followers agrees with a plain model, and keeps its secrets" (
 
 // Returns each setting's value, or none if loading fails, and the warnings as they're printed.
 fn outcome(schema: Schema, handles: [Handle], pages: [Page]) -> (List<Text?>?, List<Text>) {
-  values = schema.load(sources_of(schema, pages, _ => false)) catch error {
+  values = schema.load(sources_of(pages, _ => false)) catch error {
     return (none, error.warnings.map(warning => "{warning}"))
   }
 
@@ -653,7 +659,7 @@ fn reports(model: Model, pages: [Page], disguise: Bool) -> List<Text> {
   }
 
   for rule in model.rules { declare_rule(edit schema, rule, handles) }
-  sources = sources_of(schema, pages, key => {
+  sources = sources_of(pages, key => {
     disguise and (if model.owner(key) is some(owner) { model.is_secret(owner) } else { true })
   })
 
