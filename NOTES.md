@@ -23,6 +23,7 @@
 14. I can publish a library that uses any of this package's calls and built-in kinds.
 15. If I rename a deprecated key, in the same source, to any name that its warning offers, I get the
     same values and that warning goes.
+16. Loading gives the same answer whichever schema made the environment.
 
 ## Other rules
 - Keys are case-sensitive. A declared key can't have whitespace, a control character or an empty part
@@ -34,12 +35,12 @@
   old name or by repeating a key. The same text given twice is accepted.
 - A setting has at most one problem of its own. If two values differ and one is malformed too, only
   the conflict is reported.
-- In an environment, a variable that lacks the prefix is taken to be another program's, and is
-  ignored with no warning, even if it's spelled like a current key. An old name is still read, so an
-  alias such as `http_proxy` picks up the system's variable. With no prefix, every variable can be
-  read and none is flagged as unknown.
-- An old name's warning offers the setting's key and its variable. In an environment whose prefix
-  isn't empty it offers just the variable, even if the key happens to begin with the prefix.
+- In an environment, a variable that lacks the loading schema's prefix is taken to be another
+  program's, and is ignored with no warning, even if it's spelled like a current key. An old name is
+  still read, so an alias such as `http_proxy` picks up the system's variable. With no prefix, every
+  variable can be read and none is flagged as unknown.
+- An old name's warning offers the setting's key and its variable. In an environment, if the
+  prefix isn't empty, it offers just the variable, even if the key happens to begin with the prefix.
 - An outranked source's values aren't parsed, but its unknown keys and aliases still draw warnings.
 - An alias that's the setting's own key is a collision. One that's listed twice is accepted, and so
   is one that has the setting's own variable, which doesn't become deprecated.

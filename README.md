@@ -171,7 +171,7 @@ declared it so.
 | `schema.required_when(required, trigger, value)` | Declares that an optional setting must be set when `trigger` has that value, written as a source would write it. Typed values are compared, so their type needs `==`. An unset `trigger` matches nothing. |
 | `schema.exactly_one(settings)`, `schema.at_most_one(settings)` | Declares how many of two or more optional settings may be set. Pass each as `setting.untyped()`, so that their types can differ. |
 | `Source(name, pairs)` | Makes a source. |
-| `schema.environment(pairs)` | Makes a source that reads just old names and the variables that begin with the prefix. Only the latter can be flagged as unknown. With no prefix it reads any, and flags none. |
+| `schema.environment(pairs)` | Makes a source that any schema can load. The schema that loads it reads just its old names and the variables that begin with its own prefix. Only the latter can be flagged as unknown. With no prefix it reads any, and flags none. |
 | `schema.load(sources)` | Returns `Values`, or fails with a `LoadError` that has `problems` and `warnings`. |
 | `values.get(setting)` | Returns the typed value, parsing it on each call. It panics if the setting wasn't in the schema that was loaded, which `values.has(setting)` tests. |
 | `values.warnings`, `values.summary()` | The unknown and deprecated keys, and each value with its origin. A `:deprecated_key(origin, setting, replacements)` has the setting's key, and the names that its source can use instead. |

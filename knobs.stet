@@ -209,7 +209,7 @@ fn Schema.declare<T: Owned, Value: Owned>(
 // Returns all that a setting would be called if it were declared now.
 internal fn Schema.names(self, key: Str, aliases: [Str], moved_from: [Str]) -> Names {
   claim result.key == @scope.key(key)
-  claim result.has_variable(@variable_prefix)
+  claim result.has_variable(@variable_prefix) and result.prefix == @prefix()
   claim every name: Text {
     result.aliases.has(name)
       == (result.variable != name and any old_key: Text {
@@ -331,13 +331,13 @@ pub fn Schema.reference(self) -> Text {
   reference.text(@catalog)
 }
 
-// Makes a source from the names and values of a process's environment. Most of those belong to
-// other programs, so it reads only old names and the ones that begin with the schema's variable
-// prefix. With no prefix it reads any, and can't warn of unknown keys.
+// Makes a source from the names and values of a process's environment, which any schema can load.
+// Most of those belong to other programs, so a schema reads only its old names and the ones that
+// begin with its own variable prefix. With no prefix it reads any, and can't warn of unknown keys.
 pub fn Schema.environment(self, variables: [(Text, Text)]) -> Source {
-  claim result.is_environment(variables, @variable_prefix else "")
+  claim result.is_environment_of(variables)
 
-  sources.environment(variables, @variable_prefix else "")
+  sources.environment(variables)
 }
 
 // Reads every setting from the sources, which are ranked highest first, and judges the rules.
@@ -361,12 +361,14 @@ pub fn Schema.load(self, ranked: [Source]) -> Values fails LoadError {
   claim if succeeds { rules.followers_agree(result.readings, declarations, ranked) }
   claim if fails LoadError(error) { rules.is_full_report(error.problems, @catalog, ranked) }
   claim if succeeds {
-    rules.are_all_warnings(result.warnings, declarations, ranked)
+    rules.are_all_warnings(result.warnings, declarations, @prefix(), ranked)
   }
 
-  claim if fails LoadError(error) { rules.are_all_warnings(error.warnings, declarations, ranked) }
+  claim if fails LoadError(error) {
+    rules.are_all_warnings(error.warnings, declarations, @prefix(), ranked)
+  }
 
-  Loaded { readings, warnings } = loading.load(@catalog, ranked)
+  Loaded { readings, warnings } = loading.load(@catalog, @variable_prefix else "", ranked)
 
   // Without this test, each importer would have to prove that it holds. See test/guards.sh.
   if readings.size != @catalog.declarations.size { panic("each setting has been read") }
@@ -426,6 +428,8 @@ internal spec fn is_as_declared<T: Owned>(
     and declaration.expected == kind.wording(is_secret)
     and every text: Text { declaration.accepts(text) == (kind.parse(text) is not none) }
 }
+
+internal spec fn Schema.prefix(self) -> Str { @variable_prefix else "" }
 
 internal spec fn Schema.current_scope(self) -> Scope { @scope }
 

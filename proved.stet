@@ -457,6 +457,7 @@ pub fn rules_change_no_value(
   sources: [Source],
 ) -> Bool fails nothing {
   proved require identical(one.declarations(), other.declarations()) and one.declares(setting)
+  proved require one.prefix() == other.prefix()
   claim result
 
   ones = one.load(sources) catch _ { return true }
@@ -599,7 +600,7 @@ pub fn following_changes_no_warning(
 }
 
 fn warnings_of(schema: Schema, sources: [Source]) -> List<Warning> {
-  claim rules.are_all_warnings(result, schema.declarations(), sources)
+  claim rules.are_all_warnings(result, schema.declarations(), schema.prefix(), sources)
 
   values = schema.load(sources) catch error { return error.warnings }
   values.warnings

@@ -44,7 +44,8 @@ pub spec fn all_suit(readings: [Reading], declarations: [Declaration]) -> Bool {
 // Has a reading for each of the catalog's declarations, in the same order.
 pub data Loaded { readings: List<Reading>, warnings: List<Warning> }
 
-pub fn load(catalog: Catalog, sources: [Source]) -> Loaded fails LoadError {
+// `prefix` is what the schema's variables begin with, and is empty if it has none.
+pub fn load(catalog: Catalog, prefix: Str, sources: [Source]) -> Loaded fails LoadError {
   spec declarations = catalog.declarations
 
   claim if succeeds { result.readings.size == catalog.declarations.size }
@@ -70,11 +71,11 @@ pub fn load(catalog: Catalog, sources: [Source]) -> Loaded fails LoadError {
   claim if fails LoadError(error) { rules.is_full_report(error.problems, catalog, sources) }
 
   claim if succeeds {
-    rules.are_all_warnings(result.warnings, declarations, sources)
+    rules.are_all_warnings(result.warnings, declarations, prefix, sources)
   }
 
   claim if fails LoadError(error) {
-    rules.are_all_warnings(error.warnings, declarations, sources)
+    rules.are_all_warnings(error.warnings, declarations, prefix, sources)
   }
 
   decisions = decide_all(catalog, sources)
@@ -101,7 +102,7 @@ pub fn load(catalog: Catalog, sources: [Source]) -> Loaded fails LoadError {
   }
 
   problems.append(broken_rules)
-  warnings = all_warnings(catalog, sources)
+  warnings = all_warnings(catalog, prefix, sources)
   if not problems.is_empty() { fail LoadError { problems, warnings } }
   prove every at, reading in readings {
     rules.is_right_decision(:read(reading), declarations[at], declarations, sources)
@@ -227,25 +228,25 @@ fn judge(declaration: Declaration, source: Str, entries: [Entry]) -> Decision {
   :refused(:malformed(declaration.names.key, origin, declaration.expected, shown))
 }
 
-fn all_warnings(catalog: Catalog, sources: [Source]) -> List<Warning> {
-  claim rules.are_all_warnings(result, catalog.declarations, sources)
+fn all_warnings(catalog: Catalog, prefix: Str, sources: [Source]) -> List<Warning> {
+  claim rules.are_all_warnings(result, catalog.declarations, prefix, sources)
 
-  sources.flat_map(source => warnings_from(source, catalog))
+  sources.flat_map(source => warnings_from(source, catalog, prefix))
 }
 
-fn warnings_from(source: Source, catalog: Catalog) -> List<Warning> {
+fn warnings_from(source: Source, catalog: Catalog, prefix: Str) -> List<Warning> {
   claim every warning: Warning {
-    result.has(warning) == rules.is_due(warning, catalog.declarations, source)
+    result.has(warning) == rules.is_due(warning, catalog.declarations, prefix, source)
   }
 
-  source.keys().filter_map(key => warning_about(key, source, catalog))
+  source.keys().filter_map(key => warning_about(key, source, catalog, prefix))
 }
 
-fn warning_about(key: Str, source: Source, catalog: Catalog) -> Warning? {
+fn warning_about(key: Str, source: Source, catalog: Catalog, prefix: Str) -> Warning? {
   spec is_declared = any declaration in catalog.declarations { declaration.names.has(key) }
   spec is_old = any declaration in catalog.declarations { declaration.names.aliases.has(key) }
 
-  claim (result is some(:unknown_key(_))) == (not is_declared and source.flags_unknown(key))
+  claim (result is some(:unknown_key(_))) == (not is_declared and source.flags_unknown(key, prefix))
   claim (result is some(:deprecated_key(_, _, _))) == is_old
 
   // All that a warning holds is a source's name and some keys, so it can't give away a value.
@@ -263,7 +264,7 @@ fn warning_about(key: Str, source: Source, catalog: Catalog) -> Warning? {
 
   origin = Origin { source: source.name, key }
   names = catalog.owner(key)?.names else {
-    return if source.flags_unknown(key) { :unknown_key(origin) } else { none }
+    return if source.flags_unknown(key, prefix) { :unknown_key(origin) } else { none }
   }
 
   if names.aliases.has(key) {

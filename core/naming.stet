@@ -72,10 +72,13 @@ pub data Names {
   variable: Text?,
   // Old keys and their variables, which still work but draw a warning.
   aliases: List<Text>,
+  // What the variables of the setting's schema begin with. It's empty if the schema has none.
+  prefix: Text,
 }
 
 pub fn Names.new(key: Str, old_keys: [Text], variable_prefix: Str?) -> Names {
   claim result.key == key and result.has_variable(variable_prefix)
+  claim result.prefix == (variable_prefix else "")
 
   // The aliases are the old keys and their variables, apart from what's still current. An old key
   // that's the key itself stays, so that the catalog can refuse it.
@@ -89,7 +92,9 @@ pub fn Names.new(key: Str, old_keys: [Text], variable_prefix: Str?) -> Names {
   }
 
   var aliases = Set.of(old_keys)
-  prefix = variable_prefix else return Names { key, variable: none, aliases: aliases.keys() }
+  prefix = variable_prefix
+    else return Names { key, variable: none, aliases: aliases.keys(), prefix: "" }
+
   variable = variable_name(prefix, key)
   for at, old_key in old_keys {
     invariant every name: Text {
@@ -103,12 +108,12 @@ pub fn Names.new(key: Str, old_keys: [Text], variable_prefix: Str?) -> Names {
   }
 
   if variable == key {
-    return Names { key, variable: none, aliases: aliases.keys() }
+    return Names { key, variable: none, aliases: aliases.keys(), prefix }
   }
 
   // Renaming db_host to db.host leaves its variable as it was, so that isn't deprecated.
   aliases.retain(alias => alias != variable)
-  Names { key, variable, aliases: aliases.keys() }
+  Names { key, variable, aliases: aliases.keys(), prefix }
 }
 
 // Whether the variable is the key's. There's none without a prefix, or if it would be the key

@@ -310,21 +310,26 @@ pub spec fn is_right_decision(
 pub spec fn are_all_warnings(
   warnings: [Warning],
   declarations: [Declaration],
+  prefix: Str,
   sources: [Source],
 ) -> Bool {
   every warning: Warning {
-    warnings.has(warning) == any source in sources { is_due(warning, declarations, source) }
+    warnings.has(warning) == any source in sources { is_due(warning, declarations, prefix, source) }
   }
 }
 
 // A source's unknown keys and old names draw warnings. This fixes every part of a warning without
 // reading a value, so none can hold one.
-pub spec fn is_due(warning: Warning, declarations: [Declaration], source: Source) -> Bool {
+pub spec fn is_due(
+  warning: Warning,
+  declarations: [Declaration],
+  prefix: Str,
+  source: Source,
+) -> Bool {
   match warning {
     :unknown_key(origin) => origin.source == source.name
       and source.has_key(origin.key)
-      and origin.key.starts_with(source.prefix)
-      and not source.has_foreign_keys
+      and (if source.is_environment { prefix != "" and origin.key.starts_with(prefix) })
       and every declaration in declarations { not declaration.names.has(origin.key) }
     :deprecated_key(origin, setting, replacements) => origin.source == source.name
       and source.has_key(origin.key)
@@ -336,12 +341,12 @@ pub spec fn is_due(warning: Warning, declarations: [Declaration], source: Source
   }
 }
 
-// A warning offers a setting's key and its variable, but just the variable if only keys with a
-// prefix are read.
+// A warning offers a setting's key and its variable, but just the variable in an environment, if
+// the prefix isn't empty.
 pub spec fn are_offered(replacements: [Text], declaration: Declaration, source: Source) -> Bool {
   key = declaration.names.key
   variable = declaration.names.variable else return replacements == [key]
-  if source.prefix.is_empty() {
+  if not source.is_environment or declaration.names.prefix.is_empty() {
     replacements == [key, variable]
   } else {
     replacements == [variable]
@@ -491,17 +496,19 @@ pub spec fn all_look_alike(ones: [Declaration], others: [Declaration]) -> Bool {
   ones.size == others.size and every at, one in ones { look_alike(one, others[at]) }
 }
 
-// Whether two lists of sources have the same names, prefixes and keys, and say the same of a
-// setting unless it's secret.
+// Whether two lists of sources have the same names and keys, are environments alike, and say the
+// same of a setting unless it's secret.
 pub spec fn agree_on(declaration: Declaration, ones: [Source], others: [Source]) -> Bool {
   ones.size == others.size and every rank, one in ones {
-    one.name == others[rank].name and one.prefix == others[rank].prefix and every key: Text {
-      one.has_key(key) == others[rank].has_key(key) and every value: Text {
-        if not declaration.is_secret and declaration.names.has(key) {
-          one.says(key, value) == others[rank].says(key, value)
+    one.name == others[rank].name
+      and one.is_environment == others[rank].is_environment
+      and every key: Text {
+        one.has_key(key) == others[rank].has_key(key) and every value: Text {
+          if not declaration.is_secret and declaration.names.has(key) {
+            one.says(key, value) == others[rank].says(key, value)
+          }
         }
       }
-    }
   }
 }
 

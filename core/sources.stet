@@ -7,17 +7,15 @@ pub type Source {
   pub readonly name: Text,
   // A key has several values if it was repeated.
   values: Map<Text, List<Text>>,
-  // In an environment, what the program's own variables begin with. The rest are read only as old
-  // names, since a key such as USER may be spelled like another program's variable by chance.
-  internal readonly prefix: Text = "",
-  // Whether other programs' keys are mixed in with no way to tell which, so that none is "unknown".
-  internal readonly has_foreign_keys: Bool = false,
+  // Whether other programs' variables are mixed in. The schema that loads it tells its own from
+  // those by its prefix.
+  internal readonly is_environment: Bool = false,
 }
   claim every _, given in @values { given.size > 0 }
 
 // `name` is how reports refer to the source, as in "environment" or "shop.conf".
 pub fn Source.new(name: Str, pairs: [(Text, Text)]) -> Source {
-  claim result.name == name and result.prefix == "" and not result.has_foreign_keys
+  claim result.name == name and not result.is_environment
   claim every key: Text {
     every value: Text { result.says(key, value) == pairs.has((key, value)) }
   }
@@ -27,32 +25,35 @@ pub fn Source.new(name: Str, pairs: [(Text, Text)]) -> Source {
   Source { name, values }
 }
 
-// Keeps every variable, since which of them are old names isn't settled until loading.
-pub fn environment(variables: [(Text, Text)], prefix: Str) -> Source {
-  claim result.is_environment(variables, prefix)
+// Keeps every variable, since which of them count isn't settled until loading.
+pub fn environment(variables: [(Text, Text)]) -> Source {
+  claim result.is_environment_of(variables)
 
-  Source { ..Source.new("environment", variables), prefix, has_foreign_keys: prefix.is_empty() }
+  Source { ..Source.new("environment", variables), is_environment: true }
 }
 
-// Returns the keys that a setting is read from in this source.
+// Returns the keys that a setting is read from in this source. In an environment, a key such as
+// USER may be another program's variable by chance, so a current name needs the prefix.
 internal fn Source.keys_for(self, names: Names) -> List<Text> {
   claim every key: Text { result.has(key) == reads(self, names, key) }
 
-  names.current().filter(key => key.starts_with(@prefix)) + names.aliases
+  names.current().filter(key => not @is_environment or key.starts_with(names.prefix))
+    + names.aliases
 }
 
 // Returns the names to offer in place of one of a setting's old names.
 internal fn Source.replacements(self, names: Names) -> List<Text> {
-  if not @prefix.is_empty() and names.variable is some(variable) {
+  if @is_environment and not names.prefix.is_empty() and names.variable is some(variable) {
     [variable]
   } else {
     names.current()
   }
 }
 
-// Returns whether a key that no setting has should draw a warning.
-internal fn Source.flags_unknown(self, key: Str) -> Bool {
-  key.starts_with(@prefix) and not @has_foreign_keys
+// Returns whether a key that no setting has should draw a warning. With no prefix, there's no way
+// to tell which of an environment's variables are other programs'.
+internal fn Source.flags_unknown(self, key: Str, prefix: Str) -> Bool {
+  not @is_environment or (not prefix.is_empty() and key.starts_with(prefix))
 }
 
 // A source's name, and a key as that source wrote it.
@@ -94,9 +95,10 @@ pub spec fn Source.says(self, key: Text, value: Text) -> Bool {
   @values.get(key) is some(values) and values.has(value)
 }
 
-// An old name counts in any source. A current one needs the source's prefix, if it has one.
+// An old name counts in any source. In an environment, a current one needs the schema's prefix.
 pub spec fn reads(source: Source, names: Names, key: Text) -> Bool {
-  names.aliases.has(key) or (names.has(key) and key.starts_with(source.prefix))
+  names.aliases.has(key)
+    or (names.has(key) and (not source.is_environment or key.starts_with(names.prefix)))
 }
 
 pub spec fn Source.has_key(self, key: Text) -> Bool {
@@ -120,10 +122,9 @@ internal spec fn Source.first_value(self, names: Names) -> Text? {
   try entries[at].value.first()
 }
 
-// Whether the source has just these variables and this prefix. It's excused from all warnings of
-// unknown keys only if there's no prefix.
-pub spec fn Source.is_environment(self, variables: [(Text, Text)], prefix: Str) -> Bool {
-  @prefix == prefix and @has_foreign_keys == prefix.is_empty() and every key: Text {
+// Whether the source is an environment that has just these variables.
+pub spec fn Source.is_environment_of(self, variables: [(Text, Text)]) -> Bool {
+  @is_environment and every key: Text {
     every value: Text { @says(key, value) == variables.has((key, value)) }
   }
 }
