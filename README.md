@@ -218,7 +218,8 @@ calls are in proved.stet.
   that any mix of old and new names is read.
 - **Precedence.** The highest-ranking source that mentions a setting, by any of its names, decides
   it. The default is used only if no source mentions the setting. In an environment, a current name
-  counts only if it has the prefix, but an old name always does.
+  counts only if it has the loading schema's prefix, but an old name always does. Every schema makes
+  the same environment from the same variables.
 - **Following.** If `load` succeeds, a follower that no source mentions has what its own kind makes
   of the other's text. Declaring one changes no earlier setting's text or problem, and the warnings
   are those that there would be if it had a default instead.
@@ -238,7 +239,9 @@ calls are in proved.stet.
   returns what the kind makes of the deciding text, and a `text()` value is exactly as written.
 - **Warnings.** Every unknown key draws a warning, apart from an environment's as described above,
   and so does every alias that's used. No other key does. A warning holds only keys and a source's
-  name.
+  name. An alias's warning offers the key and its variable, or just the variable in an environment
+  when the prefix isn't empty. For a schema of one optional setting, it's proved that each name that
+  it offers is a current one, and is read in that source.
 - **Secrets.** A setting and the one that it follows are both secret or both public. A problem
   doesn't hold a secret's value, and a refusal doesn't hold a default. The reference is the same
   whatever a secret's default is. The summary is the same whatever the secrets' values and defaults
@@ -272,7 +275,8 @@ These are only tested, by examples and mostly against a plain model too:
 - that each form of rule is refused only for the reasons above, and that a skipped rule's test isn't
   run
 - `group` at other depths, and that it adds no other names
-- the order of warnings, and that a source has only one for each key
+- the order of warnings, that a source has only one for each key, and that renaming a key as its
+  warning says keeps the values and ends that warning
 - the wording and layout of reports, including the rules' sentences and their lines in the reference
 - that a printed error shows every problem and warning, that the summary shows the right values, and
   that the reference lists no other keys

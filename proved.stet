@@ -4,6 +4,7 @@
 import ./core/catalog
 import ./core/naming
 import ./core/rules
+import ./core/sources { reads }
 import ./core/summary
 import ./kinds { Kind }
 import ./knobs { AnySetting, Refusal, Schema, Setting, Source, Values, Warning }
@@ -190,6 +191,58 @@ pub fn any_schema_makes_the_same_environment(
   claim identical(result.0, result.1)
 
   (one.environment(variables), other.environment(variables))
+}
+
+// A setting's variable decides it, whichever schema made the environment.
+pub fn variable_is_read(
+  maker: Schema,
+  prefix: Str,
+  key: Str,
+  variable: Text,
+  default: Str?,
+  written: Text,
+  lower: [Source],
+) -> Bool fails nothing {
+  proved require variable == naming.variable_of(prefix, key)
+  claim result
+
+  var schema = Schema.new(prefix)
+  setting = schema.add(key, kinds.text(), "", default) catch _ { return true }
+  prove schema.declarations().size == 1
+  spec declaration = schema.declarations()[0]
+  sources = [maker.environment([(copy variable, written)])] + lower
+  prove sources[0].says(variable, written)
+  prove rules.mentions(sources[0], declaration)
+  prove rules.gives_only(sources[0], declaration, written)
+
+  values = schema.load(sources) catch _ { return false }
+  values.get(setting) == written
+}
+
+// A warning offers at least one name, and each is a current one that's read in the same source.
+pub fn offered_names_are_read(
+  variable_prefix: Str?,
+  key: Str,
+  aliases: [Str],
+  moved_from: [Str],
+  source: Source,
+) -> (Schema, List<Warning>)? fails nothing {
+  claim if result is some((schema, warnings)) {
+    every warning in warnings {
+      if warning is :deprecated_key(_, _, replacements) {
+        schema.declarations().first() is some(declaration)
+          and replacements.size > 0
+          and every name in replacements {
+            reads(source, declaration.names, name) and not declaration.names.aliases.has(name)
+          }
+      }
+    }
+  }
+
+  var schema = Schema.new(variable_prefix)
+  _ = schema.add_optional(key, kinds.text(), "", false, aliases, moved_from) catch _ { return none }
+  warnings = warnings_of(schema, [source])
+  (schema, warnings)
 }
 
 // Declaring a secret with one default or another makes no difference to the reference.
