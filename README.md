@@ -184,10 +184,6 @@ would follow a public setting. A rule is refused if it names a setting twice or 
 schema's, if its sentence is blank or has a control character, if it has too few settings or one
 that should be optional and isn't, or if its value doesn't parse or is a secret's.
 
-Catch a `LoadError` and print it, as the example does. If it passes out of `main` or goes into a log
-line, Stet cuts it to 1,000 bytes, and the later problems are lost. To log it, log each of its
-`problems`.
-
 | Kind | Value | Written as |
 |-|-|-|
 | `text()` | `Text` | anything, taken exactly |
@@ -202,6 +198,35 @@ line, Stet cuts it to 1,000 bytes, and the later problems are lost. To log it, l
 Limits are optional and inclusive. `get` returns a secret as a plain value, so from there on it's
 yours to protect. Keys, descriptions, limits and a custom kind's `expected` are public. A secret
 choice's options aren't listed, so name them in its description if they may be known.
+
+## Known limits
+
+- **If your reader of a file mistakes a secret for a key,** or for part of a public setting's value, a
+  report prints it. The demo's reader refuses only some such lines.
+- **Another program's variable can outrank your file.** An old name is read from an environment
+  whatever the prefix is, so the alias `http_proxy` picks up the system's variable. The summary then
+  shows it unless the setting is secret, and giving the setting's own variable another value is a
+  conflict. With no prefix or an empty one, a current name can be picked up too, as `USER` is, and
+  that draws no warning.
+- **An environment ignores a current key that lacks the prefix,** with no warning. With the prefix
+  `SHOP_`, the setting `DATABASE_URL` has to be given as `SHOP_DATABASE_URL`.
+- **A list can't hold a choice that has a comma,** or any other item that has one. With the options
+  `a`, `b` and `a,b`, the reference lists all three, but `a,b` loads as two items.
+- **A setting from another schema passes for this schema's** if it has the same key, the same place in
+  the order of declaration and the same wording of its kind. Rules and followers can then name it,
+  and `get` reads it by the other schema's parser. This is checked at run time, so the compiler won't
+  catch a mix-up.
+- **A `LoadError` that passes out of `main` or goes into a log line loses its later problems,** since
+  Stet cuts it to 1,000 bytes. Catch it and print it, as the first example does. To log it, log each
+  of its `problems`.
+- **If your parser or a check's test panics,** as on an overflow, so does the call that ran it, and
+  there's no report.
+- **A group's function that replaces its whole schema drops the earlier settings.** Their keys then
+  draw warnings as unknown, and `has` says no to them.
+- **Loading is slow if a source uses tens of thousands of one setting's old names.**
+- **Publishing this package itself is slow,** and warns of claims that importers can't assume. A
+  library that uses it publishes in seconds. If that library has claims of its own, it can take
+  minutes and give some of those warnings.
 
 ## What's proved
 
@@ -262,12 +287,6 @@ Where the proofs stop:
 - Reports do show whether a secret was set and where, whether it was valid, whether two of its
   values differ, and whether it passed a rule.
 - Keys, sentences, a kind's wording and which setting follows which are public.
-- If your reader of a file mistakes a secret for a key, or for part of a public setting's value, a
-  report prints it. The demo's reader refuses only some such lines.
-- A setting from another schema passes for this schema's if it has the same key, the same place in
-  the order of declaration and the same wording of its kind. Rules and followers can then name it,
-  and `get` reads it by the other schema's parser. This is checked at run time, so the compiler won't
-  catch a mix-up.
 
 These are only tested, by examples and mostly against a plain model too:
 
