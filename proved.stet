@@ -442,6 +442,8 @@ pub fn required_when_is_judged(
 
   // The rule is judged on the same texts that `get` reads.
   prove rules.text_at(0, rule, schema.declarations(), sources) == values.text_of(required)
+
+  // That goes for the trigger too.
   prove rules.text_at(1, rule, schema.declarations(), sources) == values.text_of(trigger)
   is_set = values.get(required) is not none
   prove is_set == (values.text_of(required) is not none)
