@@ -1,6 +1,6 @@
 import knobs { Schema, Setting, Source }
 import knobs/kinds
-import ./helpers { error_text }
+import ./helpers { error_text, printed }
 
 fn renamed_port() -> (Schema, Setting<Int>) {
   var schema = Schema.new()
@@ -13,8 +13,7 @@ test "an alias is read, with a warning" {
   alias = each("listen", "bind")
   values = schema.load([Source("file", [("{alias}", "1")])])
   expect values.get(port) == 1
-  expect values.warnings.map(warning => "{warning}")
-    == ["{alias} in \"file\" is deprecated; use port"]
+  expect printed(values.warnings) == ["{alias} in \"file\" is deprecated; use port"]
 }
 
 test "rank counts for more than the name, and an outranked alias still draws its warning" {

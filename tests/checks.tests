@@ -1,10 +1,8 @@
 import knobs { Schema, Setting, Source }
 import knobs/kinds
-import ./helpers { error_text, is_in_order, load_error }
+import ./helpers { error_text, is_in_order, load_error, must_not_run }
 
 fn is_even(n: Int) -> Bool { n % 2 == 0 }
-
-fn must_not_run(_min: Int, _max: Int) -> Bool { panic("the test was run") }
 
 test "a broken check never falls back to a lower source or the default" {
   var schema = Schema.new()

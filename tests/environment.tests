@@ -1,6 +1,6 @@
 import knobs { Schema, Source }
 import knobs/kinds
-import ./helpers { error_text }
+import ./helpers { error_text, printed }
 
 test "the environment outranks a file, though they spell keys differently" {
   var schema = Schema.new("SHOP_")
@@ -20,7 +20,7 @@ test "other variables without the prefix are neither read nor flagged" {
   user = schema.add("USER", kinds.text(), "", default: "shop")
   values = schema.load([schema.environment([("USER", "root"), ("HOME", "/"), ("SHOP_USR", "a")])])
   expect values.get(user) == "shop"
-  expect values.warnings.map(warning => "{warning}") == [`unknown key "SHOP_USR" in "environment"`]
+  expect printed(values.warnings) == [`unknown key "SHOP_USR" in "environment"`]
 }
 
 test "an old name is read from the environment, with a warning, though it lacks the prefix" {
@@ -31,8 +31,7 @@ test "an old name is read from the environment, with a warning, though it lacks 
   environment = each(early, schema.environment([("{name}", "live")]))
   values = schema.load([environment, Source("file", [("url", "scratch")])])
   expect values.get(url) == "live"
-  expect values.warnings.map(warning => "{warning}")
-    == ["{name} in \"environment\" is deprecated; use SHOP_URL"]
+  expect printed(values.warnings) == ["{name} in \"environment\" is deprecated; use SHOP_URL"]
 }
 
 test "a warning offers only names that are read in its source" {
@@ -61,15 +60,15 @@ test "a warning offers only names that are read in its source" {
 
   values = schema.load([source])
   expect values.get(url) == "live"
-  expect values.warnings.map(warning => "{warning}") == warnings
+  expect printed(values.warnings) == warnings
   expect values.warnings.all(warning => warning is :deprecated_key(_, "DATABASE_URL", _))
 }
 
 test "with an empty prefix, an environment's warning offers both spellings" {
   var schema = Schema.new("")
   _ = schema.add("port", kinds.integer(), "", aliases: ["listen"])
-  expect schema.load([schema.environment([("LISTEN", "1")])]).warnings.map(warning => "{warning}")
-    == [`LISTEN in "environment" is deprecated; use port (or PORT)`]
+  values = schema.load([schema.environment([("LISTEN", "1")])])
+  expect printed(values.warnings) == [`LISTEN in "environment" is deprecated; use port (or PORT)`]
 }
 
 test "with no prefix, declared variables are read and the rest are left alone" {
@@ -77,8 +76,7 @@ test "with no prefix, declared variables are read and the rest are left alone" {
   port = schema.add("PORT", kinds.integer(), "", aliases: ["LISTEN"])
   values = schema.load([schema.environment([("HOME", "/"), ("LISTEN", "1")])])
   expect values.get(port) == 1
-  expect values.warnings.map(warning => "{warning}")
-    == [`LISTEN in "environment" is deprecated; use PORT`]
+  expect printed(values.warnings) == [`LISTEN in "environment" is deprecated; use PORT`]
 }
 
 test "reports give both spellings, and an alias has a variable too" {
@@ -119,8 +117,7 @@ test "one environment serves two schemas, whichever made it" {
 
   shop_values = shop.load([environment])
   expect shop_values.get(proxy) == "p"
-  expect shop_values.warnings.map(warning => "{warning}")
-    == [`unknown key "SHOP_PROXI" in "environment"`]
+  expect printed(shop_values.warnings) == [`unknown key "SHOP_PROXI" in "environment"`]
 
   lab_values = lab.load([environment])
   expect lab_values.get(runs) == 3 and lab_values.warnings == []

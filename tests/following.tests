@@ -2,7 +2,7 @@
 
 import knobs { Refusal, Schema, Setting, Source }
 import knobs/kinds
-import ./helpers { error_text, load_error }
+import ./helpers { error_text, load_error, must_not_run, printed, shop_sources }
 
 data Database { host: Setting<Text>, pool: Setting<Int> }
 data Shop { workers: Setting<Int>, db: Database, replica: Database }
@@ -23,17 +23,14 @@ fn shop_schema() -> (Schema, Shop) {
   (schema, Shop { workers, db, replica })
 }
 
-fn sources(schema: Schema, variables: [(Text, Text)], file: [(Text, Text)]) -> List<Source> {
-  [schema.environment(variables), Source("shop.conf", file)]
-}
-
 test "all three follow" {
   (schema, shop) = shop_schema()
-  values =
-    schema.load(sources(schema, [("SHOP_DB_HOST", "db2")], [("threads", "8"), ("db.host", "db1")]))
+  values = schema.load(
+    shop_sources(schema, [("SHOP_DB_HOST", "db2")], [("threads", "8"), ("db.host", "db1")])
+  )
   expect values.get(shop.db.pool) == 8 and values.get(shop.replica.pool) == 8
   expect values.get(shop.replica.host) == "db2"
-  expect values.warnings.map(warning => "{warning}")
+  expect printed(values.warnings)
     == [`threads in "shop.conf" is deprecated; use workers (or SHOP_WORKERS)`]
   expect values.summary().lines() == [
     `workers = "8" (threads in "shop.conf")`,
@@ -46,7 +43,7 @@ test "all three follow" {
 
 test "a default is followed too" {
   (schema, shop) = shop_schema()
-  values = schema.load(sources(schema, [("SHOP_DB_HOST", "db2")], [("db.host", "db1")]))
+  values = schema.load(shop_sources(schema, [("SHOP_DB_HOST", "db2")], [("db.host", "db1")]))
   expect values.get(shop.db.pool) == 4 and values.get(shop.replica.pool) == 4
   expect values.summary().lines()[2] == `db.pool = "4" (same as workers)`
 }
@@ -54,7 +51,7 @@ test "a default is followed too" {
 test "a follower's own value wins, even from a lower source" {
   (schema, shop) = shop_schema()
   values = schema.load(
-    sources(
+    shop_sources(
       schema,
       [("SHOP_WORKERS", "200"), ("SHOP_DB_HOST", "db2")],
       [("db.pool", "20"), ("replica.host", "")],
@@ -68,7 +65,7 @@ test "a follower's own value wins, even from a lower source" {
 
 test "a follower's own limits apply" {
   schema = shop_schema().0
-  ranked = sources(schema, [("SHOP_WORKERS", "200"), ("SHOP_DB_HOST", "db2")], [])
+  ranked = shop_sources(schema, [("SHOP_WORKERS", "200"), ("SHOP_DB_HOST", "db2")], [])
   expect error_text(schema, ranked)
     == `error: db.pool (same as workers) must be an integer from 1 to 100, but is "200"`
   expect load_error(schema, ranked)?.problems
@@ -77,7 +74,7 @@ test "a follower's own limits apply" {
 
 test "one mistake is one problem" {
   schema = shop_schema().0
-  ranked = sources(schema, [("SHOP_WORKERS", "many")], [("replica.pool", "0")])
+  ranked = shop_sources(schema, [("SHOP_WORKERS", "many")], [("replica.pool", "0")])
   expect error_text(schema, ranked).lines() == [
     `error: SHOP_WORKERS in "environment" must be an integer from 1 to 256, but is "many"`,
     `error: db.host (or SHOP_DB_HOST) is required, but isn't set`,
@@ -99,7 +96,7 @@ test "a public follower's text is shown, and escaped" {
   motd = schema.add("motd", kinds.text(), "")
   _ = schema.add_following("banner", kinds.text(), "", motd)
   expect not schema.reference().contains("Secret:")
-  expect schema.load(sources(schema, [], [("motd", "a\n\"b\"")])).summary().lines()
+  expect schema.load(shop_sources(schema, [], [("motd", "a\n\"b\"")])).summary().lines()
     == [`motd = "a\n\"b\"" (motd in "shop.conf")`, `banner = "a\n\"b\"" (same as motd)`]
 }
 
@@ -120,8 +117,6 @@ test "a default that a follower can't accept is its problem at loading, in its u
 
 fn fit_together(db: Int, replica: Int) -> Bool { db + replica <= 100 }
 
-fn is_never_run(_db: Int, _replica: Int) -> Bool { panic("the test was run") }
-
 test "a rule sees a follower's value" {
   (plain, shop) = shop_schema()
   var schema = plain
@@ -132,10 +127,10 @@ test "a rule sees a follower's value" {
     fit_together,
   )
   file: List<(Text, Text)> = [("workers", "60"), ("db.host", "db1")]
-  expect error_text(schema, sources(schema, [], file))
+  expect error_text(schema, shop_sources(schema, [], file))
     == `error: the pools can't exceed 100 together: db.pool = "60" (same as workers); `
       + `replica.pool = "60" (same as db.pool)`
-  expect error_text(schema, sources(schema, [], file + [("replica.pool", "40")])) == ""
+  expect error_text(schema, shop_sources(schema, [], file + [("replica.pool", "40")])) == ""
 }
 
 test "a rule is skipped if a follower has no value" {
@@ -145,9 +140,9 @@ test "a rule is skipped if a follower has no value" {
     "the pools can't exceed 100 together",
     shop.db.pool,
     shop.replica.pool,
-    is_never_run,
+    must_not_run,
   )
-  expect error_text(schema, sources(schema, [], [("workers", "many"), ("db.host", "db1")]))
+  expect error_text(schema, shop_sources(schema, [], [("workers", "many"), ("db.host", "db1")]))
     == `error: workers in "shop.conf" must be an integer from 1 to 256, but is "many"`
 }
 

@@ -2,43 +2,38 @@
 
 import knobs { Origin, Schema, Setting, Source }
 import knobs/kinds
-import ./helpers { error_text, load_error }
+import ./helpers { error_text, load_error, never_passes }
 
-// Only the first is declared as a secret.
-fn chain(default: Str = "hunter2") -> (Schema, Setting<Text>) {
-  var schema = Schema.new()
-  password = schema.add("password", kinds.text(), "", default: default, secret: true)
-  replica = schema.add_following("replica", kinds.text(), "", password)
-  backup = schema.add_following("backup", kinds.text(), "", replica)
-  (schema, backup)
+// A secret, its follower, and that one's follower.
+data Passwords { db: Setting<Text>, replica: Setting<Text>, backup: Setting<Text> }
+
+fn chain(default: Str? = none, are_followers_declared_secret: Bool = false) -> (Schema, Passwords) {
+  secret = are_followers_declared_secret
+  var schema = Schema.new("SHOP_")
+  db = schema.add("db.password", kinds.text(), "", default, secret: true)
+  replica = schema.add_following("replica.password", kinds.text(), "", db, secret)
+  backup = schema.add_following("backup.password", kinds.text(), "", replica, secret)
+  (schema, Passwords { db, replica, backup })
 }
 
 test "a secret's text is hidden all along a chain" {
-  (schema, backup) = chain()
-  values = schema.load([Source("file", [("password", "swordfish")])])
-  expect values.get(backup) == "swordfish"
+  (schema, passwords) = chain(default: "hunter2")
+  values = schema.load([Source("file", [("db.password", "swordfish")])])
+  expect values.get(passwords.backup) == "swordfish"
   expect values.summary().lines() == [
-    `password = <secret> (password in "file")`,
-    `replica = <secret> (same as password)`,
-    `backup = <secret> (same as replica)`,
+    `db.password = <secret> (db.password in "file")`,
+    `replica.password = <secret> (same as db.password)`,
+    `backup.password = <secret> (same as replica.password)`,
   ]
 }
 
-fn passwords(are_followers_declared_secret: Bool = false) -> (Schema, List<Setting<Text>>) {
-  secret = are_followers_declared_secret
-  var schema = Schema.new("SHOP_")
-  db = schema.add("db.password", kinds.text(), "", secret: true)
-  replica = schema.add_following("replica.password", kinds.text(), "", db, secret)
-  backup = schema.add_following("backup.password", kinds.text(), "", replica, secret)
-  (schema, [db, replica, backup])
-}
-
 test "a follower's own value is hidden, and so is that value when it's passed on" {
-  (schema, settings) = passwords()
+  (schema, passwords) = chain()
   values = schema.load([
     schema.environment([("SHOP_DB_PASSWORD", "one"), ("SHOP_REPLICA_PASSWORD", "hunter2")]),
   ])
 
+  settings = [passwords.db, passwords.replica, passwords.backup]
   expect settings.map(setting => values.get(setting)) == ["one", "hunter2", "hunter2"]
   expect values.summary().lines() == [
     `db.password = <secret> (SHOP_DB_PASSWORD in "environment")`,
@@ -48,8 +43,8 @@ test "a follower's own value is hidden, and so is that value when it's passed on
 }
 
 test "the reference calls a secret's followers secret, whether or not they're declared so" {
-  reference = passwords().0.reference()
-  expect reference == passwords(are_followers_declared_secret: true).0.reference()
+  reference = chain().0.reference()
+  expect reference == chain(are_followers_declared_secret: true).0.reference()
   expect reference.split_text("\n\n").last() == """
     backup.password, SHOP_BACKUP_PASSWORD
         Type: text
@@ -90,9 +85,9 @@ test "a secret can't follow a public setting, whose value would give it away" {
 }
 
 test "a secret can follow a setting that's secret only by following" {
-  (plain, settings) = passwords()
+  (plain, passwords) = chain()
   var schema = plain
-  expect refusal_of_secret(edit schema, "audit.password", settings[2]) is none
+  expect refusal_of_secret(edit schema, "audit.password", passwords.backup) is none
 }
 
 test "a secret can follow another schema's setting just if ours that looks like it is secret" {
@@ -104,22 +99,21 @@ test "a secret can follow another schema's setting just if ours that looks like 
 }
 
 test "a secret's text that a follower refuses is in neither the error's text nor its data" {
-  (plain, backup) = chain()
+  (plain, passwords) = chain(default: "hunter2")
   var schema = plain
-  _ = schema.add_following("pin", kinds.integer(), "", backup)
-  expect load_error(schema, [])?.problems == [:unsuitable("pin", "backup", "an integer", none)]
+  _ = schema.add_following("pin", kinds.integer(), "", passwords.backup)
+  expect load_error(schema, [])?.problems
+    == [:unsuitable("pin", "backup.password", "an integer", none)]
   expect error_text(schema, [])
-    == "error: pin (same as backup) must be an integer (its value is secret)"
+    == "error: pin (same as backup.password) must be an integer (its value is secret)"
 }
 
-fn never_passes(_text: Text) -> Bool { false }
-
 fn every_report(secret: Str) -> List<Text> {
-  (plain, backup) = chain(default: secret)
+  (plain, passwords) = chain(default: secret)
   var schema = copy plain
-  schema.check("nothing will do", backup, never_passes)
-  _ = schema.add_following("never", kinds.choice<Text>([]), "", backup)
-  given = [Source("file", [("password", "{secret}!")])]
+  schema.check("nothing will do", passwords.backup, never_passes)
+  _ = schema.add_following("never", kinds.choice<Text>([]), "", passwords.backup)
+  given = [Source("file", [("db.password", "{secret}!")])]
   [
     schema.reference(),
     plain.load([]).summary(),
@@ -134,9 +128,14 @@ test "no report depends on the text that's taken from a secret" (secret: Text) {
 }
 
 test "a follower doesn't list the options that a secret may be chosen from" {
-  (plain, backup) = chain()
+  (plain, passwords) = chain(default: "hunter2")
   var schema = plain
-  key = schema.add_following("key", kinds.choice<Text>(["hunter2", "hunter3"]), "", backup)
+  key = schema.add_following(
+    "key",
+    kinds.choice<Text>(["hunter2", "hunter3"]),
+    "",
+    passwords.backup,
+  )
   expect schema.load([]).get(key) == "hunter2"
   expect not schema.reference().contains("hunter")
   expect error_text(schema, [Source("file", [("key", "guess")])])
@@ -144,14 +143,16 @@ test "a follower doesn't list the options that a secret may be chosen from" {
 }
 
 test "a rule can't give a value of a setting that may take a secret's" {
-  (plain, backup) = chain()
+  (plain, passwords) = chain(default: "hunter2")
   var schema = plain
   token = schema.add_optional("token", kinds.text(), "")
-  expect schema.required_when(token, backup, "hunter2") fails :secret_value("backup")
+  expect schema.required_when(token, passwords.backup, "hunter2") fails :secret_value(
+    "backup.password"
+  )
 }
 
 test "a secret isn't given away by following another schema's setting that looks like it" {
-  var schema = chain().0, other = Schema.new()
-  _ = schema.add_following("mirror", kinds.text(), "", other.add("password", kinds.text(), ""))
-  expect schema.load([]).summary().lines()[3] == "mirror = <secret> (same as password)"
+  var schema = chain(default: "hunter2").0, other = Schema.new()
+  _ = schema.add_following("mirror", kinds.text(), "", other.add("db.password", kinds.text(), ""))
+  expect schema.load([]).summary().lines()[3] == "mirror = <secret> (same as db.password)"
 }

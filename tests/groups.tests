@@ -1,5 +1,6 @@
 import knobs { Schema, Setting, Source }
 import knobs/kinds
+import ./helpers { printed }
 
 data Database { host: Setting<Text>, pool_size: Setting<Int> }
 
@@ -33,7 +34,7 @@ test "a renamed group answers to its old name, along with its settings' old name
   key = each("db.server", "sql.host", "sql.server")
   values = schema.load([Source("file", [("{key}", "a"), ("sql.pool.size", "9")])])
   expect values.get(db.host) == "a" and values.get(db.pool_size) == 9
-  expect values.warnings.map(warning => "{warning}") == [
+  expect printed(values.warnings) == [
     "{key} in \"file\" is deprecated; use db.host",
     `sql.pool.size in "file" is deprecated; use db.pool.size`,
   ]

@@ -3,7 +3,7 @@
 
 import knobs { AnySetting, Origin, Problem, Schema, Setting, Source, Warning }
 import knobs/kinds { Kind }
-import ./helpers { error_text, load_error }
+import ./helpers { error_text, load_error, printed }
 
 // The last two can share a variable with other keys, and A can be its own variable.
 table Name | in_key: Str | in_variable: Str {
@@ -564,7 +564,7 @@ test "a chain of followers agrees with a plain model, and keeps its secrets" (
 // Returns each setting's value, or none if loading fails, and the warnings as they're printed.
 fn outcome(schema: Schema, handles: [Handle], pages: [Page]) -> (List<Text?>?, List<Text>) {
   values = schema.load(sources_of(pages, _ => false)) catch error {
-    return (none, error.warnings.map(warning => "{warning}"))
+    return (none, printed(error.warnings))
   }
 
   found = handles.map(handle => match handle {
@@ -572,7 +572,7 @@ fn outcome(schema: Schema, handles: [Handle], pages: [Page]) -> (List<Text?>?, L
     :maybe(setting) => values.get(setting)
   })
 
-  (found, values.warnings.map(warning => "{warning}"))
+  (found, printed(values.warnings))
 }
 
 // Reads a warning as a person would, and returns the old key and the names that it offers.
@@ -664,7 +664,7 @@ fn reports(model: Model, pages: [Page], disguise: Bool) -> List<Text> {
   })
 
   values = schema.load(sources) catch _ { return [schema.reference(), error_text(schema, sources)] }
-  values.warnings.map(warning => "{warning}") + [schema.reference(), values.summary()]
+  printed(values.warnings) + [schema.reference(), values.summary()]
 }
 
 test "no report depends on a secret" (prefix: Prefix, drafts: List<Draft>, sheets: List<Sheet>) {

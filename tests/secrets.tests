@@ -1,6 +1,6 @@
 import knobs { Origin, Schema, Source }
 import knobs/kinds { Kind }
-import ./helpers { error_text, load_error }
+import ./helpers { error_text, load_error, printed }
 
 test "a secret is read like any other setting" {
   var schema = Schema.new()
@@ -48,7 +48,7 @@ fn every_report(secret: Str) -> List<Text> {
   for key in ["password", "pass", "X_PASSWORD", "X_PASS", "X_PASWORD"] {
     values = schema.load([schema.environment([(key, secret)]), Source("file", [(key, secret)])])
     reports.push(values.summary())
-    reports.append(values.warnings.map(warning => "{warning}"))
+    reports.append(printed(values.warnings))
   }
 
   _ = schema.add("pin", kinds.list(kinds.integer()), "", secret: true)

@@ -2,7 +2,7 @@
 
 import knobs { Schema, Setting, Source }
 import knobs/kinds
-import ./helpers { error_text, is_in_order, load_error }
+import ./helpers { error_text, is_in_order, load_error, never_passes, printed, shop_sources }
 
 data Shop {
   min: Setting<Int>,
@@ -37,12 +37,8 @@ fn with_rules(needs_token: Bool = true) -> (Schema, Shop) {
   (schema, shop)
 }
 
-fn sources(schema: Schema, variables: [(Text, Text)], file: [(Text, Text)]) -> List<Source> {
-  [schema.environment(variables), Source("shop.conf", file)]
-}
-
 fn breaking_all_three(schema: Schema) -> List<Source> {
-  sources(
+  shop_sources(
     schema,
     [("SHOP_POOL_MIN", "20"), ("SHOP_TLS_ON", "YES")],
     [("pool.min", "2"), ("tls.kye", "hunter2")],
@@ -65,7 +61,7 @@ test "all three rules break at once" {
 
 test "all three rules hold" {
   (schema, shop) = with_rules()
-  ranked = sources(
+  ranked = shop_sources(
     schema,
     [("SHOP_POOL_MIN", "20"), ("SHOP_TLS_ON", "off")],
     [("pool.min", "99"), ("pool.size", "20"), ("tls.on", "true"), ("token_file", "")],
@@ -75,7 +71,7 @@ test "all three rules hold" {
   expect values.get(shop.min) == 20 and values.get(shop.max) == 20 and not values.get(shop.tls_on)
   expect values.get(shop.tls_key) is none and values.get(shop.token) is none
   expect values.get(shop.token_file) == ""
-  expect values.warnings.map(warning => "{warning}")
+  expect printed(values.warnings)
     == [`pool.size in "shop.conf" is deprecated; use pool.max (or SHOP_POOL_MAX)`]
   expect values.summary() == without_rules().0.load(ranked).summary()
 }
@@ -87,7 +83,7 @@ test "one rule is skipped, and another is judged" {
   )
 
   schema = with_rules(needs_token).0
-  ranked = sources(
+  ranked = shop_sources(
     schema,
     [("SHOP_POOL_MIN", "20"), ("SHOP_POOL_MAX", "ten"), ("SHOP_TOKEN", "swordfish")],
     [("pool.max", "5"), ("token_file", "/run/token")],
@@ -110,8 +106,6 @@ test "each entry of the reference ends with its rule" {
   expected = List.filled_by(6, at => "{plain[at]}\n    Rule: {[pool, tls, token][at / 2]}")
   expect with_rules().0.reference() == expected.join("\n\n")
 }
-
-fn never_passes(_port: Int) -> Bool { false }
 
 test "a refused rule changes nothing" {
   (before, shop) = with_rules()
