@@ -57,3 +57,13 @@ test "aliases collide as keys do" {
   // None of those refusals kept a key.
   expect schema.add("b", text, "", aliases: ["a"]).key == "b"
 }
+
+test "a repeated old name counts once" {
+  var schema = Schema.new("SHOP_")
+  port =
+    schema.add("port", kinds.integer(), "", aliases: ["listen", "listen"], moved_from: ["listen"])
+  expect schema.reference().lines().last() == "    Deprecated: listen, SHOP_LISTEN"
+  values = schema.load([Source("file", [("listen", "1")])])
+  expect values.get(port) == 1
+  expect printed(values.warnings) == [`listen in "file" is deprecated; use port (or SHOP_PORT)`]
+}

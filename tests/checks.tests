@@ -130,3 +130,33 @@ test "a check is broken if another schema's setting can't read the value" {
   expect error_text(schema, []) == "error: even: size isn't set"
   expect error_text(schema, [Source("file", [("size", "2")])]) == ""
 }
+
+test "a group whose function fails keeps the settings and rules that it had declared" {
+  var schema = Schema.new()
+  expect schema.group("pool", (edit pool) => {
+    pool.check("it must be even", pool.add("size", kinds.integer(), "", default: "3"), is_even)
+    _ = pool.add("size", kinds.integer(), "")
+  }) fails :collision("pool.size", "pool.size", "pool.size")
+
+  _ = schema.add("name", kinds.text(), "")
+  expect error_text(schema, []).lines() == [
+    "error: name is required, but isn't set",
+    `error: it must be even: pool.size = "3" (default)`,
+  ]
+}
+
+test "a rule that's declared twice counts twice" {
+  var schema = Schema.new()
+  size = schema.add("size", kinds.integer(), "", default: "3")
+  schema.check("it must be even", size, is_even)
+  schema.check("it must be even", size, is_even)
+  expect schema.reference() == """
+    size
+        Type: an integer
+        Default: "3"
+        Rule: it must be even (size)
+        Rule: it must be even (size)
+    """
+  line = `error: it must be even: size = "3" (default)`
+  expect error_text(schema, []).lines() == [line, line]
+}

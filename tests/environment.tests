@@ -122,3 +122,32 @@ test "one environment serves two schemas, whichever made it" {
   lab_values = lab.load([environment])
   expect lab_values.get(runs) == 3 and lab_values.warnings == []
 }
+
+test "a key that begins with the prefix is read, but a warning offers only its variable" {
+  var schema = Schema.new("SHOP_")
+  mode = schema.add("SHOP_MODE", kinds.text(), "", aliases: ["STYLE"])
+  (name, warnings): (Text, List<Text>) = each(
+    ("SHOP_MODE", []),
+    ("SHOP_SHOP_MODE", []),
+    ("STYLE", [`STYLE in "environment" is deprecated; use SHOP_SHOP_MODE`]),
+  )
+
+  values = schema.load([schema.environment([(name, "a")])])
+  expect values.get(mode) == "a" and printed(values.warnings) == warnings
+}
+
+test "an empty prefix gives a setting a variable, and no prefix doesn't" {
+  (prefix, summary): (Str?, Str) = each(
+    (some(""), `user = "root" (USER in "environment")`),
+    (none, `user = "shop" (user in "file")`),
+  )
+
+  var schema = Schema.new(prefix)
+  _ = schema.add("user", kinds.text(), "")
+  values = schema.load([
+    schema.environment([("USER", "root"), ("HOME", "/")]),
+    Source("file", [("user", "shop")]),
+  ])
+
+  expect values.summary() == summary and values.warnings == []
+}

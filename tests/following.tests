@@ -2,7 +2,7 @@
 
 import knobs { Refusal, Schema, Setting, Source }
 import knobs/kinds
-import ./helpers { error_text, load_error, must_not_run, printed, shop_sources }
+import ./helpers { error_text, load_error, must_not_run, never_passes, printed, shop_sources }
 
 data Database { host: Setting<Text>, pool: Setting<Int> }
 data Shop { workers: Setting<Int>, db: Database, replica: Database }
@@ -144,6 +144,17 @@ test "a rule is skipped if a follower has no value" {
   )
   expect error_text(schema, shop_sources(schema, [], [("workers", "many"), ("db.host", "db1")]))
     == `error: workers in "shop.conf" must be an integer from 1 to 256, but is "many"`
+}
+
+test "a chain stops at a follower that refuses the text" {
+  var schema = Schema.new()
+  name = schema.add("name", kinds.text(), "", default: "abc")
+  size = schema.add_following("size", kinds.integer(), "", name)
+  label = schema.add_following("label", kinds.text(), "", size)
+  schema.check("nothing will do", label, never_passes)
+  expect error_text(schema, []) == `error: size (same as name) must be an integer, but is "abc"`
+  expect error_text(schema, [Source("file", [("size", "5")])])
+    == `error: nothing will do: label = "5" (same as size)`
 }
 
 test "the reference names the setting that's followed" {

@@ -88,3 +88,19 @@ test "another schema's setting doesn't count if `get` would have no value for it
   expect not values.has(other.add("port", kinds.integer(), ""))
   expect not values.has(other.add("size", kinds.custom("an integer", parse_even), ""))
 }
+
+test "a conflict is one of text, and is the setting's only problem" {
+  var schema = Schema.new()
+  _ = schema.add("port", kinds.integer(), "")
+  (first, second) = each(("1", "01"), ("x", "1"))
+  expect error_text(schema, [Source("file", [("port", first), ("port", second)])])
+    == `error: port has different values in "file"`
+}
+
+test "a list splits a choice that has a comma, though the reference offers it" {
+  var schema = Schema.new()
+  tags = schema.add("tags", kinds.list(kinds.choice<Text>(["a", "b", "a,b"])), "")
+  expect schema.load([Source("file", [("tags", "a,b")])]).get(tags) == ["a", "b"]
+  expect schema.reference().lines()[1]
+    == `    Type: a comma-separated list, each item one of a, b, "a,b"`
+}
