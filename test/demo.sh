@@ -1,8 +1,7 @@
 #!/bin/sh
 # Runs the built demo with a real environment and a real file.
 set -e
-work=$(mktemp -d)
-trap 'rm -r "$work"' EXIT
+. test/support/scratch.sh
 stet build demo/main.stet --dev -o "$work/demo"
 
 # Runs the demo with just the variables that follow, and expects an exit code and the text on stdin.

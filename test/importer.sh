@@ -2,14 +2,9 @@
 # A program that has a claim of its own proves some of the package's again, with its own tests and
 # types in them. It has to release even if those tests might panic.
 set -e
-package=$(pwd)
-work=$(mktemp -d)
-trap 'rm -r "$work"' EXIT
+. test/support/scratch.sh
 
-cd "$work"
-cp "$package/package.stet" .
-mkdir src
-cat >src/main.stet <<'END'
+new_importer app src/main.stet <<'END'
 import acme/knobs { Schema }
 import acme/knobs/kinds
 
@@ -37,6 +32,5 @@ fn main() {
 }
 END
 
-stet add "$package" acme/knobs
 stet release
 test "$(out/main)" = 4

@@ -3,12 +3,9 @@
 
 import knobs { Schema, Setting, Source }
 import knobs/kinds
+import ./support/checking { ensure }
 
 const count = 100_000
-
-fn ensure(holds: Bool, what: Str) {
-  if not holds { panic("wrong: {what}") }
-}
 
 fn pairs(key: fn(Int) -> Text, value: fn(Int) -> Text) -> List<(Text, Text)> {
   List.filled_by(count, n => (key(n), value(n)))

@@ -2,22 +2,16 @@
 # A library that declares its settings with this package has to publish, and a program that adds it
 # has to be ready. What's proved again depends on the calls that it makes, so this tries several.
 set -e
-package=$(pwd)
-work=$(mktemp -d)
-trap 'rm -r "$work"' EXIT
+. test/support/scratch.sh
 
 # Makes a library of the code on stdin, publishes it, and adds it to a new program.
 try_library() {
-  mkdir -p "$work/$1" "$work/$1-user/src"
-  cd "$work/$1"
-  cp "$package/package.stet" .
-  cat >"$1.stet"
-  stet add "$package" acme/knobs
+  new_importer "$1" "$1.stet"
   stet publish "$work/site" "$1" 1.0.0
 
-  cd "$work/$1-user"
-  cp "$package/package.stet" .
-  echo 'fn main() {}' >src/main.stet
+  new_project "$1-user" src/main.stet <<'END'
+fn main() {}
+END
   stet add "$work/$1" "acme/$1"
 }
 

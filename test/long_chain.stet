@@ -3,12 +3,9 @@
 
 import knobs { Schema, Source }
 import knobs/kinds
+import ./support/checking { ensure }
 
 const count = 100_000
-
-fn ensure(holds: Bool, what: Str) {
-  if not holds { panic("wrong: {what}") }
-}
 
 fn main() {
   start = Clock.monotonic()

@@ -3,12 +3,9 @@
 
 import knobs { AnySetting, Schema, Source }
 import knobs/kinds
+import ./support/checking { ensure }
 
 const count = 20_000
-
-fn ensure(holds: Bool, what: Str) {
-  if not holds { panic("wrong: {what}") }
-}
 
 fn is_in_order(min: Int, max: Int) -> Bool { min <= max }
 

@@ -2,9 +2,7 @@
 # Adds the package to a new project as README.md says, runs each example there, and compares what it
 # prints with the output that README.md shows.
 set -e
-package=$(pwd)
-work=$(mktemp -d)
-trap 'rm -r "$work"' EXIT
+. test/support/scratch.sh
 
 # Prints README.md's nth fenced block in the given language.
 block() {
@@ -13,11 +11,8 @@ block() {
     "$package/README.md"
 }
 
-cd "$work"
-cp "$package/package.stet" .
-mkdir src
-block stet 1 >src/main.stet
-stet add "$package" acme/knobs
+block stet 1 >"$work/first"
+new_importer app src/main.stet <"$work/first"
 
 for example in 1 2 3; do
   block stet $example >src/main.stet

@@ -2,20 +2,14 @@
 # A schema, a source and the loaded values all hold secrets, so a program that prints one, or reads
 # its private fields, mustn't compile.
 set -e
-package=$(pwd)
-work=$(mktemp -d)
-trap 'rm -r "$work"' EXIT
+. test/support/scratch.sh
 
-cd "$work"
-cp "$package/package.stet" .
-mkdir src
-cat >src/main.stet <<'END'
+new_importer app src/main.stet <<'END'
 import acme/knobs { Schema, Source }
 
 fn main() { Console.print("{Schema.new().load([Source("file", [])]).summary()}") }
 END
 
-stet add "$package" acme/knobs
 stet check
 
 # Expects printing an expression to be refused with an error code.
