@@ -13,8 +13,8 @@ import ./core/naming { Names, Scope }
 import ./core/reference
 import ./core/reports
 import ./core/rulebook { Rule }
-import ./core/rules
 import ./core/sources
+import ./core/specs
 import ./core/summary
 import ./kinds { Kind }
 
@@ -345,27 +345,27 @@ pub fn Schema.load(self, ranked: [Source]) -> Values fails LoadError {
   spec declarations = @catalog.declarations
 
   claim fails
-    == ((any declaration in declarations { rules.has_problem(declaration, declarations, ranked) })
-      or any rule in @catalog.rules { rules.is_broken(rule, declarations, ranked) })
+    == ((any declaration in declarations { specs.has_problem(declaration, declarations, ranked) })
+      or any rule in @catalog.rules { specs.is_broken(rule, declarations, ranked) })
   claim if succeeds { identical(result.catalog, @catalog) }
   claim if succeeds {
-    rules.are_right_readings(result.readings, declarations, ranked)
+    specs.are_right_readings(result.readings, declarations, ranked)
   }
 
   claim if succeeds {
     every at, reading in result.readings {
-      reading.written() == rules.decided_text(declarations[at], declarations, ranked)
+      reading.written() == specs.decided_text(declarations[at], declarations, ranked)
     }
   }
 
-  claim if succeeds { rules.followers_agree(result.readings, declarations, ranked) }
-  claim if fails LoadError(error) { rules.is_full_report(error.problems, @catalog, ranked) }
+  claim if succeeds { specs.followers_agree(result.readings, declarations, ranked) }
+  claim if fails LoadError(error) { specs.is_full_report(error.problems, @catalog, ranked) }
   claim if succeeds {
-    rules.are_all_warnings(result.warnings, declarations, @prefix(), ranked)
+    specs.are_all_warnings(result.warnings, declarations, @prefix(), ranked)
   }
 
   claim if fails LoadError(error) {
-    rules.are_all_warnings(error.warnings, declarations, @prefix(), ranked)
+    specs.are_all_warnings(error.warnings, declarations, @prefix(), ranked)
   }
 
   Loaded { readings, warnings } = loading.load(@catalog, @variable_prefix else "", ranked)

@@ -3,8 +3,8 @@
 
 import ./core/catalog
 import ./core/naming
-import ./core/rules
 import ./core/sources { reads }
+import ./core/specs
 import ./core/summary
 import ./kinds { Kind }
 import ./knobs { AnySetting, Refusal, Schema, Setting, Source, Values, Warning }
@@ -146,8 +146,8 @@ pub fn any_mix_of_names_is_read(
   first = Source("first", [(copy key, written)])
   sources = [first] + lower
   prove sources[0].says(key, written)
-  prove rules.mentions(sources[0], declaration)
-  prove rules.gives_only(sources[0], declaration, written)
+  prove specs.mentions(sources[0], declaration)
+  prove specs.gives_only(sources[0], declaration, written)
 
   values = schema.load(sources) catch _ { return false }
   values.get(setting) == written
@@ -175,8 +175,8 @@ pub fn old_variable_is_read(
   spec declaration = schema.declarations()[0]
   sources = [environment] + lower
   prove sources[0].says(old_name, written)
-  prove rules.mentions(sources[0], declaration)
-  prove rules.gives_only(sources[0], declaration, written)
+  prove specs.mentions(sources[0], declaration)
+  prove specs.gives_only(sources[0], declaration, written)
 
   values = schema.load(sources) catch _ { return false }
   values.get(setting) == written
@@ -212,8 +212,8 @@ pub fn variable_is_read(
   spec declaration = schema.declarations()[0]
   sources = [maker.environment([(copy variable, written)])] + lower
   prove sources[0].says(variable, written)
-  prove rules.mentions(sources[0], declaration)
-  prove rules.gives_only(sources[0], declaration, written)
+  prove specs.mentions(sources[0], declaration)
+  prove specs.gives_only(sources[0], declaration, written)
 
   values = schema.load(sources) catch _ { return false }
   values.get(setting) == written
@@ -274,9 +274,9 @@ pub fn summary_keeps_secrets(
   other: Schema,
   other_sources: [Source],
 ) -> Bool fails nothing {
-  proved require rules.all_look_alike(one.declarations(), other.declarations())
+  proved require specs.all_look_alike(one.declarations(), other.declarations())
   proved require every declaration in one.declarations() {
-    rules.agree_on(declaration, one_sources, other_sources)
+    specs.agree_on(declaration, one_sources, other_sources)
   }
 
   claim result
@@ -379,9 +379,9 @@ pub fn check3_is_judged(
   spec rule = schema.all_rules()[before.all_rules().size]
 
   // The rule is judged on the same texts that `get` reads.
-  prove rules.text_at(0, rule, schema.declarations(), sources) == values.text_of(a)
-  prove rules.text_at(1, rule, schema.declarations(), sources) == values.text_of(b)
-  prove rules.text_at(2, rule, schema.declarations(), sources) == values.text_of(c)
+  prove specs.text_at(0, rule, schema.declarations(), sources) == values.text_of(a)
+  prove specs.text_at(1, rule, schema.declarations(), sources) == values.text_of(b)
+  prove specs.text_at(2, rule, schema.declarations(), sources) == values.text_of(c)
   still_loads(schema, before, sources)
     == (values.has(a)
       and values.has(b)
@@ -407,10 +407,10 @@ pub fn check4_is_judged(
   spec rule = schema.all_rules()[before.all_rules().size]
 
   // The rule is judged on the same texts that `get` reads.
-  prove rules.text_at(0, rule, schema.declarations(), sources) == values.text_of(a)
-  prove rules.text_at(1, rule, schema.declarations(), sources) == values.text_of(b)
-  prove rules.text_at(2, rule, schema.declarations(), sources) == values.text_of(c)
-  prove rules.text_at(3, rule, schema.declarations(), sources) == values.text_of(d)
+  prove specs.text_at(0, rule, schema.declarations(), sources) == values.text_of(a)
+  prove specs.text_at(1, rule, schema.declarations(), sources) == values.text_of(b)
+  prove specs.text_at(2, rule, schema.declarations(), sources) == values.text_of(c)
+  prove specs.text_at(3, rule, schema.declarations(), sources) == values.text_of(d)
   still_loads(schema, before, sources)
     == (values.has(a)
       and values.has(b)
@@ -441,10 +441,10 @@ pub fn required_when_is_judged(
   spec rule = schema.all_rules()[0]
 
   // The rule is judged on the same texts that `get` reads.
-  prove rules.text_at(0, rule, schema.declarations(), sources) == values.text_of(required)
+  prove specs.text_at(0, rule, schema.declarations(), sources) == values.text_of(required)
 
   // That goes for the trigger too.
-  prove rules.text_at(1, rule, schema.declarations(), sources) == values.text_of(trigger)
+  prove specs.text_at(1, rule, schema.declarations(), sources) == values.text_of(trigger)
   is_set = values.get(required) is not none
   prove is_set == (values.text_of(required) is not none)
   prove values.text_of(trigger) is not none
@@ -458,7 +458,7 @@ pub fn one_of_is_judged(
   is_exact: Bool,
   sources: [Source],
 ) -> Bool? fails nothing {
-  spec set = settings.count(setting => rules.is_set(setting, (old schema).declarations(), sources))
+  spec set = settings.count(setting => specs.is_set(setting, (old schema).declarations(), sources))
 
   claim if result is some(loads) {
     loads == if is_exact { set == 1 } else { set <= 1 }
@@ -474,9 +474,9 @@ pub fn one_of_is_judged(
 
   spec declarations = before.declarations()
   prove every setting in settings {
-    rules.has_text(setting, declarations, sources) == rules.is_set(setting, declarations, sources)
+    specs.has_text(setting, declarations, sources) == specs.is_set(setting, declarations, sources)
   } by {
-    rules.optional_has_text_if_set(setting, declarations, sources)
+    specs.optional_has_text_if_set(setting, declarations, sources)
   }
 
   still_loads(schema, before, sources)
@@ -487,18 +487,18 @@ fn still_loads(schema: Schema, before: Schema, sources: [Source]) -> Bool {
 
   proved require schema.has_added_rule(before)
   proved require every declaration in declarations {
-    not rules.has_problem(declaration, declarations, sources)
+    not specs.has_problem(declaration, declarations, sources)
   }
 
   proved require every declaration in declarations {
-    not rules.is_skipped(declaration, declarations, sources)
+    not specs.is_skipped(declaration, declarations, sources)
   }
 
   proved require every rule in before.all_rules() {
-    not rules.is_broken(rule, declarations, sources)
+    not specs.is_broken(rule, declarations, sources)
   }
 
-  claim result == rules.is_met(schema.all_rules()[before.all_rules().size], declarations, sources)
+  claim result == specs.is_met(schema.all_rules()[before.all_rules().size], declarations, sources)
 
   _ = schema.load(sources) catch _ { return false }
   true
@@ -598,7 +598,7 @@ pub fn follower_reads_the_same_text(
   sources: [Source],
 ) -> (Values, Setting<Int>, Int)? fails nothing {
   claim if result is some((values, follower, value))
-      and not rules.is_set(follower.untyped(), schema.declarations(), sources) {
+      and not specs.is_set(follower.untyped(), schema.declarations(), sources) {
     values.text_of(other) is some(text) and kind.parse(text) == value
   }
 
@@ -622,12 +622,12 @@ pub fn follower_changes_no_other(
   spec before = (old schema).declarations()
 
   claim every declaration in before {
-    rules.fares_the_same(declaration, before, schema.declarations(), sources)
+    specs.fares_the_same(declaration, before, schema.declarations(), sources)
   }
 
   spec earlier = schema.declarations()
   _ = schema.add_following(key, kind, "", other, secret, aliases, moved_from) catch _ { return }
-  proof rules.later_settings_change_nothing(earlier, schema.declarations(), sources)
+  proof specs.later_settings_change_nothing(earlier, schema.declarations(), sources)
 }
 
 // The warnings are the same whether a setting follows another or has a default of its own.
@@ -655,7 +655,7 @@ pub fn following_changes_no_warning(
 }
 
 fn warnings_of(schema: Schema, sources: [Source]) -> List<Warning> {
-  claim rules.are_all_warnings(result, schema.declarations(), schema.prefix(), sources)
+  claim specs.are_all_warnings(result, schema.declarations(), schema.prefix(), sources)
 
   values = schema.load(sources) catch error { return error.warnings }
   values.warnings

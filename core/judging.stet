@@ -7,8 +7,8 @@ import ./catalog { Catalog, is_within }
 import ./loading { Decision, Reading }
 import ./reports { Problem }
 import ./rulebook { Rule }
-import ./rules
 import ./sources { Source }
+import ./specs
 import ./summary
 
 // Returns a problem for each broken rule, in the order that they were declared.
@@ -18,16 +18,16 @@ pub fn broken_rules(
   sources: ProofOnly<[Source]>,
 ) -> List<Problem> {
   spec declarations = catalog.declarations
-  spec are_right = rules.are_right_decisions(decisions, declarations, sources)
+  spec are_right = specs.are_right_decisions(decisions, declarations, sources)
 
   claim if are_right {
-    rules.are_all_broken_rules(result, catalog.rules, declarations, sources)
+    specs.are_all_broken_rules(result, catalog.rules, declarations, sources)
   }
 
   var problems = List<Problem>()
   for at, rule in catalog.rules {
     invariant if are_right {
-      rules.are_all_broken_rules(problems, catalog.rules[..at], declarations, sources)
+      specs.are_all_broken_rules(problems, catalog.rules[..at], declarations, sources)
     }
 
     if problem_with(rule, catalog, decisions, sources) is some(problem) { problems.push(problem) }
@@ -44,25 +44,25 @@ fn problem_with(
 ) -> Problem? {
   spec declarations = catalog.declarations
   spec are_right =
-    is_within(rule, declarations) and rules.are_right_decisions(decisions, declarations, sources)
+    is_within(rule, declarations) and specs.are_right_decisions(decisions, declarations, sources)
 
   claim if are_right {
-    (result is not none) == rules.is_broken(rule, declarations, sources)
+    (result is not none) == specs.is_broken(rule, declarations, sources)
   }
 
   claim if are_right and result is some(problem) {
-    rules.describes(problem, rule, declarations, sources)
+    specs.describes(problem, rule, declarations, sources)
   }
 
   readings = try readings_for(rule, decisions)
   written = readings.map(reading => reading.written())
   prove if are_right {
-    every at, text in written { text == rules.text_at(at, rule, declarations, sources) }
+    every at, text in written { text == specs.text_at(at, rule, declarations, sources) }
   }
 
   prove if are_right {
     written.count(text => text is not none)
-      == rule.settings.count(setting => rules.has_text(setting, declarations, sources))
+      == rule.settings.count(setting => specs.has_text(setting, declarations, sources))
   }
 
   if rule.holds(written) { return none }
@@ -74,14 +74,18 @@ fn problem_with(
   )
   prove if are_right {
     every at, setting in rule.settings {
-      rules.is_right(:read(readings[at]), declarations[setting.position], declarations, sources)
-        and lines[at] == summary.line(declarations[setting.position], readings[at])
+      specs.obeys_precedence(
+        :read(readings[at]),
+        declarations[setting.position],
+        declarations,
+        sources,
+      ) and lines[at] == summary.line(declarations[setting.position], readings[at])
     }
   }
 
   prove if are_right {
     every at, setting in rule.settings {
-      rules.is_summary_line(lines[at], declarations[setting.position], declarations, sources)
+      specs.is_summary_line(lines[at], declarations[setting.position], declarations, sources)
     }
   }
 

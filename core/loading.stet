@@ -3,8 +3,8 @@
 import ./catalog { Catalog, Declaration }
 import ./judging
 import ./reports { LoadError, Problem, Warning }
-import ./rules
 import ./sources { Entry, Origin, Source }
+import ./specs
 
 // The text that a setting's value is parsed from.
 pub type Reading =
@@ -51,31 +51,31 @@ pub fn load(catalog: Catalog, prefix: Str, sources: [Source]) -> Loaded fails Lo
   claim if succeeds { result.readings.size == catalog.declarations.size }
 
   claim fails
-    == ((any declaration in declarations { rules.has_problem(declaration, declarations, sources) })
-      or any rule in catalog.rules { rules.is_broken(rule, declarations, sources) })
+    == ((any declaration in declarations { specs.has_problem(declaration, declarations, sources) })
+      or any rule in catalog.rules { specs.is_broken(rule, declarations, sources) })
   claim if succeeds {
-    rules.are_right_readings(result.readings, declarations, sources)
+    specs.are_right_readings(result.readings, declarations, sources)
   }
 
   claim if succeeds {
     every at, reading in result.readings {
-      reading.written() == rules.decided_text(declarations[at], declarations, sources)
+      reading.written() == specs.decided_text(declarations[at], declarations, sources)
     }
   }
 
   claim if succeeds { all_suit(result.readings, declarations) }
   claim if succeeds {
-    rules.followers_agree(result.readings, declarations, sources)
+    specs.followers_agree(result.readings, declarations, sources)
   }
 
-  claim if fails LoadError(error) { rules.is_full_report(error.problems, catalog, sources) }
+  claim if fails LoadError(error) { specs.is_full_report(error.problems, catalog, sources) }
 
   claim if succeeds {
-    rules.are_all_warnings(result.warnings, declarations, prefix, sources)
+    specs.are_all_warnings(result.warnings, declarations, prefix, sources)
   }
 
   claim if fails LoadError(error) {
-    rules.are_all_warnings(error.warnings, declarations, prefix, sources)
+    specs.are_all_warnings(error.warnings, declarations, prefix, sources)
   }
 
   decisions = decide_all(catalog, sources)
@@ -89,7 +89,7 @@ pub fn load(catalog: Catalog, prefix: Str, sources: [Source]) -> Loaded fails Lo
       readings.size == at and every done in 0..at { decided[done] is :read(_) }
     }
 
-    invariant rules.are_all_problems(problems, declarations[..at], declarations, sources)
+    invariant specs.are_all_problems(problems, declarations[..at], declarations, sources)
     invariant if problems.is_empty() {
       every done, reading in readings { decided[done] == :read(reading) }
     }
@@ -105,10 +105,10 @@ pub fn load(catalog: Catalog, prefix: Str, sources: [Source]) -> Loaded fails Lo
   warnings = all_warnings(catalog, prefix, sources)
   if not problems.is_empty() { fail LoadError { problems, warnings } }
   prove every at, reading in readings {
-    rules.is_right_decision(:read(reading), declarations[at], declarations, sources)
+    specs.is_right_decision(:read(reading), declarations[at], declarations, sources)
   }
 
-  proof rules.followers_have_the_same_text(readings, declarations, sources)
+  proof specs.followers_have_the_same_text(readings, declarations, sources)
   Loaded { readings, warnings }
 }
 
@@ -127,7 +127,7 @@ fn decide_all(catalog: Catalog, sources: [Source]) -> List<Decision> {
     }
   }
 
-  claim rules.are_right_decisions(result, declarations, sources)
+  claim specs.are_right_decisions(result, declarations, sources)
   claim every at, decision in result {
     if decision is :read(reading) { reading.suits(declarations[at]) }
   }
@@ -136,13 +136,13 @@ fn decide_all(catalog: Catalog, sources: [Source]) -> List<Decision> {
   decisions.reserve(catalog.declarations.size)
   for at, declaration in catalog.declarations {
     invariant decisions.size == at
-    invariant rules.are_right_so_far(decisions, declarations, sources)
+    invariant specs.are_right_so_far(decisions, declarations, sources)
     invariant every done, decision in decisions {
-      rules.is_passed_on(decision, done, declarations, sources)
+      specs.is_passed_on(decision, done, declarations, sources)
     }
 
     decisions.push(decide(declaration, catalog, decisions, sources))
-    proof rules.decision_is_passed_on(decisions[at], at, declarations, sources)
+    proof specs.decision_is_passed_on(decisions[at], at, declarations, sources)
   }
 
   decisions
@@ -158,7 +158,7 @@ fn decide(
   spec declarations = catalog.declarations
   spec is_ready = if declaration.if_absent is :same_as(other) {
     earlier.get(other.position) is some(decision)
-      and rules.is_passed_on(decision, other.position, declarations, sources)
+      and specs.is_passed_on(decision, other.position, declarations, sources)
   } else {
     true
   }
@@ -167,13 +167,16 @@ fn decide(
     any before in 0..earlier.size { earlier[before] is not :read(_) }
   }
 
-  claim if is_ready { rules.is_right(result, declaration, declarations, sources) }
   claim if is_ready {
-    (result is :refused(_)) == rules.has_problem(declaration, declarations, sources)
+    specs.obeys_precedence(result, declaration, declarations, sources)
   }
 
   claim if is_ready {
-    (result is :skipped) == rules.is_skipped(declaration, declarations, sources)
+    (result is :refused(_)) == specs.has_problem(declaration, declarations, sources)
+  }
+
+  claim if is_ready {
+    (result is :skipped) == specs.is_skipped(declaration, declarations, sources)
   }
 
   claim if result is :read(reading) and declaration.has_valid_default() {
@@ -181,7 +184,7 @@ fn decide(
   }
 
   claim if is_ready and result is :read(reading) {
-    reading.written() == rules.decided_text(declaration, declarations, sources)
+    reading.written() == specs.decided_text(declaration, declarations, sources)
   }
 
   claim if result is :refused(:malformed(_, _, _, some(_)) | :unsuitable(_, _, _, some(_))) {
@@ -229,14 +232,14 @@ fn judge(declaration: Declaration, source: Str, entries: [Entry]) -> Decision {
 }
 
 fn all_warnings(catalog: Catalog, prefix: Str, sources: [Source]) -> List<Warning> {
-  claim rules.are_all_warnings(result, catalog.declarations, prefix, sources)
+  claim specs.are_all_warnings(result, catalog.declarations, prefix, sources)
 
   sources.flat_map(source => warnings_from(source, catalog, prefix))
 }
 
 fn warnings_from(source: Source, catalog: Catalog, prefix: Str) -> List<Warning> {
   claim every warning: Warning {
-    result.has(warning) == rules.is_due(warning, catalog.declarations, prefix, source)
+    result.has(warning) == specs.is_due(warning, catalog.declarations, prefix, source)
   }
 
   source.keys().filter_map(key => warning_about(key, source, catalog, prefix))
@@ -258,7 +261,7 @@ fn warning_about(key: Str, source: Source, catalog: Catalog, prefix: Str) -> War
     origin.source == source.name and origin.key == key and any declaration in catalog.declarations {
       declaration.names.aliases.has(key)
         and setting == declaration.names.key
-        and rules.are_offered(replacements, declaration, source)
+        and specs.are_offered(replacements, declaration, source)
     }
   }
 

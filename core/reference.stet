@@ -6,7 +6,7 @@ import ./catalog { Catalog, Declaration }
 import ./listing { is_listed }
 import ./naming { Names }
 import ./rulebook { Rule }
-import ./rules
+import ./specs
 
 const indent = "    "
 
@@ -108,7 +108,7 @@ pub proof fn ignores_secrets(declaration: Declaration, rule_lines: [Text], one: 
 }
 
 pub proof fn text_ignores_secrets(one: Catalog, other: Catalog) {
-  require rules.all_look_alike(one.declarations, other.declarations)
+  require specs.all_look_alike(one.declarations, other.declarations)
   require identical(one.rules, other.rules)
 
   claim text(one) == text(other)

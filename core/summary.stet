@@ -3,8 +3,8 @@
 import ./catalog { Declaration, followers_keep_secrets }
 import ./loading { Reading }
 import ./quoting { quote }
-import ./rules
 import ./sources { Origin, Source }
+import ./specs
 
 pub fn text(declarations: [Declaration], readings: [Reading]) -> Text {
   require readings.size == declarations.size
@@ -56,29 +56,29 @@ proof fn line_ignores_secrets(
   other_reading: Reading,
   other_sources: [Source],
 ) {
-  require at < ones.size, rules.all_look_alike(ones, others), followers_keep_secrets(ones)
-  require every declaration in ones { rules.agree_on(declaration, one_sources, other_sources) }
-  require rules.is_right(:read(one_reading), ones[at], ones, one_sources)
-  require rules.is_right(:read(other_reading), others[at], others, other_sources)
+  require at < ones.size, specs.all_look_alike(ones, others), followers_keep_secrets(ones)
+  require every declaration in ones { specs.agree_on(declaration, one_sources, other_sources) }
+  require specs.obeys_precedence(:read(one_reading), ones[at], ones, one_sources)
+  require specs.obeys_precedence(:read(other_reading), others[at], others, other_sources)
 
   claim line(ones[at], one_reading) == line(others[at], other_reading)
 
-  unfold rules.is_right(:read(one_reading), ones[at], ones, one_sources)
-  unfold rules.is_right(:read(other_reading), others[at], others, other_sources)
+  unfold specs.obeys_precedence(:read(one_reading), ones[at], ones, one_sources)
+  unfold specs.obeys_precedence(:read(other_reading), others[at], others, other_sources)
   one = ones[at]
   other = others[at]
-  prove rules.look_alike(one, other) and rules.agree_on(one, one_sources, other_sources)
-  rules.mentions_ignore_secrets(one, one_sources, other, other_sources)
-  if one_sources.find_where(source => rules.mentions(source, one)) is some(rank) {
-    prove rules.follows_source(:read(one_reading), one, one_sources[rank])
-    prove rules.follows_source(:read(other_reading), other, other_sources[rank])
+  prove specs.look_alike(one, other) and specs.agree_on(one, one_sources, other_sources)
+  specs.mentions_ignore_secrets(one, one_sources, other, other_sources)
+  if one_sources.find_where(source => specs.mentions(source, one)) is some(rank) {
+    prove specs.agrees_with_source(:read(one_reading), one, one_sources[rank])
+    prove specs.agrees_with_source(:read(other_reading), other, other_sources[rank])
     prove one_sources[rank].first_key(one_sources[rank].keys_for(one.names))
       == other_sources[rank].first_key(other_sources[rank].keys_for(other.names))
   } else {
-    prove rules.follows_absence(:read(one_reading), one, ones, one_sources)
-    prove rules.follows_absence(:read(other_reading), other, others, other_sources)
+    prove specs.agrees_with_absence(:read(one_reading), one, ones, one_sources)
+    prove specs.agrees_with_absence(:read(other_reading), other, others, other_sources)
     if one.if_absent is :same_as(followed) {
-      rules.public_text_ignores_secrets(followed.position, ones, one_sources, others, other_sources)
+      specs.public_text_ignores_secrets(followed.position, ones, one_sources, others, other_sources)
     }
   }
 }
@@ -91,10 +91,10 @@ pub proof fn text_ignores_secrets(
   other_readings: [Reading],
   other_sources: [Source],
 ) {
-  require rules.all_look_alike(ones, others), followers_keep_secrets(ones)
-  require every one in ones { rules.agree_on(one, one_sources, other_sources) }
-  require rules.are_right_readings(one_readings, ones, one_sources)
-  require rules.are_right_readings(other_readings, others, other_sources)
+  require specs.all_look_alike(ones, others), followers_keep_secrets(ones)
+  require every one in ones { specs.agree_on(one, one_sources, other_sources) }
+  require specs.are_right_readings(one_readings, ones, one_sources)
+  require specs.are_right_readings(other_readings, others, other_sources)
 
   claim text(ones, one_readings) == text(others, other_readings)
 

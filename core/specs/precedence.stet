@@ -1,0 +1,156 @@
+// Which source decides a setting, and what text or problem that gives it.
+
+part of specs
+
+// The highest-ranking source that mentions a setting decides it. Its default counts only if none
+// do.
+pub spec fn obeys_precedence(
+  decision: Decision,
+  declaration: Declaration,
+  declarations: [Declaration],
+  sources: [Source],
+) -> Bool {
+  opaque
+
+  if every source in sources { not mentions(source, declaration) } {
+    agrees_with_absence(decision, declaration, declarations, sources)
+  } else {
+    every rank, source in sources {
+      if mentions(source, declaration)
+          and every higher in 0..rank { not mentions(sources[higher], declaration) } {
+        agrees_with_source(decision, declaration, source)
+      }
+    }
+  }
+}
+
+// The source's value is used if it's valid and the source gives no other. A problem is reported
+// only if the source really has it.
+pub spec fn agrees_with_source(
+  decision: Decision,
+  declaration: Declaration,
+  source: Source,
+) -> Bool {
+  match decision {
+    :read(:given(origin, text)) => gives(source, declaration, origin, text)
+      and declaration.accepts(text)
+      and gives_only(source, declaration, text)
+      and source.first_key(source.keys_for(declaration.names)) == origin.key
+    :refused(:malformed(setting, origin, expected, shown)) => setting == declaration.names.key
+      and expected == declaration.expected
+      and any text: Text {
+        gives(source, declaration, origin, text)
+          and not declaration.accepts(text)
+          and (if declaration.is_secret { shown is none } else { shown == text })
+      }
+    :refused(:conflict(setting, first, second)) => setting == declaration.names.key
+      and any one: Text {
+        any other: Text {
+          one != other
+            and gives(source, declaration, first, one)
+            and gives(source, declaration, second, other)
+        }
+      }
+    else => false
+  }
+}
+
+pub spec fn agrees_with_absence(
+  decision: Decision,
+  declaration: Declaration,
+  declarations: [Declaration],
+  sources: [Source],
+) -> Bool {
+  match declaration.if_absent {
+    :required => decision is :refused(:missing(setting, variable))
+      and setting == declaration.names.key
+      and variable == declaration.names.variable
+    :optional => decision is :read(:unset)
+    :default(text) => decision is :read(:default(used)) and used == text
+    :same_as(other) => agrees_with_followed(
+      decision,
+      declaration,
+      other.key,
+      valid_text(other.position, declarations, sources),
+    )
+  }
+}
+
+// A setting has a problem if it's required and no source mentions it, or if the source that decides
+// it gives a malformed value, or two values, or if it can't accept the text that it follows.
+pub spec fn has_problem(
+  declaration: Declaration,
+  declarations: [Declaration],
+  sources: [Source],
+) -> Bool {
+  opaque
+
+  if sources.find_where(source => mentions(source, declaration)) is some(rank) {
+    not any text: Text {
+      gives_only(sources[rank], declaration, text) and declaration.accepts(text)
+    }
+  } else if declaration.if_absent is :same_as(other) {
+    valid_text(other.position, declarations, sources) is some(text)
+      and not declaration.accepts(text)
+  } else {
+    declaration.if_absent is :required
+  }
+}
+
+// What the deciding source gives a setting, or else its default or the text that it follows.
+pub spec fn decided_text(
+  declaration: Declaration,
+  declarations: [Declaration],
+  sources: [Source],
+) -> Text? {
+  opaque
+
+  if sources.find_where(source => mentions(source, declaration)) is some(rank) {
+    sources[rank].first_value(declaration.names)
+  } else if declaration.if_absent is :default(text) {
+    text
+  } else if declaration.if_absent is :same_as(other) {
+    valid_text(other.position, declarations, sources)
+  } else {
+    none
+  }
+}
+
+pub spec fn is_mentioned(declaration: Declaration, sources: [Source]) -> Bool {
+  any source in sources { mentions(source, declaration) }
+}
+
+pub spec fn mentions(source: Source, declaration: Declaration) -> Bool {
+  any key: Text {
+    any value: Text {
+      reads(source, declaration.names, key) and source.says(key, value)
+    }
+  }
+}
+
+pub spec fn gives(source: Source, declaration: Declaration, origin: Origin, text: Text) -> Bool {
+  origin.source == source.name
+    and reads(source, declaration.names, origin.key)
+    and source.says(origin.key, text)
+}
+
+pub spec fn gives_only(source: Source, declaration: Declaration, text: Text) -> Bool {
+  every key: Text {
+    every value: Text {
+      if reads(source, declaration.names, key) and source.says(key, value) { value == text }
+    }
+  }
+}
+
+// The value that a source gives a setting, unless it gives several.
+spec fn only_value(source: Source, declaration: Declaration) -> Text? {
+  opaque
+
+  claim if result is some(text) { text.size <= Size.max_items() }
+  claim every text: Text {
+    (result == text) == (mentions(source, declaration) and gives_only(source, declaration, text))
+  }
+
+  text = try source.first_value(declaration.names)
+  if gives_only(source, declaration, text) { text } else { none }
+}
