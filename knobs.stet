@@ -14,7 +14,7 @@ import ./core/reference
 import ./core/reports
 import ./core/rulebook { Rule }
 import ./core/sources
-import ./core/specs
+import ./core/specs { Inputs }
 import ./core/summary
 import ./kinds { Kind }
 
@@ -343,23 +343,22 @@ pub fn Schema.environment(self, variables: [(Text, Text)]) -> Source {
 // Reads every setting from the sources, which are ranked highest first, and judges the rules.
 pub fn Schema.load(self, ranked: [Source]) -> Values fails LoadError {
   spec declarations = @catalog.declarations
+  spec inputs = @inputs(ranked)
 
   claim fails
-    == ((any declaration in declarations { specs.has_problem(declaration, declarations, ranked) })
-      or any rule in @catalog.rules { specs.is_broken(rule, declarations, ranked) })
+    == ((any declaration in declarations { inputs.has_problem(declaration) })
+      or any rule in @catalog.rules { inputs.is_broken(rule) })
   claim if succeeds { identical(result.catalog, @catalog) }
-  claim if succeeds {
-    specs.are_right_readings(result.readings, declarations, ranked)
-  }
+  claim if succeeds { inputs.are_right_readings(result.readings) }
 
   claim if succeeds {
     every at, reading in result.readings {
-      reading.written() == specs.decided_text(declarations[at], declarations, ranked)
+      reading.written() == inputs.decided_text(declarations[at])
     }
   }
 
-  claim if succeeds { specs.followers_agree(result.readings, declarations, ranked) }
-  claim if fails LoadError(error) { specs.is_full_report(error.problems, @catalog, ranked) }
+  claim if succeeds { inputs.followers_agree(result.readings) }
+  claim if fails LoadError(error) { inputs.is_full_report(error.problems, @catalog.rules) }
   claim if succeeds {
     specs.are_all_warnings(result.warnings, declarations, @prefix(), ranked)
   }
@@ -427,6 +426,10 @@ internal spec fn is_as_declared<T: Owned>(
     and declaration.description == description
     and declaration.expected == kind.wording(is_secret)
     and every text: Text { declaration.accepts(text) == (kind.parse(text) is not none) }
+}
+
+internal spec fn Schema.inputs(self, ranked: [Source]) -> Inputs {
+  specs.inputs_of(@catalog, ranked)
 }
 
 internal spec fn Schema.prefix(self) -> Str { @variable_prefix else "" }

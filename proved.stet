@@ -274,22 +274,16 @@ pub fn summary_keeps_secrets(
   other: Schema,
   other_sources: [Source],
 ) -> Bool fails nothing {
-  proved require specs.all_look_alike(one.declarations(), other.declarations())
-  proved require every declaration in one.declarations() {
-    specs.agree_on(declaration, one_sources, other_sources)
-  }
-
+  proved require specs.differ_only_in_secrets(one.inputs(one_sources), other.inputs(other_sources))
   claim result
 
   ones = one.load(one_sources) catch _ { return true }
   others = other.load(other_sources) catch _ { return true }
   proof summary.text_ignores_secrets(
-    one.declarations(),
+    one.inputs(one_sources),
     ones.all_readings(),
-    one_sources,
-    other.declarations(),
+    other.inputs(other_sources),
     others.all_readings(),
-    other_sources,
   )
   ones.summary() == others.summary()
 }
@@ -379,9 +373,9 @@ pub fn check3_is_judged(
   spec rule = schema.all_rules()[before.all_rules().size]
 
   // The rule is judged on the same texts that `get` reads.
-  prove specs.text_at(0, rule, schema.declarations(), sources) == values.text_of(a)
-  prove specs.text_at(1, rule, schema.declarations(), sources) == values.text_of(b)
-  prove specs.text_at(2, rule, schema.declarations(), sources) == values.text_of(c)
+  prove schema.inputs(sources).text_at(0, rule) == values.text_of(a)
+  prove schema.inputs(sources).text_at(1, rule) == values.text_of(b)
+  prove schema.inputs(sources).text_at(2, rule) == values.text_of(c)
   still_loads(schema, before, sources)
     == (values.has(a)
       and values.has(b)
@@ -407,10 +401,10 @@ pub fn check4_is_judged(
   spec rule = schema.all_rules()[before.all_rules().size]
 
   // The rule is judged on the same texts that `get` reads.
-  prove specs.text_at(0, rule, schema.declarations(), sources) == values.text_of(a)
-  prove specs.text_at(1, rule, schema.declarations(), sources) == values.text_of(b)
-  prove specs.text_at(2, rule, schema.declarations(), sources) == values.text_of(c)
-  prove specs.text_at(3, rule, schema.declarations(), sources) == values.text_of(d)
+  prove schema.inputs(sources).text_at(0, rule) == values.text_of(a)
+  prove schema.inputs(sources).text_at(1, rule) == values.text_of(b)
+  prove schema.inputs(sources).text_at(2, rule) == values.text_of(c)
+  prove schema.inputs(sources).text_at(3, rule) == values.text_of(d)
   still_loads(schema, before, sources)
     == (values.has(a)
       and values.has(b)
@@ -441,10 +435,10 @@ pub fn required_when_is_judged(
   spec rule = schema.all_rules()[0]
 
   // The rule is judged on the same texts that `get` reads.
-  prove specs.text_at(0, rule, schema.declarations(), sources) == values.text_of(required)
+  prove schema.inputs(sources).text_at(0, rule) == values.text_of(required)
 
   // That goes for the trigger too.
-  prove specs.text_at(1, rule, schema.declarations(), sources) == values.text_of(trigger)
+  prove schema.inputs(sources).text_at(1, rule) == values.text_of(trigger)
   is_set = values.get(required) is not none
   prove is_set == (values.text_of(required) is not none)
   prove values.text_of(trigger) is not none
@@ -458,7 +452,7 @@ pub fn one_of_is_judged(
   is_exact: Bool,
   sources: [Source],
 ) -> Bool? fails nothing {
-  spec set = settings.count(setting => specs.is_set(setting, (old schema).declarations(), sources))
+  spec set = settings.count(setting => (old schema).inputs(sources).is_set(setting))
 
   claim if result is some(loads) {
     loads == if is_exact { set == 1 } else { set <= 1 }
@@ -472,33 +466,25 @@ pub fn one_of_is_judged(
     schema.at_most_one(settings) catch _ { return none }
   }
 
-  spec declarations = before.declarations()
-  prove every setting in settings {
-    specs.has_text(setting, declarations, sources) == specs.is_set(setting, declarations, sources)
-  } by {
-    specs.optional_has_text_if_set(setting, declarations, sources)
+  spec inputs = before.inputs(sources)
+  prove every setting in settings { inputs.has_text(setting) == inputs.is_set(setting) } by {
+    specs.optional_has_text_if_set(setting, inputs)
   }
 
   still_loads(schema, before, sources)
 }
 
 fn still_loads(schema: Schema, before: Schema, sources: [Source]) -> Bool {
-  spec declarations = before.declarations()
+  spec inputs = before.inputs(sources)
 
   proved require schema.has_added_rule(before)
-  proved require every declaration in declarations {
-    not specs.has_problem(declaration, declarations, sources)
-  }
+  proved require every declaration in inputs.declarations { not inputs.has_problem(declaration) }
 
-  proved require every declaration in declarations {
-    not specs.is_skipped(declaration, declarations, sources)
-  }
+  proved require every declaration in inputs.declarations { not inputs.is_skipped(declaration) }
 
-  proved require every rule in before.all_rules() {
-    not specs.is_broken(rule, declarations, sources)
-  }
+  proved require every rule in before.all_rules() { not inputs.is_broken(rule) }
 
-  claim result == specs.is_met(schema.all_rules()[before.all_rules().size], declarations, sources)
+  claim result == inputs.is_met(schema.all_rules()[before.all_rules().size])
 
   _ = schema.load(sources) catch _ { return false }
   true
@@ -518,12 +504,10 @@ pub fn rules_change_no_value(
   ones = one.load(sources) catch _ { return true }
   others = other.load(sources) catch _ { return true }
   proof summary.text_ignores_secrets(
-    one.declarations(),
+    one.inputs(sources),
     ones.all_readings(),
-    sources,
-    other.declarations(),
+    other.inputs(sources),
     others.all_readings(),
-    sources,
   )
   ones.get(setting) == others.get(setting)
     and ones.summary() == others.summary()
@@ -598,7 +582,7 @@ pub fn follower_reads_the_same_text(
   sources: [Source],
 ) -> (Values, Setting<Int>, Int)? fails nothing {
   claim if result is some((values, follower, value))
-      and not specs.is_set(follower.untyped(), schema.declarations(), sources) {
+      and not schema.inputs(sources).is_set(follower.untyped()) {
     values.text_of(other) is some(text) and kind.parse(text) == value
   }
 
@@ -619,15 +603,15 @@ pub fn follower_changes_no_other(
   moved_from: [Str],
   sources: [Source],
 ) fails nothing {
-  spec before = (old schema).declarations()
+  spec before = (old schema).inputs(sources)
 
-  claim every declaration in before {
-    specs.fares_the_same(declaration, before, schema.declarations(), sources)
+  claim every declaration in before.declarations {
+    specs.fares_the_same(declaration, before, schema.inputs(sources))
   }
 
-  spec earlier = schema.declarations()
+  spec earlier = schema.inputs(sources)
   _ = schema.add_following(key, kind, "", other, secret, aliases, moved_from) catch _ { return }
-  proof specs.later_settings_change_nothing(earlier, schema.declarations(), sources)
+  proof specs.later_settings_change_nothing(earlier, schema.inputs(sources))
 }
 
 // The warnings are the same whether a setting follows another or has a default of its own.

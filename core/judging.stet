@@ -17,18 +17,14 @@ pub fn broken_rules(
   decisions: [Decision],
   sources: ProofOnly<[Source]>,
 ) -> List<Problem> {
-  spec declarations = catalog.declarations
-  spec are_right = specs.are_right_decisions(decisions, declarations, sources)
+  spec inputs = specs.inputs_of(catalog, sources)
+  spec are_right = inputs.are_right_decisions(decisions)
 
-  claim if are_right {
-    specs.are_all_broken_rules(result, catalog.rules, declarations, sources)
-  }
+  claim if are_right { inputs.are_all_broken_rules(result, catalog.rules) }
 
   var problems = List<Problem>()
   for at, rule in catalog.rules {
-    invariant if are_right {
-      specs.are_all_broken_rules(problems, catalog.rules[..at], declarations, sources)
-    }
+    invariant if are_right { inputs.are_all_broken_rules(problems, catalog.rules[..at]) }
 
     if problem_with(rule, catalog, decisions, sources) is some(problem) { problems.push(problem) }
   }
@@ -43,26 +39,22 @@ fn problem_with(
   sources: ProofOnly<[Source]>,
 ) -> Problem? {
   spec declarations = catalog.declarations
-  spec are_right =
-    is_within(rule, declarations) and specs.are_right_decisions(decisions, declarations, sources)
+  spec inputs = specs.inputs_of(catalog, sources)
+  spec are_right = is_within(rule, declarations) and inputs.are_right_decisions(decisions)
 
-  claim if are_right {
-    (result is not none) == specs.is_broken(rule, declarations, sources)
-  }
+  claim if are_right { (result is not none) == inputs.is_broken(rule) }
 
-  claim if are_right and result is some(problem) {
-    specs.describes(problem, rule, declarations, sources)
-  }
+  claim if are_right and result is some(problem) { inputs.describes(problem, rule) }
 
   readings = try readings_for(rule, decisions)
   written = readings.map(reading => reading.written())
   prove if are_right {
-    every at, text in written { text == specs.text_at(at, rule, declarations, sources) }
+    every at, text in written { text == inputs.text_at(at, rule) }
   }
 
   prove if are_right {
     written.count(text => text is not none)
-      == rule.settings.count(setting => specs.has_text(setting, declarations, sources))
+      == rule.settings.count(setting => inputs.has_text(setting))
   }
 
   if rule.holds(written) { return none }
@@ -74,18 +66,14 @@ fn problem_with(
   )
   prove if are_right {
     every at, setting in rule.settings {
-      specs.obeys_precedence(
-        :read(readings[at]),
-        declarations[setting.position],
-        declarations,
-        sources,
-      ) and lines[at] == summary.line(declarations[setting.position], readings[at])
+      inputs.obeys_precedence(:read(readings[at]), declarations[setting.position])
+        and lines[at] == summary.line(declarations[setting.position], readings[at])
     }
   }
 
   prove if are_right {
     every at, setting in rule.settings {
-      specs.is_summary_line(lines[at], declarations[setting.position], declarations, sources)
+      inputs.is_summary_line(lines[at], declarations[setting.position])
     }
   }
 

@@ -47,28 +47,25 @@ pub data Loaded { readings: List<Reading>, warnings: List<Warning> }
 // `prefix` is what the schema's variables begin with, and is empty if it has none.
 pub fn load(catalog: Catalog, prefix: Str, sources: [Source]) -> Loaded fails LoadError {
   spec declarations = catalog.declarations
+  spec inputs = specs.inputs_of(catalog, sources)
 
   claim if succeeds { result.readings.size == catalog.declarations.size }
 
   claim fails
-    == ((any declaration in declarations { specs.has_problem(declaration, declarations, sources) })
-      or any rule in catalog.rules { specs.is_broken(rule, declarations, sources) })
-  claim if succeeds {
-    specs.are_right_readings(result.readings, declarations, sources)
-  }
+    == ((any declaration in declarations { inputs.has_problem(declaration) })
+      or any rule in catalog.rules { inputs.is_broken(rule) })
+  claim if succeeds { inputs.are_right_readings(result.readings) }
 
   claim if succeeds {
     every at, reading in result.readings {
-      reading.written() == specs.decided_text(declarations[at], declarations, sources)
+      reading.written() == inputs.decided_text(declarations[at])
     }
   }
 
   claim if succeeds { all_suit(result.readings, declarations) }
-  claim if succeeds {
-    specs.followers_agree(result.readings, declarations, sources)
-  }
+  claim if succeeds { inputs.followers_agree(result.readings) }
 
-  claim if fails LoadError(error) { specs.is_full_report(error.problems, catalog, sources) }
+  claim if fails LoadError(error) { inputs.is_full_report(error.problems, catalog.rules) }
 
   claim if succeeds {
     specs.are_all_warnings(result.warnings, declarations, prefix, sources)
@@ -89,7 +86,7 @@ pub fn load(catalog: Catalog, prefix: Str, sources: [Source]) -> Loaded fails Lo
       readings.size == at and every done in 0..at { decided[done] is :read(_) }
     }
 
-    invariant specs.are_all_problems(problems, declarations[..at], declarations, sources)
+    invariant inputs.are_all_problems(problems, declarations[..at])
     invariant if problems.is_empty() {
       every done, reading in readings { decided[done] == :read(reading) }
     }
@@ -104,11 +101,9 @@ pub fn load(catalog: Catalog, prefix: Str, sources: [Source]) -> Loaded fails Lo
   problems.append(broken_rules)
   warnings = all_warnings(catalog, prefix, sources)
   if not problems.is_empty() { fail LoadError { problems, warnings } }
-  prove every at, reading in readings {
-    specs.is_right_decision(:read(reading), declarations[at], declarations, sources)
-  }
+  prove every at, reading in readings { inputs.is_right_decision(:read(reading), declarations[at]) }
 
-  proof specs.followers_have_the_same_text(readings, declarations, sources)
+  proof specs.followers_have_the_same_text(readings, inputs)
   Loaded { readings, warnings }
 }
 
@@ -117,6 +112,7 @@ pub type Decision = read(Reading) | refused(Problem) | skipped
 
 fn decide_all(catalog: Catalog, sources: [Source]) -> List<Decision> {
   spec declarations = catalog.declarations
+  spec inputs = specs.inputs_of(catalog, sources)
 
   claim result.size == catalog.declarations.size
 
@@ -127,7 +123,7 @@ fn decide_all(catalog: Catalog, sources: [Source]) -> List<Decision> {
     }
   }
 
-  claim specs.are_right_decisions(result, declarations, sources)
+  claim inputs.are_right_decisions(result)
   claim every at, decision in result {
     if decision is :read(reading) { reading.suits(declarations[at]) }
   }
@@ -136,13 +132,11 @@ fn decide_all(catalog: Catalog, sources: [Source]) -> List<Decision> {
   decisions.reserve(catalog.declarations.size)
   for at, declaration in catalog.declarations {
     invariant decisions.size == at
-    invariant specs.are_right_so_far(decisions, declarations, sources)
-    invariant every done, decision in decisions {
-      specs.is_passed_on(decision, done, declarations, sources)
-    }
+    invariant inputs.are_right_so_far(decisions)
+    invariant every done, decision in decisions { inputs.is_passed_on(decision, done) }
 
     decisions.push(decide(declaration, catalog, decisions, sources))
-    proof specs.decision_is_passed_on(decisions[at], at, declarations, sources)
+    proof specs.decision_is_passed_on(decisions[at], at, inputs)
   }
 
   decisions
@@ -155,10 +149,9 @@ fn decide(
   earlier: [Decision],
   sources: [Source],
 ) -> Decision {
-  spec declarations = catalog.declarations
+  spec inputs = specs.inputs_of(catalog, sources)
   spec is_ready = if declaration.if_absent is :same_as(other) {
-    earlier.get(other.position) is some(decision)
-      and specs.is_passed_on(decision, other.position, declarations, sources)
+    earlier.get(other.position) is some(decision) and inputs.is_passed_on(decision, other.position)
   } else {
     true
   }
@@ -167,24 +160,18 @@ fn decide(
     any before in 0..earlier.size { earlier[before] is not :read(_) }
   }
 
-  claim if is_ready {
-    specs.obeys_precedence(result, declaration, declarations, sources)
-  }
+  claim if is_ready { inputs.obeys_precedence(result, declaration) }
 
-  claim if is_ready {
-    (result is :refused(_)) == specs.has_problem(declaration, declarations, sources)
-  }
+  claim if is_ready { (result is :refused(_)) == inputs.has_problem(declaration) }
 
-  claim if is_ready {
-    (result is :skipped) == specs.is_skipped(declaration, declarations, sources)
-  }
+  claim if is_ready { (result is :skipped) == inputs.is_skipped(declaration) }
 
   claim if result is :read(reading) and declaration.has_valid_default() {
     reading.suits(declaration)
   }
 
   claim if is_ready and result is :read(reading) {
-    reading.written() == specs.decided_text(declaration, declarations, sources)
+    reading.written() == inputs.decided_text(declaration)
   }
 
   claim if result is :refused(:malformed(_, _, _, some(_)) | :unsuitable(_, _, _, some(_))) {

@@ -31,9 +31,9 @@ pub fn text(catalog: Catalog) -> Text {
 }
 
 // Returns the lines that end the entry of each setting that's in a rule.
-fn rule_lines_by_position(all: [Rule]) -> Map<Size, List<Text>> {
+fn rule_lines_by_position(rules: [Rule]) -> Map<Size, List<Text>> {
   var lines = Map<Size, List<Text>>()
-  for rule in all {
+  for rule in rules {
     line = rule_line(rule)
     for setting in rule.settings { lines.get_or_insert(setting.position, []).push(line) }
   }

@@ -13,69 +13,48 @@ import ./rulebook { AnySetting, Rule }
 import ./sources { Origin, Source, reads }
 import ./summary
 
+// All that decides the settings. The declared rules aren't here, so they can't change a decision.
+pub spec data Inputs { declarations: List<Declaration>, sources: List<Source> }
+
+pub spec fn inputs_of(catalog: Catalog, sources: [Source]) -> Inputs {
+  Inputs { declarations: catalog.declarations, sources }
+}
+
 // A decision obeys precedence, and has just the problem or the text that its setting should.
-pub spec fn is_right_decision(
-  decision: Decision,
-  declaration: Declaration,
-  declarations: [Declaration],
-  sources: [Source],
-) -> Bool {
-  obeys_precedence(decision, declaration, declarations, sources)
-    and (decision is :refused(_)) == has_problem(declaration, declarations, sources)
-    and (decision is :skipped) == is_skipped(declaration, declarations, sources)
-    and (if decision is :read(reading) {
-      reading.written() == decided_text(declaration, declarations, sources)
-    })
+pub spec fn Inputs.is_right_decision(self, decision: Decision, declaration: Declaration) -> Bool {
+  @obeys_precedence(decision, declaration)
+    and (decision is :refused(_)) == @has_problem(declaration)
+    and (decision is :skipped) == @is_skipped(declaration)
+    and (if decision is :read(reading) { reading.written() == @decided_text(declaration) })
 }
 
 // Each setting has the right decision.
-pub spec fn are_right_decisions(
-  decisions: [Decision],
-  declarations: [Declaration],
-  sources: [Source],
-) -> Bool {
-  decisions.size == declarations.size and are_right_so_far(decisions, declarations, sources)
+pub spec fn Inputs.are_right_decisions(self, decisions: [Decision]) -> Bool {
+  decisions.size == @declarations.size and @are_right_so_far(decisions)
 }
 
-pub spec fn are_right_so_far(
-  decisions: [Decision],
-  declarations: [Declaration],
-  sources: [Source],
-) -> Bool {
-  decisions.size <= declarations.size and every at, decision in decisions {
-    is_right_decision(decision, declarations[at], declarations, sources)
-  }
+pub spec fn Inputs.are_right_so_far(self, decisions: [Decision]) -> Bool {
+  decisions.size <= @declarations.size
+    and every at, decision in decisions { @is_right_decision(decision, @declarations[at]) }
 }
 
 // There's a reading for each setting, and it's the right one.
-pub spec fn are_right_readings(
-  readings: [Reading],
-  declarations: [Declaration],
-  sources: [Source],
-) -> Bool {
-  readings.size == declarations.size and every at, reading in readings {
-    obeys_precedence(:read(reading), declarations[at], declarations, sources)
-  }
+pub spec fn Inputs.are_right_readings(self, readings: [Reading]) -> Bool {
+  readings.size == @declarations.size
+    and every at, reading in readings { @obeys_precedence(:read(reading), @declarations[at]) }
 }
 
 // The settings' own problems come first. Then each broken rule is reported, once and in order.
-pub spec fn is_full_report(problems: [Problem], catalog: Catalog, sources: [Source]) -> Bool {
-  declarations = catalog.declarations
-  own = declarations.filter(declaration => has_problem(declaration, declarations, sources)).size
+pub spec fn Inputs.is_full_report(self, problems: [Problem], rules: [Rule]) -> Bool {
+  own = @declarations.filter(declaration => @has_problem(declaration)).size
   own <= problems.size
-    and are_all_problems(problems[..own], declarations, declarations, sources)
-    and are_all_broken_rules(problems[own..], catalog.rules, declarations, sources)
+    and @are_all_problems(problems[..own], @declarations)
+    and @are_all_broken_rules(problems[own..], rules)
 }
 
 // Each setting that has a problem is reported, truly, once and in order.
-pub spec fn are_all_problems(
-  problems: [Problem],
-  among: [Declaration],
-  declarations: [Declaration],
-  sources: [Source],
-) -> Bool {
-  broken = among.filter(declaration => has_problem(declaration, declarations, sources))
-  problems.size == broken.size and every at, problem in problems {
-    obeys_precedence(:refused(problem), broken[at], declarations, sources)
-  }
+pub spec fn Inputs.are_all_problems(self, problems: [Problem], among: [Declaration]) -> Bool {
+  broken = among.filter(declaration => @has_problem(declaration))
+  problems.size == broken.size
+    and every at, problem in problems { @obeys_precedence(:refused(problem), broken[at]) }
 }

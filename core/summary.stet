@@ -3,8 +3,8 @@
 import ./catalog { Declaration, followers_keep_secrets }
 import ./loading { Reading }
 import ./quoting { quote }
-import ./sources { Origin, Source }
-import ./specs
+import ./sources { Origin }
+import ./specs { Inputs }
 
 pub fn text(declarations: [Declaration], readings: [Reading]) -> Text {
   require readings.size == declarations.size
@@ -49,66 +49,52 @@ pub proof fn ignores_secrets(declaration: Declaration, origin: Origin, one: Text
 // line.
 proof fn line_ignores_secrets(
   at: Size,
-  ones: [Declaration],
+  ones: Inputs,
   one_reading: Reading,
-  one_sources: [Source],
-  others: [Declaration],
+  others: Inputs,
   other_reading: Reading,
-  other_sources: [Source],
 ) {
-  require at < ones.size, specs.all_look_alike(ones, others), followers_keep_secrets(ones)
-  require every declaration in ones { specs.agree_on(declaration, one_sources, other_sources) }
-  require specs.obeys_precedence(:read(one_reading), ones[at], ones, one_sources)
-  require specs.obeys_precedence(:read(other_reading), others[at], others, other_sources)
+  require specs.differ_only_in_secrets(ones, others), followers_keep_secrets(ones.declarations)
+  require at < ones.declarations.size
+  require ones.obeys_precedence(:read(one_reading), ones.declarations[at])
+  require others.obeys_precedence(:read(other_reading), others.declarations[at])
 
-  claim line(ones[at], one_reading) == line(others[at], other_reading)
+  claim line(ones.declarations[at], one_reading) == line(others.declarations[at], other_reading)
 
-  unfold specs.obeys_precedence(:read(one_reading), ones[at], ones, one_sources)
-  unfold specs.obeys_precedence(:read(other_reading), others[at], others, other_sources)
-  one = ones[at]
-  other = others[at]
-  prove specs.look_alike(one, other) and specs.agree_on(one, one_sources, other_sources)
-  specs.mentions_ignore_secrets(one, one_sources, other, other_sources)
-  if one_sources.find_where(source => specs.mentions(source, one)) is some(rank) {
-    prove specs.agrees_with_source(:read(one_reading), one, one_sources[rank])
-    prove specs.agrees_with_source(:read(other_reading), other, other_sources[rank])
-    prove one_sources[rank].first_key(one_sources[rank].keys_for(one.names))
-      == other_sources[rank].first_key(other_sources[rank].keys_for(other.names))
+  one = ones.declarations[at]
+  other = others.declarations[at]
+  unfold ones.obeys_precedence(:read(one_reading), one)
+  unfold others.obeys_precedence(:read(other_reading), other)
+  prove specs.look_alike(one, other) and specs.agree_on(one, ones.sources, others.sources)
+  specs.mentions_ignore_secrets(one, ones, other, others)
+  if ones.sources.find_where(source => specs.mentions(source, one)) is some(rank) {
+    prove specs.agrees_with_source(:read(one_reading), one, ones.sources[rank])
+    prove specs.agrees_with_source(:read(other_reading), other, others.sources[rank])
+    prove ones.sources[rank].first_key(ones.sources[rank].keys_for(one.names))
+      == others.sources[rank].first_key(others.sources[rank].keys_for(other.names))
   } else {
-    prove specs.agrees_with_absence(:read(one_reading), one, ones, one_sources)
-    prove specs.agrees_with_absence(:read(other_reading), other, others, other_sources)
+    prove ones.agrees_with_absence(:read(one_reading), one)
+    prove others.agrees_with_absence(:read(other_reading), other)
     if one.if_absent is :same_as(followed) {
-      specs.public_text_ignores_secrets(followed.position, ones, one_sources, others, other_sources)
+      specs.public_text_ignores_secrets(followed.position, ones, others)
     }
   }
 }
 
 pub proof fn text_ignores_secrets(
-  ones: [Declaration],
+  ones: Inputs,
   one_readings: [Reading],
-  one_sources: [Source],
-  others: [Declaration],
+  others: Inputs,
   other_readings: [Reading],
-  other_sources: [Source],
 ) {
-  require specs.all_look_alike(ones, others), followers_keep_secrets(ones)
-  require every one in ones { specs.agree_on(one, one_sources, other_sources) }
-  require specs.are_right_readings(one_readings, ones, one_sources)
-  require specs.are_right_readings(other_readings, others, other_sources)
+  require specs.differ_only_in_secrets(ones, others), followers_keep_secrets(ones.declarations)
+  require ones.are_right_readings(one_readings), others.are_right_readings(other_readings)
 
-  claim text(ones, one_readings) == text(others, other_readings)
+  claim text(ones.declarations, one_readings) == text(others.declarations, other_readings)
 
-  one_lines = lines(ones, one_readings)
-  other_lines = lines(others, other_readings)
-  prove every at in 0..ones.size { one_lines[at] == other_lines[at] } by {
-    line_ignores_secrets(
-      at,
-      ones,
-      one_readings[at],
-      one_sources,
-      others,
-      other_readings[at],
-      other_sources,
-    )
+  one_lines = lines(ones.declarations, one_readings)
+  other_lines = lines(others.declarations, other_readings)
+  prove every at in 0..one_lines.size { one_lines[at] == other_lines[at] } by {
+    line_ignores_secrets(at, ones, one_readings[at], others, other_readings[at])
   }
 }

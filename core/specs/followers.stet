@@ -23,22 +23,22 @@ pub spec fn agrees_with_followed(
 
 // The text that the setting at `position` passes on to its followers. It has none unless it has a
 // value itself.
-pub spec fn valid_text(position: Size, declarations: [Declaration], sources: [Source]) -> Text? {
+pub spec fn Inputs.valid_text(self, position: Size) -> Text? {
   opaque
 
   decreases position
 
   claim if result is some(text) { text.size <= Size.max_items() }
 
-  declaration = try declarations.get(position)
-  if sources.find_where(source => mentions(source, declaration)) is some(rank) {
-    return if_accepted(only_value(sources[rank], declaration), declaration)
+  declaration = try @declarations.get(position)
+  if @sources.find_where(source => mentions(source, declaration)) is some(rank) {
+    return if_accepted(only_value(@sources[rank], declaration), declaration)
   }
 
   match declaration.if_absent {
     :default(text) => text
     :same_as(other) if other.position < position =>
-      if_accepted(valid_text(other.position, declarations, sources), declaration)
+      if_accepted(@valid_text(other.position), declaration)
     else => none
   }
 }
@@ -48,114 +48,87 @@ spec fn if_accepted(text: Text?, declaration: Declaration) -> Text? {
 }
 
 // A setting is skipped if it needs the text of another that has no value.
-pub spec fn is_skipped(
-  declaration: Declaration,
-  declarations: [Declaration],
-  sources: [Source],
-) -> Bool {
+pub spec fn Inputs.is_skipped(self, declaration: Declaration) -> Bool {
   opaque
 
-  not is_mentioned(declaration, sources)
+  not is_mentioned(declaration, @sources)
     and declaration.if_absent is :same_as(other)
-    and valid_text(other.position, declarations, sources) is none
+    and @valid_text(other.position) is none
 }
 
 // Whether a decision has the text that its setting passes on.
-pub spec fn is_passed_on(
-  decision: Decision,
-  position: Size,
-  declarations: [Declaration],
-  sources: [Source],
-) -> Bool {
-  :read(reading) = decision else return valid_text(position, declarations, sources) is none
-  valid_text(position, declarations, sources) == reading.written()
+pub spec fn Inputs.is_passed_on(self, decision: Decision, position: Size) -> Bool {
+  :read(reading) = decision else return @valid_text(position) is none
+  @valid_text(position) == reading.written()
 }
 
-pub proof fn decision_is_passed_on(
-  decision: Decision,
-  position: Size,
-  declarations: [Declaration],
-  sources: [Source],
-) {
-  require position < declarations.size
-  require if declarations[position].if_absent is :same_as(other) { other.position < position }
-  require is_right_decision(decision, declarations[position], declarations, sources)
+pub proof fn decision_is_passed_on(decision: Decision, position: Size, inputs: Inputs) {
+  require position < inputs.declarations.size
+  require if inputs.declarations[position].if_absent is :same_as(other) {
+    other.position < position
+  }
 
-  claim is_passed_on(decision, position, declarations, sources)
+  require inputs.is_right_decision(decision, inputs.declarations[position])
+
+  claim inputs.is_passed_on(decision, position)
 }
 
 // Each follower that no source mentions has just the text of the setting that it follows.
-pub spec fn followers_agree(
-  readings: [Reading],
-  declarations: [Declaration],
-  sources: [Source],
-) -> Bool {
-  readings.size == declarations.size and every at, declaration in declarations {
-    if declaration.if_absent is :same_as(other) and not is_mentioned(declaration, sources) {
+pub spec fn Inputs.followers_agree(self, readings: [Reading]) -> Bool {
+  readings.size == @declarations.size and every at, declaration in @declarations {
+    if declaration.if_absent is :same_as(other) and not is_mentioned(declaration, @sources) {
       other.position < at and readings[at].written() == readings[other.position].written()
     }
   }
 }
 
-pub proof fn followers_have_the_same_text(
-  readings: [Reading],
-  declarations: [Declaration],
-  sources: [Source],
-) {
-  require readings.size == declarations.size, follow_earlier_ones(declarations)
+pub proof fn followers_have_the_same_text(readings: [Reading], inputs: Inputs) {
+  require readings.size == inputs.declarations.size, follow_earlier_ones(inputs.declarations)
   require every at, reading in readings {
-    is_right_decision(:read(reading), declarations[at], declarations, sources)
+    inputs.is_right_decision(:read(reading), inputs.declarations[at])
   }
 
-  claim followers_agree(readings, declarations, sources)
+  claim inputs.followers_agree(readings)
 }
 
 // Whether a setting has the same text, or the same problem, in two schemas.
-pub spec fn fares_the_same(
-  declaration: Declaration,
-  ones: [Declaration],
-  others: [Declaration],
-  sources: [Source],
-) -> Bool {
-  has_problem(declaration, ones, sources) == has_problem(declaration, others, sources)
-    and is_skipped(declaration, ones, sources) == is_skipped(declaration, others, sources)
-    and decided_text(declaration, ones, sources) == decided_text(declaration, others, sources)
+pub spec fn fares_the_same(declaration: Declaration, one: Inputs, other: Inputs) -> Bool {
+  one.has_problem(declaration) == other.has_problem(declaration)
+    and one.is_skipped(declaration) == other.is_skipped(declaration)
+    and one.decided_text(declaration) == other.decided_text(declaration)
     and every decision: Decision {
-      obeys_precedence(decision, declaration, ones, sources)
-        == obeys_precedence(decision, declaration, others, sources)
+      one.obeys_precedence(decision, declaration) == other.obeys_precedence(decision, declaration)
     }
 }
 
-pub proof fn later_settings_change_nothing(
-  earlier: [Declaration],
-  all: [Declaration],
-  sources: [Source],
-) {
-  require earlier.size <= all.size,
-    identical(all[..earlier.size], earlier),
-    follow_earlier_ones(earlier)
+// Whether these are the `earlier` inputs, with any number of settings declared after those.
+pub spec fn Inputs.extends(self, earlier: Inputs) -> Bool {
+  earlier.declarations.size <= @declarations.size and identical(earlier, Inputs {
+    ..self,
+    declarations: @declarations[..earlier.declarations.size],
+  })
+}
 
-  claim every declaration in earlier { fares_the_same(declaration, earlier, all, sources) }
+pub proof fn later_settings_change_nothing(earlier: Inputs, all: Inputs) {
+  require all.extends(earlier), follow_earlier_ones(earlier.declarations)
 
-  prove every at in 0..earlier.size { fares_the_same(earlier[at], earlier, all, sources) } by {
-    if earlier[at].if_absent is :same_as(other) {
-      later_settings_change_no_text(other.position, earlier, all, sources)
+  claim every declaration in earlier.declarations { fares_the_same(declaration, earlier, all) }
+
+  declarations = earlier.declarations
+  prove every at in 0..declarations.size { fares_the_same(declarations[at], earlier, all) } by {
+    if declarations[at].if_absent is :same_as(other) {
+      later_settings_change_no_text(other.position, earlier, all)
     }
   }
 }
 
-proof fn later_settings_change_no_text(
-  position: Size,
-  earlier: [Declaration],
-  all: [Declaration],
-  sources: [Source],
-) {
-  require position < earlier.size <= all.size, identical(all[..earlier.size], earlier)
+proof fn later_settings_change_no_text(position: Size, earlier: Inputs, all: Inputs) {
+  require position < earlier.declarations.size, all.extends(earlier)
   decreases position
 
-  claim valid_text(position, earlier, sources) == valid_text(position, all, sources)
+  claim earlier.valid_text(position) == all.valid_text(position)
 
-  if earlier[position].if_absent is :same_as(other) and other.position < position {
-    later_settings_change_no_text(other.position, earlier, all, sources)
+  if earlier.declarations[position].if_absent is :same_as(other) and other.position < position {
+    later_settings_change_no_text(other.position, earlier, all)
   }
 }

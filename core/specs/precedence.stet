@@ -4,20 +4,15 @@ part of specs
 
 // The highest-ranking source that mentions a setting decides it. Its default counts only if none
 // do.
-pub spec fn obeys_precedence(
-  decision: Decision,
-  declaration: Declaration,
-  declarations: [Declaration],
-  sources: [Source],
-) -> Bool {
+pub spec fn Inputs.obeys_precedence(self, decision: Decision, declaration: Declaration) -> Bool {
   opaque
 
-  if every source in sources { not mentions(source, declaration) } {
-    agrees_with_absence(decision, declaration, declarations, sources)
+  if every source in @sources { not mentions(source, declaration) } {
+    @agrees_with_absence(decision, declaration)
   } else {
-    every rank, source in sources {
+    every rank, source in @sources {
       if mentions(source, declaration)
-          and every higher in 0..rank { not mentions(sources[higher], declaration) } {
+          and every higher in 0..rank { not mentions(@sources[higher], declaration) } {
         agrees_with_source(decision, declaration, source)
       }
     }
@@ -55,62 +50,44 @@ pub spec fn agrees_with_source(
   }
 }
 
-pub spec fn agrees_with_absence(
-  decision: Decision,
-  declaration: Declaration,
-  declarations: [Declaration],
-  sources: [Source],
-) -> Bool {
+pub spec fn Inputs.agrees_with_absence(self, decision: Decision, declaration: Declaration) -> Bool {
   match declaration.if_absent {
     :required => decision is :refused(:missing(setting, variable))
       and setting == declaration.names.key
       and variable == declaration.names.variable
     :optional => decision is :read(:unset)
     :default(text) => decision is :read(:default(used)) and used == text
-    :same_as(other) => agrees_with_followed(
-      decision,
-      declaration,
-      other.key,
-      valid_text(other.position, declarations, sources),
-    )
+    :same_as(other) =>
+      agrees_with_followed(decision, declaration, other.key, @valid_text(other.position))
   }
 }
 
 // A setting has a problem if it's required and no source mentions it, or if the source that decides
 // it gives a malformed value, or two values, or if it can't accept the text that it follows.
-pub spec fn has_problem(
-  declaration: Declaration,
-  declarations: [Declaration],
-  sources: [Source],
-) -> Bool {
+pub spec fn Inputs.has_problem(self, declaration: Declaration) -> Bool {
   opaque
 
-  if sources.find_where(source => mentions(source, declaration)) is some(rank) {
+  if @sources.find_where(source => mentions(source, declaration)) is some(rank) {
     not any text: Text {
-      gives_only(sources[rank], declaration, text) and declaration.accepts(text)
+      gives_only(@sources[rank], declaration, text) and declaration.accepts(text)
     }
   } else if declaration.if_absent is :same_as(other) {
-    valid_text(other.position, declarations, sources) is some(text)
-      and not declaration.accepts(text)
+    @valid_text(other.position) is some(text) and not declaration.accepts(text)
   } else {
     declaration.if_absent is :required
   }
 }
 
 // What the deciding source gives a setting, or else its default or the text that it follows.
-pub spec fn decided_text(
-  declaration: Declaration,
-  declarations: [Declaration],
-  sources: [Source],
-) -> Text? {
+pub spec fn Inputs.decided_text(self, declaration: Declaration) -> Text? {
   opaque
 
-  if sources.find_where(source => mentions(source, declaration)) is some(rank) {
-    sources[rank].first_value(declaration.names)
+  if @sources.find_where(source => mentions(source, declaration)) is some(rank) {
+    @sources[rank].first_value(declaration.names)
   } else if declaration.if_absent is :default(text) {
     text
   } else if declaration.if_absent is :same_as(other) {
-    valid_text(other.position, declarations, sources)
+    @valid_text(other.position)
   } else {
     none
   }

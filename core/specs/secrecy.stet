@@ -29,51 +29,52 @@ pub spec fn agree_on(declaration: Declaration, ones: [Source], others: [Source])
   }
 }
 
+// Whether all that differs is the secrets' values and defaults, and what's given for unknown keys.
+pub spec fn differ_only_in_secrets(ones: Inputs, others: Inputs) -> Bool {
+  all_look_alike(ones.declarations, others.declarations)
+    and every declaration in ones.declarations {
+      agree_on(declaration, ones.sources, others.sources)
+    }
+}
+
 pub proof fn mentions_ignore_secrets(
   one: Declaration,
-  one_sources: [Source],
+  ones: Inputs,
   other: Declaration,
-  other_sources: [Source],
+  others: Inputs,
 ) {
-  require look_alike(one, other), agree_on(one, one_sources, other_sources)
+  require look_alike(one, other), agree_on(one, ones.sources, others.sources)
 
-  claim every rank, source in one_sources {
-    mentions(source, one) == mentions(other_sources[rank], other)
+  claim every rank, source in ones.sources {
+    mentions(source, one) == mentions(others.sources[rank], other)
   }
 }
 
 // Secrets' values have no say in a public setting's text.
-pub proof fn public_text_ignores_secrets(
-  position: Size,
-  ones: [Declaration],
-  one_sources: [Source],
-  others: [Declaration],
-  other_sources: [Source],
-) {
-  require all_look_alike(ones, others), followers_keep_secrets(ones)
-  require every declaration in ones { agree_on(declaration, one_sources, other_sources) }
+pub proof fn public_text_ignores_secrets(position: Size, ones: Inputs, others: Inputs) {
+  require differ_only_in_secrets(ones, others), followers_keep_secrets(ones.declarations)
   decreases position
 
-  claim (ones.get(position) is some(declaration) and declaration.is_secret)
-    or valid_text(position, ones, one_sources) == valid_text(position, others, other_sources)
+  claim (ones.declarations.get(position) is some(declaration) and declaration.is_secret)
+    or ones.valid_text(position) == others.valid_text(position)
 
-  if position < ones.size {
-    one = ones[position]
-    other = others[position]
-    prove look_alike(one, other) and agree_on(one, one_sources, other_sources)
-    prove one_sources.find_where(source => mentions(source, one))
-      == other_sources.find_where(source => mentions(source, other))
-    if one_sources.find_where(source => mentions(source, one)) is some(rank) {
+  if position < ones.declarations.size {
+    one = ones.declarations[position]
+    other = others.declarations[position]
+    prove look_alike(one, other) and agree_on(one, ones.sources, others.sources)
+    prove ones.sources.find_where(source => mentions(source, one))
+      == others.sources.find_where(source => mentions(source, other))
+    if ones.sources.find_where(source => mentions(source, one)) is some(rank) {
       prove every text: Text {
         one.is_secret
-          or gives_only(one_sources[rank], one, text)
-            == gives_only(other_sources[rank], other, text)
+          or gives_only(ones.sources[rank], one, text)
+            == gives_only(others.sources[rank], other, text)
       }
     }
 
     // By induction, the same goes for the setting that it follows.
     if one.if_absent is :same_as(followed) and followed.position < position {
-      public_text_ignores_secrets(followed.position, ones, one_sources, others, other_sources)
+      public_text_ignores_secrets(followed.position, ones, others)
     }
   }
 }
