@@ -27,7 +27,7 @@ pub type Warning = reports.Warning
 pub type LoadError = reports.LoadError
 
 // A program's declared settings, and the rules across them.
-pub type Schema { catalog: Catalog, scope: Scope, variable_prefix: Text? }
+pub type Schema { catalog: Catalog, scope: Scope }
   // No call leaves the schema inside a group, even if it fails. Proofs can't read `add_following`
   // or the typed rules' methods in a program that doesn't call them, so proved.stet claims both of
   // these for those.
@@ -36,7 +36,7 @@ pub type Schema { catalog: Catalog, scope: Scope, variable_prefix: Text? }
   }
 
   claim every method except [group, add_following, check, check2, check3, check4, required_when] {
-    @variable_prefix == old @variable_prefix
+    @catalog.variable_prefix == old @catalog.variable_prefix
   }
 
 // Stands for one declared setting, whose value is a T.
@@ -60,9 +60,9 @@ pub type Values { catalog: Catalog, readings: List<Reading>, pub readonly warnin
 // With a `variable_prefix` such as "SHOP_", the key db.host can also be written SHOP_DB_HOST.
 pub fn Schema.new(variable_prefix: Str? = none) -> Schema {
   claim result.catalog.declarations.is_empty() and identical(result.scope, Scope.top())
-  claim result.catalog.rules.is_empty() and result.variable_prefix == variable_prefix
+  claim result.catalog.rules.is_empty() and result.catalog.variable_prefix == variable_prefix
 
-  Schema { catalog: Catalog.new(), scope: Scope.top(), variable_prefix }
+  Schema { catalog: Catalog.new(variable_prefix), scope: Scope.top() }
 }
 
 // Declares a setting that always has a value. With no default, some source has to give it one. A
@@ -209,20 +209,20 @@ fn Schema.declare<T: Owned, Value: Owned>(
 // Returns all that a setting would be called if it were declared now.
 internal fn Schema.names(self, key: Str, aliases: [Str], moved_from: [Str]) -> Names {
   claim result.key == @scope.key(key)
-  claim result.has_variable(@variable_prefix) and result.prefix == @prefix()
+  claim result.has_variable(@catalog.variable_prefix)
   claim every name: Text {
     result.aliases.has(name)
       == (result.variable != name and any old_key: Text {
         (@scope.is_old_key(old_key, key, aliases) or moved_from.has(old_key))
           and (name == old_key
             or (name != result.key
-              and @variable_prefix is some(prefix)
+              and @catalog.variable_prefix is some(prefix)
               and name == naming.variable_of(prefix, old_key)))
       })
   }
 
   old_keys = @scope.old_keys(key, aliases) + moved_from.map(old_key => "{old_key}")
-  Names.new(@scope.key(key), old_keys, @variable_prefix)
+  Names.new(@scope.key(key), old_keys, @catalog.variable_prefix)
 }
 
 fn accepts<T: Owned>(written: Str, kind: Kind<T>) -> Bool { kind.parse(written) is not none }
@@ -359,15 +359,11 @@ pub fn Schema.load(self, ranked: [Source]) -> Values fails LoadError {
 
   claim if succeeds { inputs.followers_agree(result.readings) }
   claim if fails LoadError(error) { inputs.is_full_report(error.problems, @catalog.rules) }
-  claim if succeeds {
-    specs.are_all_warnings(result.warnings, declarations, @prefix(), ranked)
-  }
+  claim if succeeds { inputs.are_all_warnings(result.warnings) }
 
-  claim if fails LoadError(error) {
-    specs.are_all_warnings(error.warnings, declarations, @prefix(), ranked)
-  }
+  claim if fails LoadError(error) { inputs.are_all_warnings(error.warnings) }
 
-  Loaded { readings, warnings } = loading.load(@catalog, @variable_prefix else "", ranked)
+  Loaded { readings, warnings } = loading.load(@catalog, ranked)
 
   // Without this test, each importer would have to prove that it holds. See test/guards.sh.
   if readings.size != @catalog.declarations.size { panic("each setting has been read") }
@@ -412,6 +408,7 @@ spec fn Schema.has_added(self, before: Schema, position: Size) -> Bool {
     and @catalog.declarations.size == position + 1
     and identical(@catalog.declarations[..position], before.catalog.declarations[..])
     and identical(@catalog.rules, before.catalog.rules)
+    and @catalog.variable_prefix == before.catalog.variable_prefix
 }
 
 internal spec fn is_as_declared<T: Owned>(
@@ -431,8 +428,6 @@ internal spec fn is_as_declared<T: Owned>(
 internal spec fn Schema.inputs(self, ranked: [Source]) -> Inputs {
   specs.inputs_of(@catalog, ranked)
 }
-
-internal spec fn Schema.prefix(self) -> Str { @variable_prefix else "" }
 
 internal spec fn Schema.current_scope(self) -> Scope { @scope }
 
@@ -457,6 +452,7 @@ internal spec fn Schema.all_rules(self) -> [Rule] { @catalog.rules }
 // Whether the schema is as `before` was, but for one more rule at the end.
 internal spec fn Schema.has_added_rule(self, before: Schema) -> Bool {
   identical(self, Schema { ..before, catalog: @catalog })
+    and @catalog.variable_prefix == before.catalog.variable_prefix
     and identical(@catalog.declarations, before.catalog.declarations)
     and @catalog.rules.size == before.catalog.rules.size + 1
     and identical(@catalog.rules[..before.catalog.rules.size], before.catalog.rules[..])

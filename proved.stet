@@ -3,7 +3,6 @@
 
 import ./core/catalog
 import ./core/naming
-import ./core/sources { reads }
 import ./core/specs
 import ./core/summary
 import ./kinds { Kind }
@@ -115,10 +114,10 @@ pub fn any_mix_of_names_is_read(
 
   (outer, inner, own) = labels
   var schema = Schema.new(variable_prefix)
-  outer_prefix = "{used.0}."
-  inner_key = "{outer_prefix}{used.1}"
-  inner_prefix = "{inner_key}."
-  key = "{inner_prefix}{used.2}"
+  outer_path = "{used.0}."
+  inner_key = "{outer_path}{used.1}"
+  inner_path = "{inner_key}."
+  key = "{inner_path}{used.2}"
   outer_aliases = outer.old_names()
   inner_aliases = inner.old_names()
   own_aliases = own.old_names()
@@ -126,7 +125,7 @@ pub fn any_mix_of_names_is_read(
   setting = schema.group(outer.name, aliases: outer_aliases, declare: (edit group) => {
     proof naming.any_mix_is_a_key(
       group.current_scope(),
-      outer_prefix,
+      outer_path,
       inner.name,
       inner_aliases,
       used.1,
@@ -146,8 +145,8 @@ pub fn any_mix_of_names_is_read(
   first = Source("first", [(copy key, written)])
   sources = [first] + lower
   prove sources[0].says(key, written)
-  prove specs.mentions(sources[0], declaration)
-  prove specs.gives_only(sources[0], declaration, written)
+  prove schema.inputs(sources).mentions(sources[0], declaration)
+  prove schema.inputs(sources).gives_only(sources[0], declaration, written)
 
   values = schema.load(sources) catch _ { return false }
   values.get(setting) == written
@@ -175,8 +174,8 @@ pub fn old_variable_is_read(
   spec declaration = schema.declarations()[0]
   sources = [environment] + lower
   prove sources[0].says(old_name, written)
-  prove specs.mentions(sources[0], declaration)
-  prove specs.gives_only(sources[0], declaration, written)
+  prove schema.inputs(sources).mentions(sources[0], declaration)
+  prove schema.inputs(sources).gives_only(sources[0], declaration, written)
 
   values = schema.load(sources) catch _ { return false }
   values.get(setting) == written
@@ -212,8 +211,8 @@ pub fn variable_is_read(
   spec declaration = schema.declarations()[0]
   sources = [maker.environment([(copy variable, written)])] + lower
   prove sources[0].says(variable, written)
-  prove specs.mentions(sources[0], declaration)
-  prove specs.gives_only(sources[0], declaration, written)
+  prove schema.inputs(sources).mentions(sources[0], declaration)
+  prove schema.inputs(sources).gives_only(sources[0], declaration, written)
 
   values = schema.load(sources) catch _ { return false }
   values.get(setting) == written
@@ -233,7 +232,8 @@ pub fn offered_names_are_read(
         schema.declarations().first() is some(declaration)
           and replacements.size > 0
           and every name in replacements {
-            reads(source, declaration.names, name) and not declaration.names.aliases.has(name)
+            schema.inputs([source]).reads(source, declaration, name)
+              and not declaration.names.aliases.has(name)
           }
       }
     }
@@ -497,8 +497,7 @@ pub fn rules_change_no_value(
   setting: Setting<Text?>,
   sources: [Source],
 ) -> Bool fails nothing {
-  proved require identical(one.declarations(), other.declarations()) and one.declares(setting)
-  proved require one.prefix() == other.prefix()
+  proved require identical(one.inputs(sources), other.inputs(sources)) and one.declares(setting)
   claim result
 
   ones = one.load(sources) catch _ { return true }
@@ -639,7 +638,7 @@ pub fn following_changes_no_warning(
 }
 
 fn warnings_of(schema: Schema, sources: [Source]) -> List<Warning> {
-  claim specs.are_all_warnings(result, schema.declarations(), schema.prefix(), sources)
+  claim schema.inputs(sources).are_all_warnings(result)
 
   values = schema.load(sources) catch error { return error.warnings }
   values.warnings

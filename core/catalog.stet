@@ -117,6 +117,9 @@ pub spec fn tells_only_of_rule(refusal: Refusal, rule: Rule) -> Bool {
 }
 
 pub type Catalog {
+  // What the settings' variables begin with. With none they have no variables, and with an empty
+  // one `port` has the variable PORT.
+  pub readonly variable_prefix: Text?,
   pub readonly declarations: List<Declaration> = [],
   pub readonly rules: List<Rule> = [],
   // For each key that can be read, the position of its declaration.
@@ -162,10 +165,11 @@ pub spec fn is_within(rule: Rule, declarations: [Declaration]) -> Bool {
   every setting in rule.settings { setting.position < declarations.size }
 }
 
-pub fn Catalog.new() -> Catalog {
+pub fn Catalog.new(variable_prefix: Str?) -> Catalog {
   claim result.declarations.is_empty() and result.rules.is_empty()
+  claim result.variable_prefix == variable_prefix
 
-  Catalog {}
+  Catalog { variable_prefix }
 }
 
 // Returns the declaration that reads this key, if there is one.

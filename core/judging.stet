@@ -1,4 +1,4 @@
-// Judges the declared rules, once every setting has been decided. Only the claims use `sources`.
+// Judges the declared rules, once every setting has been decided. Only the claims use `inputs`.
 //
 // The claims here are conditional, and have no `proved require`. With one, every importer's release
 // would have to prove them again.
@@ -7,18 +7,17 @@ import ./catalog { Catalog, is_within }
 import ./loading { Decision, Reading }
 import ./reports { Problem }
 import ./rulebook { Rule }
-import ./sources { Source }
-import ./specs
+import ./specs { Inputs }
 import ./summary
 
 // Returns a problem for each broken rule, in the order that they were declared.
 pub fn broken_rules(
   catalog: Catalog,
   decisions: [Decision],
-  sources: ProofOnly<[Source]>,
+  inputs: ProofOnly<Inputs>,
 ) -> List<Problem> {
-  spec inputs = specs.inputs_of(catalog, sources)
-  spec are_right = inputs.are_right_decisions(decisions)
+  spec are_right =
+    identical(inputs.declarations, catalog.declarations) and inputs.are_right_decisions(decisions)
 
   claim if are_right { inputs.are_all_broken_rules(result, catalog.rules) }
 
@@ -26,7 +25,7 @@ pub fn broken_rules(
   for at, rule in catalog.rules {
     invariant if are_right { inputs.are_all_broken_rules(problems, catalog.rules[..at]) }
 
-    if problem_with(rule, catalog, decisions, sources) is some(problem) { problems.push(problem) }
+    if problem_with(rule, catalog, decisions, inputs) is some(problem) { problems.push(problem) }
   }
 
   problems
@@ -36,11 +35,12 @@ fn problem_with(
   rule: Rule,
   catalog: Catalog,
   decisions: [Decision],
-  sources: ProofOnly<[Source]>,
+  inputs: ProofOnly<Inputs>,
 ) -> Problem? {
   spec declarations = catalog.declarations
-  spec inputs = specs.inputs_of(catalog, sources)
-  spec are_right = is_within(rule, declarations) and inputs.are_right_decisions(decisions)
+  spec are_right = identical(inputs.declarations, declarations)
+    and is_within(rule, declarations)
+    and inputs.are_right_decisions(decisions)
 
   claim if are_right { (result is not none) == inputs.is_broken(rule) }
 

@@ -44,8 +44,7 @@ pub spec fn all_suit(readings: [Reading], declarations: [Declaration]) -> Bool {
 // Has a reading for each of the catalog's declarations, in the same order.
 pub data Loaded { readings: List<Reading>, warnings: List<Warning> }
 
-// `prefix` is what the schema's variables begin with, and is empty if it has none.
-pub fn load(catalog: Catalog, prefix: Str, sources: [Source]) -> Loaded fails LoadError {
+pub fn load(catalog: Catalog, sources: [Source]) -> Loaded fails LoadError {
   spec declarations = catalog.declarations
   spec inputs = specs.inputs_of(catalog, sources)
 
@@ -67,16 +66,12 @@ pub fn load(catalog: Catalog, prefix: Str, sources: [Source]) -> Loaded fails Lo
 
   claim if fails LoadError(error) { inputs.is_full_report(error.problems, catalog.rules) }
 
-  claim if succeeds {
-    specs.are_all_warnings(result.warnings, declarations, prefix, sources)
-  }
+  claim if succeeds { inputs.are_all_warnings(result.warnings) }
 
-  claim if fails LoadError(error) {
-    specs.are_all_warnings(error.warnings, declarations, prefix, sources)
-  }
+  claim if fails LoadError(error) { inputs.are_all_warnings(error.warnings) }
 
   decisions = decide_all(catalog, sources)
-  broken_rules = judging.broken_rules(catalog, decisions, proof_only(sources))
+  broken_rules = judging.broken_rules(catalog, decisions, proof_only(inputs))
 
   spec decided = decisions
   var readings = List<Reading>(), problems = List<Problem>()
@@ -99,7 +94,7 @@ pub fn load(catalog: Catalog, prefix: Str, sources: [Source]) -> Loaded fails Lo
   }
 
   problems.append(broken_rules)
-  warnings = all_warnings(catalog, prefix, sources)
+  warnings = all_warnings(catalog, sources)
   if not problems.is_empty() { fail LoadError { problems, warnings } }
   prove every at, reading in readings { inputs.is_right_decision(:read(reading), declarations[at]) }
 
@@ -179,7 +174,7 @@ fn decide(
   }
 
   for source in sources {
-    entries = source.entries_for(source.keys_for(declaration.names))
+    entries = source.entries_for(source.keys_for(declaration.names, catalog.variable_prefix))
     if not entries.is_empty() { return judge(declaration, source.name, entries) }
   }
 
@@ -218,25 +213,27 @@ fn judge(declaration: Declaration, source: Str, entries: [Entry]) -> Decision {
   :refused(:malformed(declaration.names.key, origin, declaration.expected, shown))
 }
 
-fn all_warnings(catalog: Catalog, prefix: Str, sources: [Source]) -> List<Warning> {
-  claim specs.are_all_warnings(result, catalog.declarations, prefix, sources)
+fn all_warnings(catalog: Catalog, sources: [Source]) -> List<Warning> {
+  claim specs.inputs_of(catalog, sources).are_all_warnings(result)
 
-  sources.flat_map(source => warnings_from(source, catalog, prefix))
+  sources.flat_map(source => warnings_from(source, catalog))
 }
 
-fn warnings_from(source: Source, catalog: Catalog, prefix: Str) -> List<Warning> {
+fn warnings_from(source: Source, catalog: Catalog) -> List<Warning> {
   claim every warning: Warning {
-    result.has(warning) == specs.is_due(warning, catalog.declarations, prefix, source)
+    result.has(warning)
+      == specs.is_due(warning, source, catalog.declarations, catalog.variable_prefix)
   }
 
-  source.keys().filter_map(key => warning_about(key, source, catalog, prefix))
+  source.keys().filter_map(key => warning_about(key, source, catalog))
 }
 
-fn warning_about(key: Str, source: Source, catalog: Catalog, prefix: Str) -> Warning? {
+fn warning_about(key: Str, source: Source, catalog: Catalog) -> Warning? {
   spec is_declared = any declaration in catalog.declarations { declaration.names.has(key) }
   spec is_old = any declaration in catalog.declarations { declaration.names.aliases.has(key) }
 
-  claim (result is some(:unknown_key(_))) == (not is_declared and source.flags_unknown(key, prefix))
+  claim (result is some(:unknown_key(_)))
+    == (not is_declared and source.flags_unknown(key, catalog.variable_prefix))
   claim (result is some(:deprecated_key(_, _, _))) == is_old
 
   // All that a warning holds is a source's name and some keys, so it can't give away a value.
@@ -248,17 +245,21 @@ fn warning_about(key: Str, source: Source, catalog: Catalog, prefix: Str) -> War
     origin.source == source.name and origin.key == key and any declaration in catalog.declarations {
       declaration.names.aliases.has(key)
         and setting == declaration.names.key
-        and specs.are_offered(replacements, declaration, source)
+        and specs.are_offered(replacements, source, declaration, catalog.variable_prefix)
     }
   }
 
   origin = Origin { source: source.name, key }
   names = catalog.owner(key)?.names else {
-    return if source.flags_unknown(key, prefix) { :unknown_key(origin) } else { none }
+    return if source.flags_unknown(key, catalog.variable_prefix) {
+      :unknown_key(origin)
+    } else {
+      none
+    }
   }
 
   if names.aliases.has(key) {
-    :deprecated_key(origin, names.key, source.replacements(names))
+    :deprecated_key(origin, names.key, source.replacements(names, catalog.variable_prefix))
   } else {
     none
   }

@@ -1,68 +1,67 @@
 // Works out a setting's full keys from where it's declared.
 
-// The groups that a declaration is inside. Each prefix is empty or ends in a dot.
-pub type Scope { prefix: Text = "", old_prefixes: List<Text> = [] }
+// The groups that a declaration is inside. A path is their names with a dot after each, such as
+// "db.pool.", so it's empty outside any group.
+pub type Scope { path: Text = "", old_paths: List<Text> = [] }
 
 pub fn Scope.top() -> Scope {
-  claim result.prefix == "" and result.old_prefixes.is_empty()
+  claim result.path == "" and result.old_paths.is_empty()
 
   Scope {}
 }
 
 // Returns the scope of a group that's inside this one.
 pub fn Scope.inner(self, name: Str, aliases: [Str]) -> Scope {
-  claim result.prefix == @prefix + name + "."
+  claim result.path == @path + name + "."
 
-  // Each of the group's old keys is an old prefix, so this holds however deep the groups go.
-  claim every prefix: Text {
-    result.old_prefixes.has(prefix)
-      == any key: Text { @is_old_key(key, name, aliases) and prefix == key + "." }
+  // Each of the group's old keys is an old path, so this holds however deep the groups go.
+  claim every path: Text {
+    result.old_paths.has(path)
+      == any key: Text { @is_old_key(key, name, aliases) and path == key + "." }
   }
 
-  Scope { prefix: "{@key(name)}.", old_prefixes: @old_keys(name, aliases).map(key => "{key}.") }
+  Scope { path: "{@key(name)}.", old_paths: @old_keys(name, aliases).map(key => "{key}.") }
 }
 
 pub fn Scope.key(self, name: Str) -> Text {
-  claim result == @prefix + name
+  claim result == @path + name
 
-  "{@prefix}{name}"
+  "{@path}{name}"
 }
 
-// Returns every other combination of a prefix and a name, since a group and a setting in it may
+// Returns every other combination of a path and a name, since a group and a setting in it may
 // have been renamed at different times.
 pub fn Scope.old_keys(self, name: Str, aliases: [Str]) -> List<Text> {
   claim every key: Text { result.has(key) == @is_old_key(key, name, aliases) }
 
   var keys = aliases.map(alias => @key(alias))
-  for prefix in @old_prefixes { keys.append(keys_under(prefix, name, aliases)) }
+  for path in @old_paths { keys.append(keys_under(path, name, aliases)) }
   keys
 }
 
-fn keys_under(prefix: Str, name: Str, aliases: [Str]) -> List<Text> {
-  claim every key: Text { result.has(key) == is_under(prefix, key, name, aliases) }
+fn keys_under(path: Str, name: Str, aliases: [Str]) -> List<Text> {
+  claim every key: Text { result.has(key) == is_under(path, key, name, aliases) }
 
-  ["{prefix}{name}"] + aliases.map(alias => "{prefix}{alias}")
+  ["{path}{name}"] + aliases.map(alias => "{path}{alias}")
 }
 
-pub spec fn Scope.has_prefix(self, prefix: Text) -> Bool {
-  prefix == @prefix or @old_prefixes.has(prefix)
+pub spec fn Scope.has_path(self, path: Text) -> Bool { path == @path or @old_paths.has(path) }
+
+// Any of a scope's paths goes with any name of a setting or a group that's in it.
+pub proof fn any_mix_is_a_key(scope: Scope, path: Text, name: Str, aliases: [Str], used: Text) {
+  require scope.has_path(path), used == name or aliases.has(used)
+
+  claim path + used == scope.key(name) or scope.is_old_key(path + used, name, aliases)
 }
 
-// Any of a scope's prefixes goes with any name of a setting or a group that's in it.
-pub proof fn any_mix_is_a_key(scope: Scope, prefix: Text, name: Str, aliases: [Str], used: Text) {
-  require scope.has_prefix(prefix), used == name or aliases.has(used)
-
-  claim prefix + used == scope.key(name) or scope.is_old_key(prefix + used, name, aliases)
-}
-
-// An old key has an old prefix, an old name, or both.
+// An old key has an old path, an old name, or both.
 pub spec fn Scope.is_old_key(self, key: [u8], name: Str, aliases: [Str]) -> Bool {
-  (any alias in aliases { key == @prefix + alias })
-    or any prefix in @old_prefixes { is_under(prefix, key, name, aliases) }
+  (any alias in aliases { key == @path + alias })
+    or any path in @old_paths { is_under(path, key, name, aliases) }
 }
 
-spec fn is_under(prefix: [u8], key: [u8], name: Str, aliases: [Str]) -> Bool {
-  key == prefix + name or any alias in aliases { key == prefix + alias }
+spec fn is_under(path: [u8], key: [u8], name: Str, aliases: [Str]) -> Bool {
+  key == path + name or any alias in aliases { key == path + alias }
 }
 
 // All that one setting can be called.
@@ -72,13 +71,10 @@ pub data Names {
   variable: Text?,
   // Old keys and their variables, which still work but draw a warning.
   aliases: List<Text>,
-  // What the variables of the setting's schema begin with. It's empty if the schema has none.
-  prefix: Text,
 }
 
 pub fn Names.new(key: Str, old_keys: [Text], variable_prefix: Str?) -> Names {
   claim result.key == key and result.has_variable(variable_prefix)
-  claim result.prefix == (variable_prefix else "")
 
   // The aliases are the old keys and their variables, apart from what's still current. An old key
   // that's the key itself stays, so that the catalog can refuse it.
@@ -92,8 +88,7 @@ pub fn Names.new(key: Str, old_keys: [Text], variable_prefix: Str?) -> Names {
   }
 
   var aliases = Set.of(old_keys)
-  prefix = variable_prefix
-    else return Names { key, variable: none, aliases: aliases.keys(), prefix: "" }
+  prefix = variable_prefix else return Names { key, variable: none, aliases: aliases.keys() }
 
   variable = variable_name(prefix, key)
   for at, old_key in old_keys {
@@ -108,12 +103,12 @@ pub fn Names.new(key: Str, old_keys: [Text], variable_prefix: Str?) -> Names {
   }
 
   if variable == key {
-    return Names { key, variable: none, aliases: aliases.keys(), prefix }
+    return Names { key, variable: none, aliases: aliases.keys() }
   }
 
   // Renaming db_host to db.host leaves its variable as it was, so that isn't deprecated.
   aliases.retain(alias => alias != variable)
-  Names { key, variable, aliases: aliases.keys(), prefix }
+  Names { key, variable, aliases: aliases.keys() }
 }
 
 // Whether the variable is the key's. There's none without a prefix, or if it would be the key

@@ -32,28 +32,38 @@ pub fn environment(variables: [(Text, Text)]) -> Source {
   Source { ..Source.new("environment", variables), is_environment: true }
 }
 
-// Returns the keys that a setting is read from in this source. In an environment, a key such as
-// USER may be another program's variable by chance, so a current name needs the prefix.
-internal fn Source.keys_for(self, names: Names) -> List<Text> {
-  claim every key: Text { result.has(key) == reads(self, names, key) }
-
-  names.current().filter(key => not @is_environment or key.starts_with(names.prefix))
-    + names.aliases
+// Returns what a key has to begin with here to be the schema's, and not another program's. That's
+// none outside an environment, and none if the schema's prefix can't tell the two apart.
+fn Source.required_prefix(self, variable_prefix: Str?) -> Str? {
+  prefix = try variable_prefix
+  if @is_environment and not prefix.is_empty() { prefix } else { none }
 }
 
-// Returns the names to offer in place of one of a setting's old names.
-internal fn Source.replacements(self, names: Names) -> List<Text> {
-  if @is_environment and not names.prefix.is_empty() and names.variable is some(variable) {
+// Returns the keys that a setting is read from in this source. In an environment, a key such as
+// USER may be another program's variable by chance, so a current name needs the prefix.
+internal fn Source.keys_for(self, names: Names, variable_prefix: Str?) -> List<Text> {
+  claim every key: Text { result.has(key) == @reads(key, names, variable_prefix) }
+
+  prefix = @required_prefix(variable_prefix) else return names.all()
+  names.current().filter(key => key.starts_with(prefix)) + names.aliases
+}
+
+// Returns the names to offer in place of one of a setting's old names. Where a prefix is required,
+// the key usually lacks it. Whoever renamed their variable to the key would silently lose its
+// value, so only the variable is offered.
+internal fn Source.replacements(self, names: Names, variable_prefix: Str?) -> List<Text> {
+  if @required_prefix(variable_prefix) is not none and names.variable is some(variable) {
     [variable]
   } else {
     names.current()
   }
 }
 
-// Returns whether a key that no setting has should draw a warning. With no prefix, there's no way
-// to tell which of an environment's variables are other programs'.
-internal fn Source.flags_unknown(self, key: Str, prefix: Str) -> Bool {
-  not @is_environment or (not prefix.is_empty() and key.starts_with(prefix))
+// Returns whether a key that no setting has should draw a warning. In an environment, it does only
+// if the prefix shows that it was meant for this program.
+internal fn Source.flags_unknown(self, key: Str, variable_prefix: Str?) -> Bool {
+  not @is_environment
+    or (@required_prefix(variable_prefix) is some(prefix) and key.starts_with(prefix))
 }
 
 // A source's name, and a key as that source wrote it.
@@ -95,10 +105,12 @@ pub spec fn Source.says(self, key: Text, value: Text) -> Bool {
   @values.get(key) is some(values) and values.has(value)
 }
 
-// An old name counts in any source. In an environment, a current one needs the schema's prefix.
-pub spec fn reads(source: Source, names: Names, key: Text) -> Bool {
+// An old name counts in any source. In an environment, a current one needs the schema's prefix,
+// if it has one.
+internal spec fn Source.reads(self, key: Text, names: Names, variable_prefix: Str?) -> Bool {
   names.aliases.has(key)
-    or (names.has(key) and (not source.is_environment or key.starts_with(names.prefix)))
+    or (names.has(key)
+      and (if @is_environment and variable_prefix is some(prefix) { key.starts_with(prefix) }))
 }
 
 pub spec fn Source.has_key(self, key: Text) -> Bool {
@@ -110,15 +122,15 @@ pub spec fn Source.first_key(self, keys: [Text]) -> Text? {
 }
 
 // The first value that the source gives a setting, under any of its names.
-internal spec fn Source.first_value(self, names: Names) -> Text? {
+internal spec fn Source.first_value(self, names: Names, variable_prefix: Str?) -> Text? {
   claim if result is some(value) {
-    any key: Text { reads(self, names, key) and @says(key, value) }
+    any key: Text { @reads(key, names, variable_prefix) and @says(key, value) }
   } else {
-    every key: Text { not (reads(self, names, key) and @has_key(key)) }
+    every key: Text { not (@reads(key, names, variable_prefix) and @has_key(key)) }
   }
 
   entries = @values.entry_list()
-  at = try entries.find_where(entry => reads(self, names, entry.key))
+  at = try entries.find_where(entry => @reads(entry.key, names, variable_prefix))
   try entries[at].value.first()
 }
 

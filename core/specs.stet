@@ -10,14 +10,14 @@ import ./catalog { Catalog, Declaration, follow_earlier_ones, followers_keep_sec
 import ./loading { Decision, Reading }
 import ./reports { Problem, Warning }
 import ./rulebook { AnySetting, Rule }
-import ./sources { Origin, Source, reads }
+import ./sources { Origin, Source }
 import ./summary
 
 // All that decides the settings. The declared rules aren't here, so they can't change a decision.
-pub spec data Inputs { declarations: List<Declaration>, sources: List<Source> }
+pub data Inputs { variable_prefix: Text?, declarations: List<Declaration>, sources: List<Source> }
 
 pub spec fn inputs_of(catalog: Catalog, sources: [Source]) -> Inputs {
-  Inputs { declarations: catalog.declarations, sources }
+  Inputs { variable_prefix: catalog.variable_prefix, declarations: catalog.declarations, sources }
 }
 
 // A decision obeys precedence, and has just the problem or the text that its setting should.

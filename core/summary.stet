@@ -67,11 +67,13 @@ proof fn line_ignores_secrets(
   unfold others.obeys_precedence(:read(other_reading), other)
   prove specs.look_alike(one, other) and specs.agree_on(one, ones.sources, others.sources)
   specs.mentions_ignore_secrets(one, ones, other, others)
-  if ones.sources.find_where(source => specs.mentions(source, one)) is some(rank) {
-    prove specs.agrees_with_source(:read(one_reading), one, ones.sources[rank])
-    prove specs.agrees_with_source(:read(other_reading), other, others.sources[rank])
-    prove ones.sources[rank].first_key(ones.sources[rank].keys_for(one.names))
-      == others.sources[rank].first_key(others.sources[rank].keys_for(other.names))
+  if ones.sources.find_where(source => ones.mentions(source, one)) is some(rank) {
+    prove ones.agrees_with_source(:read(one_reading), one, ones.sources[rank])
+    prove others.agrees_with_source(:read(other_reading), other, others.sources[rank])
+    prove ones.sources[rank].first_key(ones.sources[rank].keys_for(one.names, ones.variable_prefix))
+      == others.sources[rank].first_key(
+        others.sources[rank].keys_for(other.names, others.variable_prefix)
+      )
   } else {
     prove ones.agrees_with_absence(:read(one_reading), one)
     prove others.agrees_with_absence(:read(other_reading), other)

@@ -31,8 +31,8 @@ pub spec fn Inputs.valid_text(self, position: Size) -> Text? {
   claim if result is some(text) { text.size <= Size.max_items() }
 
   declaration = try @declarations.get(position)
-  if @sources.find_where(source => mentions(source, declaration)) is some(rank) {
-    return if_accepted(only_value(@sources[rank], declaration), declaration)
+  if @sources.find_where(source => @mentions(source, declaration)) is some(rank) {
+    return if_accepted(@only_value(@sources[rank], declaration), declaration)
   }
 
   match declaration.if_absent {
@@ -51,7 +51,7 @@ spec fn if_accepted(text: Text?, declaration: Declaration) -> Text? {
 pub spec fn Inputs.is_skipped(self, declaration: Declaration) -> Bool {
   opaque
 
-  not is_mentioned(declaration, @sources)
+  not @is_mentioned(declaration)
     and declaration.if_absent is :same_as(other)
     and @valid_text(other.position) is none
 }
@@ -76,7 +76,7 @@ pub proof fn decision_is_passed_on(decision: Decision, position: Size, inputs: I
 // Each follower that no source mentions has just the text of the setting that it follows.
 pub spec fn Inputs.followers_agree(self, readings: [Reading]) -> Bool {
   readings.size == @declarations.size and every at, declaration in @declarations {
-    if declaration.if_absent is :same_as(other) and not is_mentioned(declaration, @sources) {
+    if declaration.if_absent is :same_as(other) and not @is_mentioned(declaration) {
       other.position < at and readings[at].written() == readings[other.position].written()
     }
   }
@@ -128,7 +128,16 @@ proof fn later_settings_change_no_text(position: Size, earlier: Inputs, all: Inp
 
   claim earlier.valid_text(position) == all.valid_text(position)
 
-  if earlier.declarations[position].if_absent is :same_as(other) and other.position < position {
+  declaration = earlier.declarations[position]
+  prove identical(declaration, all.declarations[position])
+  prove earlier.sources.find_where(source => earlier.mentions(source, declaration))
+    == all.sources.find_where(source => all.mentions(source, declaration))
+  if earlier.sources.find_where(source => earlier.mentions(source, declaration)) is some(rank) {
+    prove earlier.only_value(earlier.sources[rank], declaration)
+      == all.only_value(all.sources[rank], declaration)
+  }
+
+  if declaration.if_absent is :same_as(other) and other.position < position {
     later_settings_change_no_text(other.position, earlier, all)
   }
 }

@@ -48,7 +48,7 @@ pub spec fn Inputs.has_text(self, setting: AnySetting) -> Bool {
 // A setting is set if some source mentions it, by any of its names and with any value.
 pub spec fn Inputs.is_set(self, setting: AnySetting) -> Bool {
   @declarations.get(setting.position) is some(declaration)
-    and any source in @sources { mentions(source, declaration) }
+    and any source in @sources { @mentions(source, declaration) }
 }
 
 // Rules count the settings that have a text, and for optional ones that's the same as being set.

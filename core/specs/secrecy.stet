@@ -31,7 +31,8 @@ pub spec fn agree_on(declaration: Declaration, ones: [Source], others: [Source])
 
 // Whether all that differs is the secrets' values and defaults, and what's given for unknown keys.
 pub spec fn differ_only_in_secrets(ones: Inputs, others: Inputs) -> Bool {
-  all_look_alike(ones.declarations, others.declarations)
+  ones.variable_prefix == others.variable_prefix
+    and all_look_alike(ones.declarations, others.declarations)
     and every declaration in ones.declarations {
       agree_on(declaration, ones.sources, others.sources)
     }
@@ -43,10 +44,11 @@ pub proof fn mentions_ignore_secrets(
   other: Declaration,
   others: Inputs,
 ) {
+  require ones.variable_prefix == others.variable_prefix
   require look_alike(one, other), agree_on(one, ones.sources, others.sources)
 
   claim every rank, source in ones.sources {
-    mentions(source, one) == mentions(others.sources[rank], other)
+    ones.mentions(source, one) == others.mentions(others.sources[rank], other)
   }
 }
 
@@ -62,13 +64,13 @@ pub proof fn public_text_ignores_secrets(position: Size, ones: Inputs, others: I
     one = ones.declarations[position]
     other = others.declarations[position]
     prove look_alike(one, other) and agree_on(one, ones.sources, others.sources)
-    prove ones.sources.find_where(source => mentions(source, one))
-      == others.sources.find_where(source => mentions(source, other))
-    if ones.sources.find_where(source => mentions(source, one)) is some(rank) {
+    prove ones.sources.find_where(source => ones.mentions(source, one))
+      == others.sources.find_where(source => others.mentions(source, other))
+    if ones.sources.find_where(source => ones.mentions(source, one)) is some(rank) {
       prove every text: Text {
         one.is_secret
-          or gives_only(ones.sources[rank], one, text)
-            == gives_only(others.sources[rank], other, text)
+          or ones.gives_only(ones.sources[rank], one, text)
+            == others.gives_only(others.sources[rank], other, text)
       }
     }
 

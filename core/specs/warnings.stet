@@ -3,14 +3,10 @@
 part of specs
 
 // Every warning that's due is given, and no other.
-pub spec fn are_all_warnings(
-  warnings: [Warning],
-  declarations: [Declaration],
-  prefix: Str,
-  sources: [Source],
-) -> Bool {
+pub spec fn Inputs.are_all_warnings(self, warnings: [Warning]) -> Bool {
   every warning: Warning {
-    warnings.has(warning) == any source in sources { is_due(warning, declarations, prefix, source) }
+    warnings.has(warning)
+      == any source in @sources { is_due(warning, source, @declarations, @variable_prefix) }
   }
 }
 
@@ -18,33 +14,40 @@ pub spec fn are_all_warnings(
 // reading a value, so none can hold one.
 pub spec fn is_due(
   warning: Warning,
-  declarations: [Declaration],
-  prefix: Str,
   source: Source,
+  declarations: [Declaration],
+  variable_prefix: Str?,
 ) -> Bool {
   match warning {
     :unknown_key(origin) => origin.source == source.name
       and source.has_key(origin.key)
-      and (if source.is_environment { prefix != "" and origin.key.starts_with(prefix) })
+      and (if source.is_environment {
+        variable_prefix is some(prefix) and prefix != "" and origin.key.starts_with(prefix)
+      })
       and every declaration in declarations { not declaration.names.has(origin.key) }
     :deprecated_key(origin, setting, replacements) => origin.source == source.name
       and source.has_key(origin.key)
       and any declaration in declarations {
         declaration.names.aliases.has(origin.key)
           and setting == declaration.names.key
-          and are_offered(replacements, declaration, source)
+          and are_offered(replacements, source, declaration, variable_prefix)
       }
   }
 }
 
 // A warning offers a setting's key and its variable, but just the variable in an environment, if
 // the prefix isn't empty.
-pub spec fn are_offered(replacements: [Text], declaration: Declaration, source: Source) -> Bool {
+pub spec fn are_offered(
+  replacements: [Text],
+  source: Source,
+  declaration: Declaration,
+  variable_prefix: Str?,
+) -> Bool {
   key = declaration.names.key
   variable = declaration.names.variable else return replacements == [key]
-  if not source.is_environment or declaration.names.prefix.is_empty() {
-    replacements == [key, variable]
-  } else {
+  if source.is_environment and variable_prefix is some(prefix) and prefix != "" {
     replacements == [variable]
+  } else {
+    replacements == [key, variable]
   }
 }
