@@ -6,7 +6,8 @@ pub module
 must only panic explicitly
 
 import ./core/catalog { Absence, Catalog, Declaration }
-import ./core/checks
+import ./core/checks { Reader }
+import ./core/identity
 import ./core/listing
 import ./core/loading { Loaded, Reading }
 import ./core/naming { Names, Scope }
@@ -20,7 +21,7 @@ import ./kinds { Kind }
 
 pub type Source = sources.Source
 pub type Origin = sources.Origin
-pub type AnySetting = rulebook.AnySetting
+pub type AnySetting = identity.AnySetting
 pub type Refusal = catalog.Refusal
 pub type Problem = reports.Problem
 pub type Warning = reports.Warning
@@ -41,16 +42,17 @@ pub type Schema { catalog: Catalog, scope: Scope }
 
 // Stands for one declared setting, whose value is a T.
 pub type Setting<T: Owned> {
-  // The full key, with the prefixes of its groups.
+  // The full key, with the prefixes of its groups. It's here for callers to read.
   pub readonly key: Text,
-  position: Size,
-  expected: Text,
-  // Makes the value from the text that decided it. That's none if the setting was left unset.
-  reader: fn(Str?) -> T?,
+  identity: AnySetting,
+  reader: Reader<T>,
 }
+  claim @key == @identity.key
 
 // Returns the setting without its type, so that it can go in a list with settings of other types.
-pub fn Setting.untyped(self) -> AnySetting { rulebook.any_setting(@key, @position, @expected) }
+pub fn Setting.untyped(self) -> AnySetting { @identity }
+
+fn Setting.position(self) -> Size { identity.position_of(@identity) }
 
 // What was loaded. Every setting in it has a valid value.
 pub type Values { catalog: Catalog, readings: List<Reading>, pub readonly warnings: List<Warning> }
@@ -89,9 +91,12 @@ pub fn Schema.add<T: Owned>(
     identical(self, old self) and catalog.tells_only(refusal, names, kind.wording(secret), @catalog)
   }
 
-  claim if succeeds { @has_added(old self, result.position) and @declares(result) }
   claim if succeeds {
-    @catalog.declarations.get(result.position) is some(added)
+    @has_added(old self, result.position()) and @declares(result)
+  }
+
+  claim if succeeds {
+    @catalog.declarations.get(result.position()) is some(added)
       and is_as_declared(added, names, kind, description, secret)
       and (if default is some(text) {
         added.if_absent is :default(kept) and kept == text
@@ -126,9 +131,12 @@ pub fn Schema.add_optional<T: Owned>(
     identical(self, old self) and catalog.tells_only(refusal, names, kind.wording(secret), @catalog)
   }
 
-  claim if succeeds { @has_added(old self, result.position) and @declares(result) }
   claim if succeeds {
-    @catalog.declarations.get(result.position) is some(added)
+    @has_added(old self, result.position()) and @declares(result)
+  }
+
+  claim if succeeds {
+    @catalog.declarations.get(result.position()) is some(added)
       and is_as_declared(added, names, kind, description, secret)
       and added.if_absent is :optional
   }
@@ -190,20 +198,19 @@ fn Schema.declare<T: Owned, Value: Owned>(
   secret: Bool,
   aliases: [Str],
   moved_from: [Str],
-  take reader: fn(Str?) -> Value?,
+  take reader: Reader<Value>,
 ) -> Setting<Value> {
   is_secret = secret or (if_absent is :same_as(other) and @catalog.has_secret(other))
-  expected = kind.wording(is_secret)
-  position = @catalog.add(Declaration {
+  added = @catalog.add(Declaration {
     names: @names(key, aliases, moved_from),
     description,
-    expected,
+    expected: kind.wording(is_secret),
     accepts: accepts(_, kind),
     if_absent,
     is_secret,
   })
 
-  Setting { key: @scope.key(key), position, expected, reader }
+  Setting { key: added.key, identity: added, reader }
 }
 
 // Returns all that a setting would be called if it were declared now.
@@ -375,26 +382,22 @@ pub fn Schema.load(self, ranked: [Source]) -> Values fails LoadError {
 // position, and can read what was loaded.
 pub fn Values.has<T: Owned>(self, setting: Setting<T>) -> Bool {
   claim if setting.is_in(@catalog) { result }
-  claim if result {
-    @catalog.declarations.get(setting.position) is some(declaration)
-      and declaration.names.key == setting.key
-      and declaration.expected == setting.expected
-  }
+  claim if result { @catalog.declared(setting.identity) is not none }
 
   @find(setting) is not none
 }
 
 // Returns a setting's value. Each call parses it again, so keep the result if it's used often.
 pub fn Values.get<T: Owned>(self, setting: Setting<T>) -> T {
-  claim @readings.get(setting.position) is some(reading)
+  claim @readings.get(setting.position()) is some(reading)
     and identical(setting.reader(reading.written()), some(result))
 
   @find(setting) else panic("the setting wasn't in the schema that was loaded")
 }
 
 fn Values.find<T: Owned>(self, setting: Setting<T>) -> T? {
-  if not @catalog.has(setting.position, setting.key, setting.expected) { return none }
-  setting.reader(@readings[setting.position].written())
+  if not @catalog.has(setting.identity) { return none }
+  setting.reader(@readings[setting.position()].written())
 }
 
 // Returns a line for each setting, with its value and where that came from. Secrets are left out.
@@ -439,7 +442,7 @@ internal spec fn Schema.has_added_setting<T: Owned>(
   before: Schema,
   setting: Setting<T>,
 ) -> Bool {
-  identical(self, Schema { ..before, catalog: @catalog }) and @has_added(before, setting.position)
+  identical(self, Schema { ..before, catalog: @catalog }) and @has_added(before, setting.position())
 }
 
 // What a setting's value is if this text decides it.
@@ -461,7 +464,7 @@ internal spec fn Schema.has_added_rule(self, before: Schema) -> Bool {
 internal spec fn Values.all_readings(self) -> [Reading] { @readings }
 
 internal spec fn Values.text_of<T: Owned>(self, setting: Setting<T>) -> Str? {
-  (try @readings.get(setting.position)).written()
+  (try @readings.get(setting.position())).written()
 }
 
 // Whether a setting is one of this schema's.
@@ -471,9 +474,7 @@ internal spec fn Schema.declares<T: Owned>(self, setting: Setting<T>) -> Bool {
 
 // Whether a setting matches its declaration, and can make a value of all that loading lets through.
 spec fn Setting.is_in(self, catalog: Catalog) -> Bool {
-  catalog.declarations.get(@position) is some(declaration)
-    and declaration.names.key == @key
-    and declaration.expected == @expected
+  catalog.declared(@identity) is some(declaration)
     and (declaration.if_absent is not :optional or @reader(none) is not none)
     and every text: Text {
       if declaration.accepts(text) { @reader(some(text)) is not none }

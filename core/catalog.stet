@@ -1,9 +1,10 @@
 // The declared settings and rules, without their types. Loading and the reference text both work
 // from this.
 
+import ./identity { AnySetting }
 import ./naming { Names }
 import ./quoting { quote }
-import ./rulebook { AnySetting, Rule }
+import ./rulebook { Rule }
 
 pub data Declaration {
   names: Names,
@@ -182,11 +183,11 @@ pub fn Catalog.owner(self, key: Str) -> read Declaration? {
   @declarations.get(try @positions.get(key)) else panic("a key's setting has been declared")
 }
 
-// Returns whether a setting with this position, key and wording of its kind was declared.
-pub fn Catalog.has(self, position: Size, key: Str, expected: Str) -> Bool {
-  @declarations.get(position) is some(declaration)
-    and declaration.names.key == key
-    and declaration.expected == expected
+// Returns whether a setting with the same position, key and wording of its kind was declared.
+pub fn Catalog.has(self, setting: AnySetting) -> Bool {
+  @declarations.get(setting.position) is some(declaration)
+    and declaration.names.key == setting.key
+    and declaration.expected == setting.expected
 }
 
 // `setting` has to be one that `has` accepts.
@@ -196,11 +197,11 @@ pub fn Catalog.declaration_of(self, setting: AnySetting) -> read Declaration {
 
 // Returns whether the setting is one of the catalog's secrets, whatever it is in another schema.
 pub fn Catalog.has_secret(self, setting: AnySetting) -> Bool {
-  @has(setting.position, setting.key, setting.expected) and @declaration_of(setting).is_secret
+  @has(setting) and @declaration_of(setting).is_secret
 }
 
-// Returns the new declaration's position. A refusal changes nothing.
-pub fn Catalog.add(edit self, take declaration: Declaration) -> Size fails Refusal {
+// Returns what stands for the new setting. A refusal changes nothing.
+pub fn Catalog.add(edit self, take declaration: Declaration) -> AnySetting fails Refusal {
   require declaration.is_secret
     or not (declaration.if_absent is :same_as(other) and @has_secret(other))
 
@@ -212,7 +213,8 @@ pub fn Catalog.add(edit self, take declaration: Declaration) -> Size fails Refus
       }))
 
   claim if succeeds {
-    result == old @declarations.size
+    result.position == old @declarations.size
+      and @declared(result) is not none
       and identical(@declarations, old @declarations + [old declaration])
       and identical(@rules, old @rules)
   } else {
@@ -238,17 +240,15 @@ pub fn Catalog.add(edit self, take declaration: Declaration) -> Size fails Refus
     @ensure_may_follow(setting, declaration.is_secret, other)
   }
 
-  position = @declarations.size
-  assign(edit @positions, keys, position)
+  added = AnySetting(setting, @declarations.size, declaration.expected)
+  assign(edit @positions, keys, added.position)
   @declarations.push(declaration)
-  position
+  added
 }
 
 // Only an earlier setting can be followed, so there can't be a cycle.
 fn Catalog.ensure_may_follow(self, setting: Str, is_secret: Bool, other: AnySetting) fails Refusal {
-  if not @has(other.position, other.key, other.expected) {
-    fail :follows_foreign(setting, other.key)
-  }
+  if not @has(other) { fail :follows_foreign(setting, other.key) }
 
   followed = @declaration_of(other)
   if followed.if_absent is :optional { fail :follows_optional(setting, other.key) }
@@ -281,10 +281,7 @@ pub fn Catalog.add_rule(edit self, take rule: Rule) fails Refusal {
       named.has(position) == any done in rule.settings[..at] { done.position == position }
     }
 
-    if not @has(setting.position, setting.key, setting.expected) {
-      fail :foreign_setting(setting.key)
-    }
-
+    if not @has(setting) { fail :foreign_setting(setting.key) }
     if named.has(setting.position) { fail :repeated_setting(setting.key) }
     named.add(setting.position)
   }
@@ -336,10 +333,19 @@ pub spec fn Catalog.has_room_for(self, names: Names) -> Bool {
   }
 }
 
+// The declaration that a setting stands for, or none if it's another schema's. This is the claims'
+// own account of `has`.
+pub spec fn Catalog.declared(self, setting: AnySetting) -> Declaration? {
+  declaration = try @declarations.get(setting.position)
+  if declaration.names.key == setting.key and declaration.expected == setting.expected {
+    declaration
+  } else {
+    none
+  }
+}
+
 pub spec fn Catalog.can_be_followed(self, other: AnySetting, by_secret: Bool) -> Bool {
-  @declarations.get(other.position) is some(declaration)
-    and declaration.names.key == other.key
-    and declaration.expected == other.expected
+  @declared(other) is some(declaration)
     and declaration.if_absent is not :optional
     and (declaration.is_secret or not by_secret)
 }
@@ -359,9 +365,7 @@ pub spec fn Catalog.allows(self, rule: Rule) -> Bool {
 
 spec fn Catalog.has_each_once(self, settings: [AnySetting]) -> Bool {
   every at, setting in settings {
-    @declarations.get(setting.position) is some(declaration)
-      and declaration.names.key == setting.key
-      and declaration.expected == setting.expected
+    @declared(setting) is not none
       and every earlier in 0..at { settings[earlier].position != setting.position }
   }
 }

@@ -1,17 +1,7 @@
 // The rules that a program declares across its settings, without their types.
 
+import ./identity { AnySetting }
 import ./quoting { quote }
-
-// Stands for one declared setting, whatever its type is.
-pub type AnySetting {
-  pub readonly key: Text,
-  internal readonly position: Size,
-  internal readonly expected: Text,
-}
-
-pub fn any_setting(key: Str, position: Size, expected: Str) -> AnySetting {
-  AnySetting { key, position, expected }
-}
 
 // The sentence is public, so it must never be made from a secret's value.
 pub type Rule {

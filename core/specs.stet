@@ -7,9 +7,10 @@
 part specs/precedence, specs/followers, specs/rules, specs/warnings, specs/secrecy
 
 import ./catalog { Catalog, Declaration, follow_earlier_ones, followers_keep_secrets }
+import ./identity { AnySetting }
 import ./loading { Decision, Reading }
 import ./reports { Problem, Warning }
-import ./rulebook { AnySetting, Rule }
+import ./rulebook { Rule }
 import ./sources { Origin, Source }
 import ./summary
 
