@@ -29,13 +29,16 @@ pub type LoadError = reports.LoadError
 
 // A program's declared settings, and the rules across them.
 pub type Schema { catalog: Catalog, scope: Scope }
-  // No call leaves the schema inside a group, even if it fails. Proofs can't read `add_following`
-  // or the typed rules' methods in a program that doesn't call them, so proved.stet claims both of
-  // these for those.
+  // These two claims leave out `add_following` and the typed rules, since a proof can't read them
+  // in a program that doesn't call them. `follower_is_only_added` and `rule_is_only_added` say that
+  // those keep the scope and the prefix too.
+  //
+  // No call leaves the schema inside a group, even if it fails.
   claim every method except [add_following, check, check2, check3, check4, required_when] {
     identical(@scope, old @scope)
   }
 
+  // The prefix never changes, unless a group's function replaces the whole schema.
   claim every method except [group, add_following, check, check2, check3, check4, required_when] {
     @catalog.variable_prefix == old @catalog.variable_prefix
   }

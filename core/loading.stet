@@ -175,7 +175,7 @@ fn decide(
 
   for source in sources {
     entries = source.entries_for(source.keys_for(declaration.names, catalog.variable_prefix))
-    if not entries.is_empty() { return judge(declaration, source.name, entries) }
+    if not entries.is_empty() { return decide_from_source(declaration, source.name, entries) }
   }
 
   match declaration.if_absent {
@@ -184,13 +184,13 @@ fn decide(
     :default(text) => :read(:default(text))
     :same_as(other) => {
       decision = earlier.get(other.position) else panic("a followed setting has been decided")
-      follow(declaration, other.key, decision)
+      decide_from_followed(declaration, other.key, decision)
     }
   }
 }
 
-// Judges the text that a setting takes from the `other`, which had this decision.
-fn follow(declaration: Declaration, other: Str, decision: Decision) -> Decision {
+// `decision` is that of the `other` setting, whose text this one takes.
+fn decide_from_followed(declaration: Declaration, other: Str, decision: Decision) -> Decision {
   :read(reading) = decision else return :skipped
   text = reading.written() else panic("a followed setting isn't optional")
   if declaration.accepts(text) { return :read(:same_as(other, text)) }
@@ -198,8 +198,8 @@ fn follow(declaration: Declaration, other: Str, decision: Decision) -> Decision 
   :refused(:unsuitable(declaration.names.key, other, declaration.expected, shown))
 }
 
-// Judges what the deciding source says about a setting.
-fn judge(declaration: Declaration, source: Str, entries: [Entry]) -> Decision {
+// `entries` are all that the deciding source says about the setting.
+fn decide_from_source(declaration: Declaration, source: Str, entries: [Entry]) -> Decision {
   require not entries.is_empty()
 
   first = entries[0]

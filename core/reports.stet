@@ -11,7 +11,7 @@ pub type Problem =
   | malformed(setting: Text, origin: Origin, expected: Text, value: Text?)
   | conflict(setting: Text, first: Origin, second: Origin)
   // The setting can't accept the text that it took from the one that it follows. The value is
-  // none if that text is a secret's.
+  // none if the setting is secret.
   | unsuitable(setting: Text, other: Text, expected: Text, value: Text?)
   // Has the key of each of the rule's settings, and the summary's line for each.
   | broken_rule(sentence: Text, settings: List<Text>, lines: List<Text>)
@@ -54,7 +54,7 @@ pub Warning is Shown {
     match self {
       :unknown_key(origin) => "unknown key {quote(origin.key)} in {quote(origin.source)}"
       :deprecated_key(origin, _, replacements) =>
-        "{origin.key} in {quote(origin.source)} is deprecated; use {any_of(replacements)}"
+        "{origin.key} in {quote(origin.source)} is deprecated; use {advice(replacements)}"
     }
   }
 }
@@ -66,6 +66,7 @@ pub LoadError is Shown {
   }
 }
 
-fn any_of(names: [Text]) -> Text {
-  if names.size > 1 { "{names[0]} (or {names[1..].join(", ")})" } else { names.join("") }
+// A warning offers a key and its variable, or just one of them.
+fn advice(replacements: [Text]) -> Text {
+  if replacements is [key, variable] { "{key} (or {variable})" } else { replacements.join(", ") }
 }

@@ -142,7 +142,7 @@ test "a follower doesn't list the options that a secret may be chosen from" {
     == `error: key in "file" must be one of the allowed values (its value is secret)`
 }
 
-test "a rule can't give a value of a setting that may take a secret's" {
+test "a rule can't give a value of a secret's follower, which is a secret too" {
   (plain, passwords) = chain(default: "hunter2")
   var schema = plain
   token = schema.add_optional("token", kinds.text(), "")

@@ -2,7 +2,8 @@
 
 part of specs
 
-// A follower judges the other's text by its own kind, and its problem doesn't hold a secret's.
+// A follower reads the other's text by its own kind. If it's secret, its problem doesn't hold that
+// text.
 pub spec fn agrees_with_followed(
   decision: Decision,
   declaration: Declaration,
