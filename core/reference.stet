@@ -99,14 +99,8 @@ fn details(declaration: Declaration) -> Text {
 
 fn columns(word: Str) -> F64 { F64(unicode.display_width(word)) }
 
-// A secret's entry is the same whatever its default is.
-pub proof fn ignores_secrets(declaration: Declaration, rule_lines: [Text], one: Text, other: Text) {
-  require declaration.is_secret
-
-  claim entry(Declaration { ..declaration, if_absent: :default(one) }, rule_lines)
-    == entry(Declaration { ..declaration, if_absent: :default(other) }, rule_lines)
-}
-
+// The reference is the same whatever the secrets' defaults are. Nothing calls this, since it's a
+// promise in its own right: `reference_keeps_secrets` covers only the setting that's declared last.
 pub proof fn text_ignores_secrets(one: Catalog, other: Catalog) {
   require specs.all_look_alike(one.declarations, other.declarations)
   require identical(one.rules, other.rules)

@@ -3,7 +3,6 @@
 import ./catalog { Declaration, followers_keep_secrets }
 import ./loading { Reading }
 import ./quoting { quote }
-import ./sources { Origin }
 import ./specs { Inputs }
 
 pub fn text(declarations: [Declaration], readings: [Reading]) -> Text {
@@ -33,20 +32,9 @@ pub fn line(declaration: Declaration, reading: Reading) -> Text {
   }
 }
 
-// A secret's line is the same whatever its value is, so it doesn't even give away the length.
-pub proof fn ignores_secrets(declaration: Declaration, origin: Origin, one: Text, other: Text) {
-  require declaration.is_secret
-
-  spec with_one = Declaration { ..declaration, if_absent: :default(one) }
-  spec with_other = Declaration { ..declaration, if_absent: :default(other) }
-
-  claim line(declaration, :given(origin, one)) == line(declaration, :given(origin, other))
-  claim line(with_one, :given(origin, one)) == line(with_other, :given(origin, other))
-  claim line(with_one, :default(one)) == line(with_other, :default(other))
-}
-
-// Nor does a secret's value have a say in which source or key the line names, or in a follower's
-// line.
+// A secret's value has no say in any line: not in its own, even by its length, nor in which source
+// or key that names, nor in a follower's. Loading needn't succeed, so this covers the lines in a
+// broken rule's problem too.
 proof fn line_ignores_secrets(
   at: Size,
   ones: Inputs,
@@ -83,6 +71,7 @@ proof fn line_ignores_secrets(
   }
 }
 
+// So the whole summary is the same.
 pub proof fn text_ignores_secrets(
   ones: Inputs,
   one_readings: [Reading],
