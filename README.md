@@ -1,10 +1,14 @@
 # knobs
 
-Typed, self-documenting settings for Stet programs. Declare each setting once, and that declaration
-both reads it from your sources of text keys and values, and documents it. The package only
-computes: you read the environment or the file, so it needs no grants.
+This package turns a Stet program's settings from text into typed values. You declare each setting
+once, and it uses that declaration both to read the setting and to document it. It reports all of
+the mistakes together, warns of misspelt and outdated keys, and keeps secrets out of what it prints.
 
-Add it with `stet add PATH/TO/knobs acme/knobs`.
+## Loading your settings
+
+Add the package with `stet add PATH/TO/knobs acme/knobs`. Then declare your settings in a `Schema`,
+load it from a list of sources, and `get` each value. A source is a named list of keys and values.
+Your program reads the environment or the file that they come from, so the package needs no grants.
 
 ```stet
 import acme/knobs { Schema, Source }
@@ -33,6 +37,9 @@ fn main() -> u8 {
   0
 }
 ```
+
+That program prints:
+
 ```text
 warning: db.pass in "shop.conf" is deprecated; use db.password (or SHOP_DB_PASSWORD)
 warning: unknown key "colour" in "shop.conf"
@@ -53,7 +60,7 @@ db.password, SHOP_DB_PASSWORD
     Deprecated: db.pass, SHOP_DB_PASS
 ```
 
-demo/main.stet reads a real environment and a file, and has a custom type:
+demo/main.stet reads a real environment and a file, and has a custom type. To try it, run:
 
     stet build demo/main.stet -o tmp/demo
     SHOP_DB_PASSWORD=swordfish tmp/demo demo/shop.conf
@@ -109,13 +116,13 @@ Look at token and token_file.
 - In the reference, each setting's entry ends with a `Rule:` line for each rule that names it.
 
 **Sentences are public.** They're printed in errors and in the reference, so don't put a secret in
-one. **A report reveals whether a secret passed a rule,** though never its value. If a check says that
-a PIN is even, everyone who sees the outcome learns whether it is.
+one. **A report reveals whether a secret passed a rule,** though never its value. If a check says
+that a PIN is even, everyone who sees the outcome learns whether it is.
 
 ## A default that follows another setting
 
-In place of a default's text, a setting can name another that's already declared, in any group. If no
-source mentions it, it takes the text that decided the other, and reads that by its own kind.
+In place of a default's text, a setting can name another that's already declared, in any group. If
+no source mentions it, it takes the text that decided the other, and reads that by its own kind.
 
 ```stet
 import acme/knobs { Schema, Source }
@@ -151,8 +158,8 @@ error: db.pool (same as workers) must be an integer from 1 to 100, but is "200"
 - A follower's own value wins, even from a lower source. Followers can be followed in turn.
 - Rules judge its value as they do a default. Its entry in the reference says
   `Default: same as db.host`.
-- If it needs the other's text, and a problem has left the other with no value, it adds no problem of
-  its own, and rules that name it are skipped.
+- If it needs the other's text, and a problem has left the other with no value, it adds no problem
+  of its own, and rules that name it are skipped.
 
 **A setting that follows a secret is a secret,** directly or through others, just as if you had
 declared it so.
@@ -171,18 +178,23 @@ declared it so.
 | `schema.required_when(required, trigger, value)` | Declares that an optional setting must be set when `trigger` has that value, written as a source would write it. Typed values are compared, so their type needs `==`. An unset `trigger` matches nothing. |
 | `schema.exactly_one(settings)`, `schema.at_most_one(settings)` | Declares how many of two or more optional settings may be set. Pass each as `setting.untyped()`, so that their types can differ. |
 | `Source(name, pairs)` | Makes a source. |
-| `schema.environment(pairs)` | Makes a source that any schema can load. The schema that loads it reads just its old names and the variables that begin with its own prefix. Only the latter can be flagged as unknown. With no prefix it reads any, and flags none. |
+| `schema.environment(pairs)` | Makes a source that any schema can load. The schema that loads it reads its own old names and the variables that begin with its prefix, and ignores the rest as other programs'. With no prefix or an empty one, it reads any variable, and flags none as unknown. |
 | `schema.load(sources)` | Returns `Values`, or fails with a `LoadError` that has `problems` and `warnings`. |
 | `values.get(setting)` | Returns the typed value, parsing it on each call. It panics if the setting wasn't in the schema that was loaded, which `values.has(setting)` tests. |
-| `values.warnings`, `values.summary()` | The unknown and deprecated keys, and each value with its origin. A `:deprecated_key(origin, setting, replacements)` has the setting's key, and the names that its source can use instead. |
-| `schema.reference()` | The reference text. |
+| `values.warnings` | Lists the unknown and deprecated keys. A `:deprecated_key(origin, setting, replacements)` has the setting's key, and the names that its source can use instead. |
+| `values.summary()` | Returns a line for each setting, with its value and where that came from. |
+| `schema.reference()` | Returns the reference text, which documents every setting and rule. |
 
-`aliases` are old names within the same group, and `moved_from` are old keys in full. Declaring fails
-with a `Refusal` if a key, an alias or a variable is already taken, if a key is invalid, if the
-default doesn't parse, if the setting to follow is optional or isn't this schema's, or if a secret
-would follow a public setting. A rule is refused if it names a setting twice or one that isn't this
-schema's, if its sentence is blank or has a control character, if it has too few settings or one
-that should be optional and isn't, or if its value doesn't parse or is a secret's.
+`aliases` are old names within the same group, and `moved_from` are old keys in full. Declaring
+fails with a `Refusal` if a key, an alias or a variable is already taken, if a key is invalid, if
+the default doesn't parse, if the setting to follow is optional or isn't this schema's, or if a
+secret would follow a public setting. A rule is refused if it names a setting twice or one that
+isn't this schema's, if its sentence is blank or has a control character, if it has too few settings
+or one that should be optional and isn't, or if its value doesn't parse or is a secret's.
+
+## The kinds
+
+A kind says what type a setting has, and how it's written. These are in `knobs/kinds`.
 
 | Kind | Value | Written as |
 |-|-|-|
@@ -201,8 +213,8 @@ choice's options aren't listed, so name them in its description if they may be k
 
 ## Known limits
 
-- **If your reader of a file mistakes a secret for a key,** or for part of a public setting's value, a
-  report prints it. The demo's reader refuses only some such lines.
+- **If your reader of a file mistakes a secret for a key,** or for part of a public setting's value,
+  a report prints it. The demo's reader refuses only some such lines.
 - **Another program's variable can outrank your file.** An old name is read from an environment
   whatever the prefix is, so the alias `http_proxy` picks up the system's variable. The summary then
   shows it unless the setting is secret, and giving the setting's own variable another value is a
@@ -212,13 +224,13 @@ choice's options aren't listed, so name them in its description if they may be k
   `SHOP_`, the setting `DATABASE_URL` has to be given as `SHOP_DATABASE_URL`.
 - **A list can't hold a choice that has a comma,** or any other item that has one. With the options
   `a`, `b` and `a,b`, the reference lists all three, but `a,b` loads as two items.
-- **A setting from another schema passes for this schema's** if it has the same key, the same place in
-  the order of declaration and the same wording of its kind. Rules and followers can then name it,
-  and `get` reads it by the other schema's parser. This is checked at run time, so the compiler won't
-  catch a mix-up.
-- **A `LoadError` that passes out of `main` or goes into a log line loses its later problems,** since
-  Stet cuts it to 1,000 bytes. Catch it and print it, as the first example does. To log it, log each
-  of its `problems`.
+- **A setting from another schema passes for this schema's** if it has the same key, the same place
+  in the order of declaration and the same wording of its kind. Rules and followers can then name
+  it, and `get` reads it by the other schema's parser. This is checked at run time, so the compiler
+  won't catch a mix-up.
+- **A `LoadError` that passes out of `main` or goes into a log line loses its later problems,**
+  since Stet cuts it to 1,000 bytes. Catch it and print it, as the first example does. To log it,
+  log each of its `problems`.
 - **If your parser or a check's test panics,** as on an overflow, so does the call that ran it, and
   there's no report.
 - **A group's function that replaces its whole schema drops the earlier settings.** Their keys then
@@ -228,80 +240,52 @@ choice's options aren't listed, so name them in its description if they may be k
   library that uses it publishes in seconds. If that library has claims of its own, it can take
   minutes and give some of those warnings.
 
-## What's proved
+## What's proved, and what's only tested
 
-These are proved of the calls above. The claims are in knobs.stet and core/, and those about several
-calls are in proved.stet.
+Stet proves these promises for every input. proved.stet says where to find the claims behind each.
 
-- **Declaring.** `add`, `add_optional` and `add_following` keep the kind, description, default or
-  followed setting, and `secret` flag that you give them, except that a secret's follower is always
-  secret. They refuse only for the reasons above, and a refusal changes nothing. No key belongs to
-  two settings.
-- **Names.** A setting's keys are just these: its name or an alias, under any current or old prefix
-  of its group; its `moved_from` keys; and the variable of each. A group's prefixes are made from
-  the enclosing group's in the same way. Two groups deep, it's proved from `group` through to `get`
-  that any mix of old and new names is read.
-- **Precedence.** The highest-ranking source that mentions a setting, by any of its names, decides
-  it. The default is used only if no source mentions the setting. In an environment, a current name
-  counts only if it has the loading schema's prefix, but an old name always does. Every schema makes
-  the same environment from the same variables.
-- **Following.** If `load` succeeds, a follower that no source mentions has what its own kind makes
-  of the other's text. Declaring one changes no earlier setting's text or problem, and the warnings
-  are those that there would be if it had a default instead.
-- **Problems.** `load` fails just when a required setting is missing, or a deciding source gives a
-  malformed value or two values, or a follower can't accept the text that it takes, or a rule is
-  broken. The error's `problems` then has each such setting once, in order, and after those each
-  broken rule once, in order. A rule is skipped if a problem has left any of its settings with no
-  value.
-- **Rules.** Add a check to a schema that loads, and it still loads just if the test says yes to the
-  values that `get` returns. With "exactly one" or "at most one", it loads just if sources mention
-  that many of the settings. With "required when", it loads just if the setting is set or the typed
-  values differ, which is proved from `add` through to `get` for a schema of those two settings.
-- **Rules change nothing else.** Declaring a rule only adds it, and a refusal changes nothing. The
-  claims here about precedence, values, a setting's own problem and warnings hold whatever the rules
-  are.
-- **Values.** If `load` succeeds, `get` doesn't panic on a setting that the schema had declared. It
-  returns what the kind makes of the deciding text, and a `text()` value is exactly as written.
-- **Warnings.** Every unknown key draws a warning, apart from an environment's as described above,
-  and so does every alias that's used. No other key does. A warning holds only keys and a source's
-  name. An alias's warning offers the key and its variable, or just the variable in an environment
-  when the prefix isn't empty. For a schema of one optional setting, it's proved that each name that
-  it offers is a current one, and is read in that source.
-- **Secrets.** A setting and the one that it follows are both secret or both public. A problem
-  doesn't hold a secret's value, and a refusal doesn't hold a default. The reference is the same
-  whatever a secret's default is. The summary is the same whatever the secrets' values and defaults
-  are, and whatever is given for unknown keys.
-- **Secrets in rules.** A broken rule's problem holds only its sentence, its settings' keys and their
-  lines of the summary. A rule's refusal holds only a key, a kind's wording or a check's sentence.
-  "Required when" refuses a trigger that's a secret, a follower of one, or a follower of that
-  follower.
-- **The reference.** It lists every key that can be read, whole, so "export" doesn't count for
-  "port".
+- **Declaring.** A setting keeps the kind, default and description that you gave it, and is refused
+  only for the reasons above. A refusal changes nothing. No key belongs to two settings.
+- **Names.** A setting answers to its key, its old names and their variables, and to nothing else.
+  In an environment, whichever schema made it, the key itself counts only if it begins with your
+  prefix or you have none.
+- **Precedence.** The highest-ranking source that mentions a setting decides it. The default is used
+  only if no source mentions it.
+- **Values.** If loading succeeds, `get` has a value for each setting that you had declared. It's
+  what the setting's kind makes of the text that decided it.
+- **Problems.** Loading fails just when a required setting is missing, the text that decides a
+  setting is malformed, its source gives it two values, or a rule is broken. The error's `problems`
+  then has each such setting and rule once.
+- **Following.** A follower that no source mentions reads the other setting's text. Declaring it
+  changes no earlier setting's value or problem.
+- **Rules.** Add a check, an `exactly_one` or an `at_most_one` to a schema that loads, and it still
+  loads just if that rule holds. No rule changes a value or which warnings you get.
+- **Warnings.** Each old name and each unknown key draws a warning, and no other key does. In an
+  environment, an unknown key counts only if it has your prefix, and that isn't empty.
+- **Secrets.** No problem holds a secret's value, no warning holds any value, and no refusal holds a
+  default. The summary and the reference are the same whatever the secrets' values and defaults are.
+  A secret's follower is a secret too, and `required_when` refuses a secret as its trigger.
+- **The reference.** It lists every key that can be read.
 
-Where the proofs stop:
+The proofs use a few types of value, such as `Int` and `Text`, though the same code serves yours.
+They assume that your parsers and checks return, and that no group's function replaces its whole
+schema. Reports do show whether and where a secret was set, whether it was valid, whether two of its
+values differ, and whether it passed a rule.
 
-- Generic calls are proved for the value types and kinds that proved.stet, the demo and the
-  programs in test/ use, which include `Int` and `Text`. The same code serves your own types. The
-  proofs take it that your parsers and your checks' tests return, and don't panic.
-- They don't cover a group's function that replaces the whole schema that it's given.
-- Reports do show whether a secret was set and where, whether it was valid, whether two of its
-  values differ, and whether it passed a rule.
-- Keys, sentences, a kind's wording and which setting follows which are public.
+Three more promises are proved just for a schema of one or two settings, and are tested on larger
+ones: `required_when` is judged by typed values, a setting two groups deep is read under any mix of
+old and new names, and the names that a warning offers are read in its source.
 
 These are only tested, by examples and mostly against a plain model too:
 
-- what the kinds other than `text()` accept, and which keys and sentences are valid
-- that each form of rule is refused only for the reasons above, and that a skipped rule's test isn't
-  run
-- `group` at other depths, and that it adds no other names
-- the order of warnings, that a source has only one for each key, and that renaming a key as its
-  warning says keeps the values and ends that warning
-- the wording and layout of reports, including the rules' sentences and their lines in the reference
+- what each kind but `text()` accepts, and which keys and sentences are valid
+- the names that groups give at other depths, and that they give no others
+- that a rule is refused only for the reasons above, and that a skipped rule's test isn't run
+- that warnings come in order, one for each key, and that taking their advice keeps your values
+- the wording and layout of reports, and that they escape outside text
 - that a printed error shows every problem and warning, that the summary shows the right values, and
   that the reference lists no other keys
-- that a secret choice's options are left out, also by its followers, and that outside text is
-  escaped
+- that reports leave out a secret choice's options
 
-Scripts run the examples above in a project of their own, release a program whose check might panic,
-publish libraries that use each call and kind, time 20,000 rules and a chain of 100,000 followers,
-and check that printing a `Schema`, a `Source` or `Values` doesn't compile.
+Scripts in test/ run the examples above, publish libraries that use each call and kind, load very
+large schemas, and check that printing a `Schema`, a `Source` or `Values` doesn't compile.
