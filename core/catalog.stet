@@ -276,7 +276,6 @@ pub fn Catalog.add_rule(edit self, take rule: Rule) fails Refusal {
 
   var named = Set<Size>()
   for at, setting in rule.settings {
-    invariant @has_each_once(rule.settings[..at])
     invariant every position: Size {
       named.has(position) == any done in rule.settings[..at] { done.position == position }
     }

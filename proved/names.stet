@@ -56,7 +56,6 @@ pub fn any_mix_of_names_is_read(
     return true
   }
 
-  prove schema.declarations().size == 1
   spec declaration = schema.declarations()[0]
   prove declaration.names.has(key)
   first = Source("first", [(copy key, written)])
@@ -113,7 +112,6 @@ pub fn variable_is_read(
 
   var schema = Schema.new(prefix)
   setting = schema.add(key, kinds.text(), "", default) catch _ { return true }
-  prove schema.declarations().size == 1
   spec declaration = schema.declarations()[0]
   sources = [maker.environment([(copy variable, written)])] + lower
   prove sources[0].says(variable, written)

@@ -88,8 +88,10 @@ pub fn check3_is_judged(
 
   // The rule is judged on the same texts that `get` reads.
   prove schema.inputs(sources).text_at(0, rule) == values.text_of(a)
+
+  // That goes for the other two as well.
   prove schema.inputs(sources).text_at(1, rule) == values.text_of(b)
-  prove schema.inputs(sources).text_at(2, rule) == values.text_of(c)
+    and schema.inputs(sources).text_at(2, rule) == values.text_of(c)
   still_loads(schema, before, sources)
     == (values.has(a)
       and values.has(b)
